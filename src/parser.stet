@@ -1,0 +1,173 @@
+// Reads the text of a change, with failure steps 2 and 3: `syntax` and `bad-unit`.
+import scan
+import ./formula { Formula, Link, Literal, Operator, Pair, Slot }
+import ./fraction { Fraction }
+import ./refusal { Refusal }
+import ./units { Symbol, Unit }
+
+const max_name_size = 64
+const max_digits = 15
+const max_nesting = 100
+
+pub const spaces = ascii_set(" \t")
+const digits = ascii_set("0123456789")
+const name_bytes = ascii_set("abcdefghijklmnopqrstuvwxyz0123456789_")
+
+const malformed = Refusal { word: :syntax }
+
+pub type Kind = quantity | rule
+
+// A name in a formula, and the kind of entry that's needed where it stands.
+pub data Reference { name: Str, kind: Kind }
+
+type Parser {
+  input: scan.Scanner,
+  references: Set<Reference>,  // Those of the current formula, in the order of their slots.
+  bad_symbol: Str? = none,     // The leftmost. It's reported only if the whole line is well formed.
+}
+
+fn Parser.new(text: Str) -> Parser { Parser { input: scan.new(text), references: Set() } }
+
+fn Parser.finish(edit self) {
+  @input.skip_while(spaces)
+  if not @input.is_at_end() { fail malformed }
+  if @bad_symbol is some(symbol) { fail Refusal.about(:bad_unit, symbol) }
+}
+
+// The Scanner's own token calls would also skip a CR or an LF, which are malformed here.
+fn Parser.eat(edit self, mark: Str) -> Bool {
+  @input.skip_while(spaces)
+  @input.eat(mark)
+}
+
+fn Parser.need(edit self, mark: Str) {
+  if not @eat(mark) { fail malformed }
+}
+
+fn Parser.name(edit self) -> Str {
+  @input.skip_while(spaces)
+  name = @input.eat_while(name_bytes)
+  check_name(name)
+  name
+}
+
+// Refuses text that doesn't have the form of a name.
+pub fn check_name(text: Str) {
+  is_name = text.get(0) is some('a'..='z') and text.skip(0, name_bytes) == text.size
+  if not is_name or text.size > max_name_size { fail malformed }
+}
+
+fn Parser.symbol(edit self) -> Symbol {
+  text = @input.eat_while(name_bytes)
+  check_name(text)
+  if Symbol.find(text) is some(symbol) { return symbol }
+  if @bad_symbol is none { @bad_symbol = text }
+  units.each_unit.symbol  // A stand-in, since `finish` will refuse the line.
+}
+
+fn Parser.unit(edit self) -> Unit {
+  symbol = @symbol()
+  if @input.eat("/") { Unit { symbol, per: @symbol() } } else { Unit { symbol } }
+}
+
+// Reads the digits on one side of the point, and returns their value and their number.
+fn Parser.digit_run(edit self) -> (Int, Size) {
+  run = @input.eat_while(digits)
+  if run.size > max_digits { fail malformed }
+  (run.to_int() else fail malformed, run.size)
+}
+
+fn Parser.literal(edit self) -> Literal {
+  @input.skip_while(spaces)
+  var amount = Fraction(@digit_run().0)
+  if @input.eat(".") {
+    (decimals, places) = @digit_run()
+    amount = amount.add(Fraction(decimals, u64(10.pow(places))))
+  }
+
+  if not @input.eat("[") {
+    return Literal { value: amount, dimension: units.dimensionless }
+  }
+
+  unit = @unit()
+  if not @input.eat("]") { fail malformed }
+  Literal { value: unit.to_base(amount), dimension: unit.dimension() }
+}
+
+fn Parser.slot(edit self, reference: Reference) -> Slot {
+  from reference
+
+  if @references.position(reference) is some(slot) { return slot }
+  @references.put(reference)
+  @references.size - 1
+}
+
+// `depth` is the number of parentheses that are open.
+fn Parser.formula(edit self, depth: Size) -> Formula {
+  if depth > max_nesting { fail malformed }
+  first = @term(depth)
+  var links = List<Link>()
+  loop {
+    operator: Operator = if @eat("+") { :add } else if @eat("-") { :subtract } else { break }
+    links.push(Link { operator, operand: @term(depth) })
+  }
+
+  if links.is_empty() { first } else { :chain(first, links) }
+}
+
+fn Parser.term(edit self, depth: Size) -> Formula {
+  first = @operand(depth)
+  var links = List<Link>()
+  loop {
+    operator: Operator = if @eat("*") { :multiply } else if @eat("/") { :divide } else { break }
+    links.push(Link { operator, operand: @operand(depth) })
+  }
+
+  if links.is_empty() { first } else { :chain(first, links) }
+}
+
+fn Parser.operand(edit self, depth: Size) -> Formula {
+  if @eat("(") {
+    inner = @formula(depth + 1)
+    @need(")")
+    return inner
+  }
+
+  if @input.peek_byte() is some('0'..='9') { return :literal(@literal()) }
+  name = @name()
+  if not @eat("(") { return :name(@slot(Reference { name, kind: :quantity })) }
+  call = @call(name, depth + 1)
+  @need(")")
+  call
+}
+
+// Reads what's between a call's parentheses.
+fn Parser.call(edit self, function: Str, depth: Size) -> Formula {
+  first = @formula(depth)
+  @need(",")
+  match function {
+    "waste" => :waste(first, @formula(depth))
+    "up" => :up(first, @formula(depth))
+    "net" => {
+      rule = @name()
+      slot = @slot(Reference { name: rule, kind: :rule })
+      var pairs = List<Pair>()
+      while @eat(",") {
+        area = @formula(depth)
+        @need(",")
+        pairs.push(Pair { area, count: @formula(depth) })
+      }
+
+      :net(first, slot, pairs)
+    }
+    else => fail malformed
+  }
+}
+
+// Reads a formula by itself. Its slots are in the order in which its names first appear.
+pub fn parse_formula(text: Str) -> Formula {
+  var parser = Parser(text)
+  parsed = parser.formula(0)
+  parser.finish()
+  parsed
+}
