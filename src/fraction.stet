@@ -70,6 +70,19 @@ pub fn Fraction.div(self, divisor: Fraction) -> Fraction {
   })
 }
 
+// Returns the least multiple of `other` that this fraction's denominator divides. Starting from 1,
+// that gives the least common denominator of several fractions.
+pub fn Fraction.common_denominator(self, other: Nat) -> Nat {
+  other.mul(quotient(@denominator, @denominator.gcd(other)))
+}
+
+// Returns the numerator that this fraction has over a multiple of its denominator.
+pub fn Fraction.numerator_over(self, denominator: Nat) -> Nat {
+  require not @is_negative()
+
+  @numerator.magnitude.mul(quotient(denominator, @denominator))
+}
+
 // Writes the value with exactly three decimals, rounding a half up (R2).
 pub fn Fraction.three_decimals(self) -> Text {
   require not @is_negative()

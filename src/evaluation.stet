@@ -1,0 +1,108 @@
+// Works out the exact value of a formula (R4, R5, R8).
+import big { Nat }
+import ./deduction { Mode, Opening }
+import ./formula { Formula, Operator }
+import ./fraction { Fraction }
+import ./rounding
+
+const max_digits = 1000
+const too_long = Nat.from_u64(10).pow(max_digits)
+const hundred = Fraction(100)
+
+pub type Fault = div_zero | range | openings | overflow
+
+// The threshold is in base units. It's 0 in a mode that has none.
+pub data Rule { mode: Mode, threshold: Fraction }
+
+// What a name stands for.
+pub type Value = amount(Fraction) | rule(Rule)
+
+// Returns the value of a quantity with this formula, or fails with the first fault. `names` has
+// the value of each name, whose kinds have been checked.
+pub fn quantity_value(formula: Formula, names: [read Value]) -> Fraction {
+  value = value_of(formula, names)
+  if value.is_negative() { fail Fault.range }
+  value
+}
+
+fn value_of(formula: Formula, names: [read Value]) -> Fraction {
+  match formula {
+    :literal(literal) => literal.value
+    :name(slot) => {
+      :amount(value) = names[slot] else panic("this name was checked to be a quantity")
+      value
+    }
+    :chain(first, links) => {
+      var value = value_of(first, names)
+      for link in links {
+        value = within_limit(operate(value, link.operator, value_of(link.operand, names)))
+      }
+
+      value
+    }
+    :waste(amount, percent) =>
+      within_limit(waste(value_of(amount, names), value_of(percent, names)))
+    :up(amount, step) => within_limit(up(value_of(amount, names), value_of(step, names)))
+    :net(gross, slot, pairs) => {
+      :rule(rule) = names[slot] else panic("this name was checked to be a rule")
+      gross_area = value_of(gross, names)
+      openings = pairs.map(pair => (value_of(pair.area, names), value_of(pair.count, names)))
+      within_limit(net(gross_area, rule, openings))
+    }
+  }
+}
+
+fn within_limit(take value: Fraction) -> Fraction {
+  if value.numerator.magnitude.compare(too_long) >= 0 or value.denominator.compare(too_long) >= 0 {
+    fail Fault.overflow
+  }
+
+  value
+}
+
+fn operate(left: Fraction, operator: Operator, right: Fraction) -> Fraction {
+  match operator {
+    :add => left.add(right)
+    :subtract => left.sub(right)
+    :multiply => left.mul(right)
+    :divide => if right.is_zero() { fail Fault.div_zero } else { left.div(right) }
+  }
+}
+
+fn waste(amount: Fraction, percent: Fraction) -> Fraction {
+  if amount.is_negative() or percent.is_negative() or percent.is_above(hundred) { fail Fault.range }
+  amount.mul(hundred.add(percent).div(hundred))
+}
+
+fn up(amount: Fraction, step: Fraction) -> Fraction {
+  if step.is_zero() { fail Fault.div_zero }
+  if amount.is_negative() or step.is_negative() { fail Fault.range }
+
+  common = amount.common_denominator(step.denominator)
+  rounded = rounding.round_up(amount.numerator_over(common), step.numerator_over(common))
+  Fraction.of(rounded.to_integer(), common)
+}
+
+// Each pair is an area and a count.
+fn net(gross: Fraction, rule: Rule, pairs: [(Fraction, Fraction)]) -> Fraction {
+  if gross.is_negative() { fail Fault.range }
+  for (area, count) in pairs {
+    if area.is_negative() or count.is_negative() or not count.is_whole() { fail Fault.range }
+  }
+
+  deduct(gross, rule, pairs) else fail Fault.openings
+}
+
+// Puts the areas over one denominator, as the proved deduction needs whole numbers.
+fn deduct(gross: Fraction, rule: Rule, pairs: [(Fraction, Fraction)]) -> Fraction? {
+  var common = gross.common_denominator(rule.threshold.denominator)
+  for (area, _) in pairs { common = area.common_denominator(common) }
+
+  openings = pairs.map(((area, count)) => {
+    Opening { area: area.numerator_over(common), count: count.numerator.magnitude }
+  })
+
+  threshold = rule.threshold.numerator_over(common)
+  area = try deduction.net_area(rule.mode, threshold, gross.numerator_over(common), openings)
+  Fraction.of(area.to_integer(), common)
+}
