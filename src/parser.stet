@@ -1,5 +1,6 @@
 // Reads the text of a change, with failure steps 2 and 3: `syntax` and `bad-unit`.
 import scan
+import ./definition { Definition, Edit, Entry, Quantity, Reference }
 import ./formula { Formula, Link, Literal, Operator, Pair, Slot }
 import ./fraction { Fraction }
 import ./refusal { Refusal }
@@ -14,11 +15,6 @@ const digits = ascii_set("0123456789")
 const name_bytes = ascii_set("abcdefghijklmnopqrstuvwxyz0123456789_")
 
 const malformed = Refusal { word: :syntax }
-
-pub type Kind = quantity | rule
-
-// A name in a formula, and the kind of entry that's needed where it stands.
-pub data Reference { name: Str, kind: Kind }
 
 type Parser {
   input: scan.Scanner,
@@ -162,6 +158,60 @@ fn Parser.call(edit self, function: Str, depth: Size) -> Formula {
     }
     else => fail malformed
   }
+}
+
+// Reads what follows the name in `set` or `order`.
+fn Parser.quantity(edit self, is_order: Bool) -> Definition {
+  @input.skip_while(spaces)
+  unit = @unit()
+  @need("=")
+  :quantity(Quantity { unit, formula: @formula(0), is_order })
+}
+
+// Reads what follows the name in `rule`.
+fn Parser.rule(edit self) -> Definition {
+  no_threshold = Literal { value: Fraction(0), dimension: units.area }
+  match @name() {
+    "none" => :rule(:nothing, no_threshold)
+    "all" => :rule(:everything, no_threshold)
+    "over" => :rule(:over, @literal())
+    "excess" => :rule(:excess, @literal())
+    else => fail malformed
+  }
+}
+
+fn Parser.one_edit(edit self) -> Edit {
+  start = @input.offset()
+  verb = @name()
+  name = @name()
+  definition = match verb {
+    "set" => @quantity(is_order: false)
+    "order" => @quantity(is_order: true)
+    "rule" => @rule()
+    "del" => return Edit { name, entry: none, references: [] }
+    else => fail malformed
+  }
+
+  entry = Entry { definition, source: @input.text_since(start).trim_chars(spaces) }
+  Edit { name, entry, references: replace(edit @references, Set()).into_list() }
+}
+
+pub fn parse_change(text: Str) -> List<Edit> {
+  var parser = Parser(text), edits = List<Edit>()
+  loop {
+    edits.push(parser.one_edit())
+    if not parser.eat(";") { break }
+  }
+
+  parser.finish()
+  edits
+}
+
+pub fn parse_unit(text: Str) -> Unit {
+  var parser = Parser(text)
+  unit = parser.unit()
+  parser.finish()
+  unit
 }
 
 // Reads a formula by itself. Its slots are in the order in which its names first appear.

@@ -89,3 +89,52 @@ test "names, symbols, digits and nesting stop at their limits" {
   _ = parse_formula("{deepest} + {deepest}")
   expect parse_formula("({deepest})") fails Refusal { word: :syntax, .. }
 }
+
+test "each edit keeps its own text and names" {
+  edits =
+    parse_change("\tset  set m=b+\ta*b ;del del; order o kg/m3 = net(a, b) ;rule r over 1[m2]")
+  expect edits.map(one => one.name) == ["set", "del", "o", "r"]
+  expect edits.filter_map(one => one.entry?.source)
+    == ["set  set m=b+\ta*b", "order o kg/m3 = net(a, b)", "rule r over 1[m2]"]
+  expect edits.map(one => one.references.map(used => "{used.kind.name} {used.name}").join(", "))
+    == ["quantity b, quantity a", "", "quantity a, rule b", ""]
+}
+
+test "malformed changes" {
+  text = each(
+    "",
+    ";",
+    "del a;",
+    "; del a",
+    "del a;; del b",
+    "del",
+    "del a b",
+    "dela",
+    "get a",
+    "del a; dump",
+    "set a = 1",
+    "set a m",
+    "set a m =",
+    "set a kg /m = 1",
+    "set a kg/ m = 1",
+    "set a [m] = 1",
+    "Set a m = 1",
+    "rule r",
+    "rule r some",
+    "rule r all 1",
+    "rule r over",
+    "rule r over1[m2]",
+    "rule r over a",
+    "rule r over (1[m2])",
+    "rule r over 1[m2] * 2",
+    "set a rod = 1; del",
+  )
+  expect parse_change(text) fails Refusal { word: :syntax, details: [] }
+}
+
+test "a declared unit is checked too" {
+  expect parse_change("set a rod = 1[ell]") fails Refusal { word: :bad_unit, details: ["rod"] }
+  expect parse_unit("kg/m3").text() == "kg/m3"
+  expect parse_unit("kg/rod") fails Refusal { word: :bad_unit, details: ["rod"] }
+  expect parse_unit("rod/") fails Refusal { word: :syntax, .. }
+}
