@@ -1,5 +1,6 @@
 // Which entries name which, and the graph order that follows (R10). Nothing here recurses, since
 // a chain may be 100,000 entries long.
+import graph
 
 // The id of a removed name is given to a later one.
 pub type Id = Size
@@ -125,6 +126,52 @@ fn find_level(nodes: [Node], edit levels: [Level], start: Id) -> Size? {
 
 fn level_without_cycles(nodes: [Node], edit levels: [Level], id: Id) -> Size {
   find_level(nodes, edit levels, id) else panic("cycles are refused before order is asked for")
+}
+
+// Returns the cycle that step 9 reports, if there is one. There was none before `edited` were
+// relinked, so any cycle passes through one of them.
+pub fn Dependencies.find_cycle(edit self, edited: [Id]) -> List<Id>? {
+  if edited.all(id => find_level(@nodes, edit @levels, id) is not none) { return none }
+
+  // Only entries with no known level can be on a cycle. They're numbered by their place in this
+  // set.
+  suspects = graph.reachable(edited, id => @suspect_inputs(id))
+  among_suspects = graph.Graph.filled_by(suspects.size, (edges, at) => {
+    for input in @suspect_inputs(suspects.key_at(at)) {
+      edges.add(suspects.position(input) else panic("a suspect's inputs were reached"))
+    }
+  })
+
+  cycles = among_suspects.cycles()
+  on_cycles = edited.filter(id => suspects.position(id) is some(at) and cycles[at] is not none)
+  start = on_cycles.min_by(id => @name(id)) else panic("a cycle passes through an edited entry")
+  @shortest_cycle(start)
+}
+
+fn Dependencies.suspect_inputs(self, id: Id) -> List<Id> {
+  @inputs(id).filter(input => @levels[input] is :forgotten)
+}
+
+// A breadth-first search that tries inputs by name reaches each entry by its least shortest path.
+fn Dependencies.shortest_cycle(self, start: Id) -> List<Id> {
+  var named_by = Map.of_pairs([(start, start)]), done = 0
+  while not @inputs(named_by.key_at(done)).has(start) {
+    id = named_by.key_at(done)
+    for input in @suspect_inputs(id).sorted_by(other => @name(other)) {
+      _ = named_by.get_or_insert(input, id)
+    }
+
+    done += 1
+  }
+
+  var path: List<Id> = [start], id = named_by.key_at(done)
+  while id != start {
+    path.push(id)
+    id = named_by[id]
+  }
+
+  path.push(start)
+  path.reversed()
 }
 
 pub fn Dependencies.in_graph_order(self) -> List<Id> {

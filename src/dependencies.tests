@@ -49,3 +49,35 @@ test "a sweep goes in graph order, once each, and stops where nothing changed" {
 
   expect visited == "sxyza"
 }
+
+// Returns the cycle that's reported when the second links are made after the first.
+fn cycle_after(before: Str, change: Str) -> Text? {
+  var links = linked(before)
+  _ = links.find_cycle(links.letters(before.replace(" ", "")))  // This makes every level known.
+  links.link(change)
+  edited = links.letters(change.words().map(word => word[..1]).join(""))
+  (try links.find_cycle(edited)).map(id => links.name(id)).join("")
+}
+
+test "a cycle starts from the least edited name that's on one" {
+  expect cycle_after("ab", "bc cd") is none
+  expect cycle_after("", "dd") == "dd"
+  expect cycle_after("ab bc", "ca") == "cabc"
+  expect cycle_after("", "zy yz az") == "yzy"
+
+  // Here a lies between two cycles, but on neither.
+  expect cycle_after("", "xxa ay yy") == "xx"
+}
+
+test "a cycle is the shortest, and then the least at its first difference" {
+  expect cycle_after("bc ca za", "abz") == "aza"
+  expect cycle_after("cd bzy da za ya", "acb") == "abya"
+}
+
+test "undoing a cycle restores the order" {
+  var links = linked("ab bc")
+  links.link("ca")
+  expect links.find_cycle(links.letters("c")) is not none
+  links.link("c")
+  expect links.order() == "cba"
+}
