@@ -1,7 +1,7 @@
 // What an entry is defined as, and the edits that define or delete one.
 import ./deduction { Mode }
 import ./formula { Formula, Literal }
-import ./units { Unit }
+import ./units { Dimension, Unit }
 
 pub type Kind = quantity | rule
 
@@ -12,6 +12,11 @@ pub type Definition = quantity(Quantity) | rule(mode: Mode, threshold: Literal)
 
 pub fn Definition.kind(self) -> Kind {
   if self is :quantity(_) { :quantity } else { :rule }
+}
+
+// The declared dimension. A rule's is that of its threshold, which has to be an area.
+pub fn Definition.dimension(self) -> Dimension {
+  if self is :quantity(quantity) { quantity.unit.dimension() } else { units.area }
 }
 
 // `source` is the defining edit as it was written.

@@ -1,0 +1,67 @@
+// The library: a graph of named quantities and deduction rules. Every call that's refused fails
+// with a Refusal, and leaves the graph as it was.
+part takeoff/names, takeoff/change
+
+import ./definition { Definition, Edit, Entry, Kind, Reference }
+import ./dependencies { Dependencies, Id }
+import ./dimensions
+import ./evaluation { Rule, Value }
+import ./fraction { Fraction }
+import ./journal { Journal }
+import ./parser
+import ./refusal { Refusal, Word }
+import ./units { Dimension, Unit }
+import ./waste { State }
+
+pub const max_line_bytes = 65_536
+const max_entries = 100_000
+
+// The lists are indexed by the ids of `links`. An id that isn't in use has no entry.
+pub type Graph {
+  links: Dependencies,
+  entries: List<Entry?> = [],
+  states: Journal<State>,
+  values: Journal<Value>,
+}
+
+// A quantity's exact value, measured in `unit`.
+pub data Reading { name: Text, value: Fraction, unit: Text, state: State }
+
+pub fn Graph.new() -> Graph {
+  Graph { links: Dependencies(), states: Journal.new(), values: Journal.new() }
+}
+
+// Applies one or more edits, separated by `;`. Returns the names worked out, in graph order.
+pub fn Graph.apply(edit self, change: Str) -> List<Text> fails Refusal uses nothing {
+  if change.size > max_line_bytes { fail Refusal { word: :limit } }
+  edits = parser.parse_change(change)
+  @check_names(edits)
+  @check_count(edits, max_entries)
+  @apply_edits(edits)
+}
+
+// Reads a quantity in the unit that's asked for, or else in its declared unit.
+pub fn Graph.get(self, name: Str, unit: Str? = none) -> Reading fails Refusal uses nothing {
+  parser.check_name(name)
+  asked: Unit? = if unit is some(text) { parser.parse_unit(text) } else { none }
+  id = @links.find(name) else fail Refusal.about(:unknown, name)
+  :quantity(quantity) = entry_at(@entries, id).definition else fail Refusal.about(:kind, name)
+
+  shown = asked else quantity.unit
+  if shown.dimension() != quantity.unit.dimension() { fail Refusal.about(:unit, name) }
+  @reading(id, shown)
+}
+
+fn Graph.reading(self, id: Id, unit: Unit) -> Reading {
+  :amount(value) = @values.items[id] else panic("a quantity's value is an amount")
+  Reading {
+    name: @links.name(id),
+    value: unit.from_base(value),
+    unit: unit.text(),
+    state: @states.items[id],
+  }
+}
+
+fn entry_at(entries: [Entry?], id: Id) -> read Entry {
+  entries[id] else panic("an id that's in use has an entry")
+}

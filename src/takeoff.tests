@@ -1,0 +1,93 @@
+// Applies a change, and returns the names worked out, or the refusal.
+fn Graph.answer(edit self, change: Str) -> Text {
+  names = @apply(change) catch refusal { return refusal.text() }
+  names.join(" ")
+}
+
+fn graph_of(change: Str) -> Graph {
+  var graph = Graph()
+  _ = graph.apply(change)
+  graph
+}
+
+fn answer_after(setup: Str, change: Str) -> Text {
+  var graph = graph_of(setup)
+  graph.answer(change)
+}
+
+test "a reading is exact, and a refusal is a record" {
+  var graph = graph_of("order trim m = waste(2[m] / 3, 0); rule r all")
+  expect graph.get("trim")
+    == Reading { name: "trim", value: Fraction(2, 3), unit: "m", state: :wasted }
+  expect graph.get("trim", "mm").value == Fraction(2000, 3)
+  expect graph.get("Trim", "rod") fails Refusal { word: :syntax, details: [] }
+  expect graph.get("x", "rod") fails Refusal { word: :bad_unit, details: ["rod"] }
+  expect graph.get("x") fails Refusal { word: :unknown, details: ["x"] }
+  expect graph.get("r", "m") fails Refusal { word: :kind, details: ["r"] }
+  expect graph.get("trim", "kg") fails Refusal { word: :unit, details: ["trim"] }
+  expect graph.apply("set a m = b; set b m = a") fails Refusal {
+    word: :cycle,
+    details: ["a", "b", "a"],
+  }
+}
+
+test "graphs share no state" {
+  var first = graph_of("set a ea = 1"), second = copy first
+  expect second.answer("set a ea = 2") == "a" and first.answer("set b ea = a") == "b"
+  expect first.get("a").value == Fraction(1) and second.get("a").value == Fraction(2)
+}
+
+test "a new value, dimension or state is passed on, and nothing else is" {
+  setup = "set a m = 1[m]; set b ea = a / a; set c ea = b; set d m = a * 2"
+  expect answer_after(setup, "set a cm = 100[cm]") == "a"
+  expect answer_after(setup, "set a m = 2[m]") == "a b d"
+  expect answer_after(setup, "set a kg = 1[kg]; del d") == "a b"
+  expect answer_after(setup, "set b ea = waste(1, 0)") == "b c"
+
+  wall = "rule r over 1[m2]; set w m2 = net(9[m2], r)"
+  expect answer_after(wall, "rule r over 10000[cm2]") == "r"
+  expect answer_after(wall, each("rule r over 2[m2]", "rule r excess 1[m2]")) == "r w"
+}
+
+test "names are judged on the graph that would result" {
+  setup = "set a ea = 1; set b ea = a; rule r all"
+  expect answer_after(setup, "del z; del z; del b; del b") == "repeat b"
+  expect answer_after(setup, "del a; set c ea = z + y") == "unknown y"
+  expect answer_after(setup, "set c ea = z; del z") == "unknown z"
+  expect answer_after(setup, "del b; set c ea = b + r") == "in-use b"
+  expect answer_after(setup, "del a") == "in-use a"
+  expect answer_after(setup, "del a; set b ea = 2") == "b"
+  expect answer_after(setup, "rule a all") == "kind a"
+  expect answer_after(setup, "set c m2 = net(r, c)") == "kind c"
+  expect answer_after(setup, "rule a all; set b m2 = net(r, a); set r m2 = 1[m2]") == "a r b"
+}
+
+test "an earlier step wins over an earlier entry" {
+  expect Graph().answer("set a ea = 1 / 0; order b ea = a; set c m = b") == "unit c"
+  expect Graph().answer("set a ea = 1 / 0; order b ea = a") == "waste-missing b"
+  expect Graph().answer("set a m = z; set z m = 1; rule r over 1") == "unit r"
+}
+
+test "a refused change leaves nothing of what it had worked out" {
+  var graph =
+    graph_of("set a ea = 1; set b ea = a; set c ea = 2 - up(b * 0 + 1, 1); set d ea = 1 / b")
+  expect graph.answer("set a ea = 0; del c; set e ea = 5") == "div-zero d"
+  expect graph.answer("set a ea = waste(1, 0)") == "waste-mixed c"
+  expect graph.get("b") == Reading { name: "b", value: Fraction(1), unit: "ea", state: :raw }
+  expect graph.get("e") fails Refusal { word: :unknown, .. }
+  expect graph.answer("set a ea = 2") == "a b c d"
+}
+
+test "the limit on entries counts those that would be left" {
+  graph = graph_of("set a ea = 1; set b ea = 1")
+  graph.check_count(parser.parse_change("set c ea = 1; del a; rule b all"), 2)
+  expect graph.check_count(parser.parse_change("set c ea = 1"), 2) fails Refusal {
+    word: :limit,
+    details: [],
+  }
+}
+
+test "a change is held to the length of a line" {
+  expect Graph().answer("set a ea = 1".pad_end(65_536)) == "a"
+  expect Graph().answer("set a ea = 1".pad_end(65_537)) == "limit"
+}

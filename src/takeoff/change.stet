@@ -1,0 +1,160 @@
+// Applies a change in place, judges the graph that results by steps 9 to 12, and takes the change
+// back if it's refused (R9). The work is in proportion to what the change reaches.
+part of takeoff
+
+// All that an edit sets for one id. Swapping it into the graph leaves the one that undoes it.
+type Patch { id: Id, entry: Entry?, inputs: List<Id> }
+
+fn Graph.apply_edits(edit self, take edits: List<Edit>) -> List<Text> {
+  var patches = @patches_for(edits)
+  @swap_in(edit patches)
+  worked_out = @work_out(patches) catch refusal {
+    @swap_in(edit patches)
+    @states.roll_back()
+    @values.roll_back()
+    @release_unused_ids(patches)
+    fail refusal
+  }
+
+  @states.commit()
+  @values.commit()
+  @release_unused_ids(patches)
+  worked_out
+}
+
+fn Graph.patches_for(edit self, take edits: List<Edit>) -> List<Patch> {
+  var patches = List<Patch>()
+  for change in take edits {
+    var inputs = List<Id>()
+    for reference in change.references { inputs.push(@id_for(reference.name)) }
+    patches.push(Patch { id: @id_for(change.name), entry: change.entry, inputs })
+  }
+
+  patches
+}
+
+// Returns a name's id, and makes one if the name is new.
+fn Graph.id_for(edit self, name: Str) -> Id {
+  id = @links.find(name) else @links.add(name)
+  if id == @entries.size {
+    // Nothing reads this state or value, since an entry is worked out before any that names it.
+    @entries.push(none)
+    @states.push(:raw)
+    @values.push(:amount(Fraction(0)))
+  }
+
+  id
+}
+
+fn Graph.swap_in(edit self, edit patches: [Patch]) {
+  for edit patch in patches {
+    swap(edit @entries[patch.id], edit patch.entry)
+    patch.inputs = @links.relink(patch.id, replace(edit patch.inputs, []))
+  }
+}
+
+fn Graph.release_unused_ids(edit self, patches: [Patch]) {
+  for patch in patches {
+    if @entries[patch.id] is none { @links.remove(patch.id) }
+  }
+}
+
+// `replaced` has what each edited entry was before the change.
+fn Graph.work_out(edit self, replaced: [Patch]) -> List<Text> {
+  var defined = List<Id>(), new_dimensions = Set<Id>()
+  for patch in replaced {
+    entry = @entries[patch.id] else continue
+    defined.push(patch.id)
+    if patch.entry is some(before)
+        and before.definition.dimension() != entry.definition.dimension() {
+      new_dimensions.add(patch.id)
+    }
+  }
+
+  if @links.find_cycle(defined) is some(cycle) {
+    fail Refusal { word: :cycle, details: cycle.map(id => @links.name(id)) }
+  }
+
+  // Each step covers all that it reaches before the next begins. The first two reach the entries
+  // that name a changed dimension or state, which R11 has worked out even if no value changed.
+  var due = @check_units(defined, new_dimensions)
+  due.append(@check_waste(defined))
+  @evaluate(due)
+}
+
+// Step 10. Returns the entries that it checked.
+fn Graph.check_units(edit self, defined: [Id], new_dimensions: Set<Id>) -> List<Id> {
+  var checked = List<Id>()
+  @links.sweep(defined, (id, name, inputs) => {
+    names = inputs.map(input => entry_at(@entries, input).definition.dimension())
+    if not meets_r3(entry_at(@entries, id).definition, names) { fail Refusal.about(:unit, name) }
+    checked.push(id)
+    new_dimensions.has(id)
+  })
+
+  checked
+}
+
+fn meets_r3(entry: Definition, names: [Dimension]) -> Bool {
+  match entry {
+    :quantity(quantity) => dimensions.has_dimension(quantity.formula, entry.dimension(), names)
+    :rule(_, threshold) => threshold.dimension == units.area
+  }
+}
+
+// Step 11. Returns the quantities that it checked.
+fn Graph.check_waste(edit self, defined: [Id]) -> List<Id> {
+  var checked = List<Id>()
+  @links.sweep(defined, (id, name, inputs) => {
+    :quantity(quantity) = entry_at(@entries, id).definition else return false
+    names = inputs.map(input => @states.items[input])
+    state = waste.state_of(quantity.formula, names) catch fault {
+      fail Refusal.about(waste_word(fault), name)
+    }
+
+    if quantity.is_order and state == :raw { fail Refusal.about(:waste_missing, name) }
+    checked.push(id)
+    @states.set(id, state)
+  })
+
+  checked
+}
+
+// Step 12. Returns the name of each entry as it's evaluated.
+fn Graph.evaluate(edit self, due: [Id]) -> List<Text> {
+  var evaluated = List<Text>()
+  @links.sweep(due, (id, name, inputs) => {
+    evaluated.push(name)
+    value = value_of(entry_at(@entries, id).definition, inputs, @values.items) catch fault {
+      fail Refusal.about(value_word(fault), name)
+    }
+
+    @values.set(id, value)
+  })
+
+  evaluated
+}
+
+fn value_of(entry: Definition, inputs: [Id], values: [Value]) -> Value {
+  match entry {
+    :rule(mode, threshold) => :rule(Rule { mode, threshold: threshold.value })
+    :quantity(quantity) => {
+      var names = List<read Value>()
+      for input in inputs { names.push(values[input]) }
+      :amount(evaluation.quantity_value(quantity.formula, names))
+    }
+  }
+}
+
+table waste_word(fault: waste.Fault) -> Word {
+  :twice     => :waste_twice
+  :mixed     => :waste_mixed
+  :misplaced => :waste_place
+}
+
+table value_word(fault: evaluation.Fault) -> Word {
+  :div_zero => :div_zero
+  :range    => :range
+  :openings => :openings
+  :overflow => :overflow
+}
