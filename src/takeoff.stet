@@ -22,13 +22,14 @@ pub type Graph {
   entries: List<Entry?> = [],
   states: Journal<State>,
   values: Journal<Value>,
+  order_lines: Map<Id, Unit>,  // Each one's declared unit, so that listing them needs no search.
 }
 
 // A quantity's exact value, measured in `unit`.
 pub data Reading { name: Text, value: Fraction, unit: Text, state: State }
 
 pub fn Graph.new() -> Graph {
-  Graph { links: Dependencies(), states: Journal.new(), values: Journal.new() }
+  Graph { links: Dependencies(), states: Journal.new(), values: Journal.new(), order_lines: Map() }
 }
 
 // Applies one or more edits, separated by `;`. Returns the names worked out, in graph order.
@@ -50,6 +51,18 @@ pub fn Graph.get(self, name: Str, unit: Str? = none) -> Reading fails Refusal us
   shown = asked else quantity.unit
   if shown.dimension() != quantity.unit.dimension() { fail Refusal.about(:unit, name) }
   @reading(id, shown)
+}
+
+// Reads each order line in its declared unit, by name.
+pub fn Graph.orders(self) -> List<Reading> uses nothing {
+  var readings = @order_lines.map((id, unit) => @reading(id, unit))
+  readings.sort_by(line => line.name[..])
+  readings
+}
+
+// Returns each entry's defining edit, in graph order.
+pub fn Graph.dump(self) -> List<Text> uses nothing {
+  @links.in_graph_order().map(id => entry_at(@entries, id).source)
 }
 
 fn Graph.reading(self, id: Id, unit: Unit) -> Reading {

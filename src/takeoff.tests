@@ -91,3 +91,18 @@ test "a change is held to the length of a line" {
   expect Graph().answer("set a ea = 1".pad_end(65_536)) == "a"
   expect Graph().answer("set a ea = 1".pad_end(65_537)) == "limit"
 }
+
+test "the order lines are listed by name, and follow each change" {
+  var graph = graph_of("order b ea = waste(1, 0); order a_ ea = b; order a9 ea = b; set c ea = b")
+  expect graph.orders().map(line => line.name) == ["a9", "a_", "b"]
+  expect graph.answer("del a9; set b ea = 1; order c ea = b") == "waste-missing a_"
+  expect graph.orders().map(line => line.name) == ["a9", "a_", "b"]
+  expect graph.answer("del a9; set a_ ea = b; order c mm/m = b") == "a_ c"
+  expect graph.orders() == [graph.get("b"), graph.get("c")]
+}
+
+test "a dump has the latest edits as written, in graph order" {
+  var graph = graph_of("set a  m=z\t*2 ; set z m = 1[m];rule r all")
+  expect graph.answer("  set z m = 1.0[m]\t") == "z"
+  expect graph.dump() == ["rule r all", "set z m = 1.0[m]", "set a  m=z\t*2"]
+}

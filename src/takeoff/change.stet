@@ -50,6 +50,11 @@ fn Graph.swap_in(edit self, edit patches: [Patch]) {
   for edit patch in patches {
     swap(edit @entries[patch.id], edit patch.entry)
     patch.inputs = @links.relink(patch.id, replace(edit patch.inputs, []))
+    if @entries[patch.id]?.definition is some(:quantity(quantity)) and quantity.is_order {
+      @order_lines[patch.id] = quantity.unit
+    } else {
+      @order_lines.swap_remove(patch.id)
+    }
   }
 }
 
