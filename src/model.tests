@@ -1,0 +1,324 @@
+// A slow model of the spec, which checks and recalculates the whole graph for each change. It's
+// written from the spec's words, and must call nothing of the library's. It starts from trees, so
+// it leaves out steps 1 to 3, and the limit on entries.
+import big { Integer }
+
+pub data Ratio { above: Integer, below: Integer }
+
+fn ratio(above: Integer, below: Integer) -> Ratio {
+  common = Integer.from_sign_and_magnitude(below.negative, above.magnitude.gcd(below.magnitude))
+  Ratio { above: floor(above, common), below: floor(below, common) }
+}
+
+fn small(above: Int, below: Int = 1) -> Ratio {
+  ratio(Integer.from_int(above), Integer.from_int(below))
+}
+
+fn floor(a: Integer, b: Integer) -> Integer {
+  (a.div_rem_floor(b) else panic("divided by 0")).quotient
+}
+
+fn Ratio.plus(self, o: Ratio) -> Ratio {
+  ratio(@above.mul(o.below).add(o.above.mul(@below)), @below.mul(o.below))
+}
+
+fn Ratio.minus(self, o: Ratio) -> Ratio { @plus(o.times(small(-1))) }
+
+fn Ratio.times(self, o: Ratio) -> Ratio { ratio(@above.mul(o.above), @below.mul(o.below)) }
+
+fn Ratio.over(self, o: Ratio) -> Ratio { ratio(@above.mul(o.below), @below.mul(o.above)) }
+
+fn Ratio.exceeds(self, o: Ratio) -> Bool { @minus(o).above.sign() > 0 }
+
+// A few units. The size of one is above / below, in base units.
+pub table Measure | text: Str | length: Int | mass: Int | above: Int | below: Int {
+  ea              | "ea"      | 0           | 0         | 1          | 1
+  cm_per_m        | "cm/m"    | 0           | 0         | 1          | 100
+  m               | "m"       | 1           | 0         | 1          | 1
+  ft              | "ft"      | 1           | 0         | 3048       | 10_000
+  m2              | "m2"      | 2           | 0         | 1          | 1
+  l_per_cm        | "l/cm"    | 2           | 0         | 1          | 10
+  lb_per_m        | "lb/m"    | -1          | 1         | 45_359_237 | 100_000_000
+}
+
+pub data Number { tenths: Size, unit: Measure }
+
+fn Number.value(self) -> Ratio { small(@tenths * @unit.above, 10 * @unit.below) }
+
+// An operation is an operator, "waste", "up" or "net", whose rule isn't among its operands.
+pub type Tree =
+  | number(Number)
+  | name(Text)
+  | operation(word: Text, operands: List<Tree>, rule: Text?)
+
+pub type Meaning =
+  | quantity(unit: Measure, formula: Tree, is_order: Bool)
+  | rule(mode: Text, threshold: Number?)
+
+// A deletion has no meaning.
+pub data Step { name: Text, meaning: Meaning?, text: Text }
+
+type Outcome = quantity(Ratio, (Int, Int), Bool) | rule(Text, Ratio)
+
+pub data Refused { text: Text }
+
+pub type Model {
+  meanings: Map<Text, Meaning>,
+  texts: Map<Text, Text>,
+  outcomes: Map<Text, Outcome>,
+}
+
+pub fn Model.new() -> Model { Model { meanings: Map(), texts: Map(), outcomes: Map() } }
+
+// Each name in a tree, and whether it stands for a rule.
+fn mentions(tree: Tree) -> List<(Text, Bool)> {
+  match tree {
+    :number(_) => []
+    :name(name) => [(name, false)]
+    :operation(_, operands, rule) => {
+      var all = operands.flat_map(operand => mentions(operand))
+      if rule is some(name) { all.push((name, true)) }
+      all
+    }
+  }
+}
+
+fn Model.mentions_of(self, name: Str) -> List<(Text, Bool)> {
+  if @meanings[name] is :quantity(_, formula, _) { mentions(formula) } else { [] }
+}
+
+fn Model.named_by(self, name: Str) -> List<Text> {
+  Set.of(@mentions_of(name).map(pair => pair.0)).keys()
+}
+
+fn Model.level(self, name: Str) -> Int {
+  @named_by(name).map(other => @level(other) + 1).max() else 0
+}
+
+fn Model.order(self) -> List<Text> { @meanings.keys().sorted().sorted_by(name => @level(name)) }
+
+// Every path back to the first name that begins with `path`, and repeats no other name.
+fn Model.cycles_from(self, path: [Text]) -> List<List<Text>> {
+  var found = List<List<Text>>()
+  for next in @named_by(path[path.size - 1]) {
+    var longer = copy path
+    longer.push(next)
+    if next == path[0] {
+      found.push(longer)
+    } else if not path.has(next) {
+      found.append(@cycles_from(longer))
+    }
+  }
+
+  found
+}
+
+fn refuse_least(word: Str, names: [Text]) {
+  if names.sorted().first() is some(name) { fail Refused { text: "{word} {name}" } }
+}
+
+// Returns the model after a change, and the names that R11 has worked out.
+pub fn Model.after(self, steps: [Step]) -> (Model, List<Text>) {
+  var next = Model { ..self, outcomes: Map() }
+  for step in steps {
+    next.texts[step.name] = step.text
+    if step.meaning is some(meaning) {
+      next.meanings[step.name] = meaning
+    } else {
+      next.meanings.swap_remove(step.name)
+    }
+  }
+
+  edited = steps.map(step => step.name)
+  deleted = edited.filter(name => not next.meanings.has(name))
+  mentioned = next.meanings.keys().flat_map(name => next.mentions_of(name))
+  named = mentioned.map(pair => pair.0)
+  refuse_least("repeat", edited.filter(name => edited.count(other => other == name) > 1))
+  refuse_least(
+    "unknown",
+    (named + deleted).filter(name => not @meanings.has(name) and not next.meanings.has(name)),
+  )
+  refuse_least("in-use", deleted.filter(name => named.has(name)))
+  refuse_least(
+    "kind",
+    mentioned
+      .filter(((name, is_rule)) => is_rule != (next.meanings[name] is :rule(_, _)))
+      .map(pair => pair.0),
+  )
+
+  for name in edited.sorted().filter(each => next.meanings.has(each)) {
+    cycles = next.cycles_from([name]).sorted().sorted_by(path => path.size)
+    if cycles.first() is some(path) { fail Refused { text: "cycle {path.join(" ")}" } }
+  }
+
+  order = next.order()
+  for name in order {
+    next.check_unit(name) catch Refused(e) { fail Refused { text: "{e.text} {name}" } }
+  }
+
+  for name in order {
+    next.check_waste(name) catch Refused(e) { fail Refused { text: "{e.text} {name}" } }
+  }
+
+  for name in order {
+    outcome = next.outcome(name) catch Refused(e) { fail Refused { text: "{e.text} {name}" } }
+    next.outcomes[name] = outcome
+  }
+
+  changed = order.filter(name => @outcomes.get(name) != next.outcomes.get(name))
+  worked_out =
+    order.filter(name => edited.has(name) or next.named_by(name).any(other => changed.has(other)))
+  (next, worked_out)
+}
+
+fn need(is_met: Bool, word: Str) {
+  if not is_met { fail Refused { text: word } }
+}
+
+fn Model.formula(self, name: Str) -> Tree {
+  if @meanings[name] is :quantity(_, formula, _) { formula } else { panic("not a quantity") }
+}
+
+fn Model.check_unit(self, name: Str) {
+  match @meanings[name] {
+    :quantity(unit, formula, _) => need(@dimension(formula) == (unit.length, unit.mass), "unit")
+    :rule(_, threshold) => if threshold is some(number) {
+      need(@dimension(:number(number)) == (2, 0), "unit")
+    }
+  }
+}
+
+fn Model.dimension(self, tree: Tree) -> (Int, Int) {
+  match tree {
+    :number(number) => (number.unit.length, number.unit.mass)
+    :name(name) => @dimension(@formula(name))
+    :operation(word, operands, _) => {
+      of = operands.map(operand => @dimension(operand))
+      match word {
+        "*" => return (of[0].0 + of[1].0, of[0].1 + of[1].1)
+        "/" => return (of[0].0 - of[1].0, of[0].1 - of[1].1)
+        "waste" => need(of[1] == (0, 0), "unit")
+        "net" => for at, each in of {
+          need(each == (if at == 0 or at % 2 == 1 { 2 } else { 0 }, 0), "unit")
+        }
+        else => need(of[0] == of[1], "unit")
+      }
+
+      of[0]
+    }
+  }
+}
+
+fn Model.check_waste(self, name: Str) {
+  :quantity(_, formula, is_order) = @meanings[name] else return
+  need(@is_wasted(formula) or not is_order, "waste-missing")
+}
+
+fn Model.is_wasted(self, tree: Tree) -> Bool {
+  match tree {
+    :number(_) => false
+    :name(name) => @is_wasted(@formula(name))
+    :operation(word, operands, _) => {
+      of = operands.map(operand => @is_wasted(operand))
+      if word == "waste" { need(not of[0], "waste-twice") }
+      match word {
+        "*" => need(of.has(false), "waste-twice")
+        "+" | "-" => need(of[0] == of[1], "waste-mixed")
+        "net" => need(not of.has(true), "waste-place")
+        else => need(not of[1], "waste-place")
+      }
+
+      word == "waste" or of.has(true)
+    }
+  }
+}
+
+fn Model.outcome(self, name: Str) -> Outcome {
+  match @meanings[name] {
+    :rule(mode, threshold) => :rule(mode, threshold.map(number => number.value()) else small(0))
+    :quantity(_, formula, _) => {
+      value = @value(formula)
+      need(not value.above.negative, "range")
+      :quantity(value, @dimension(formula), @is_wasted(formula))
+    }
+  }
+}
+
+fn Model.value(self, tree: Tree) -> Ratio {
+  match tree {
+    :number(number) => number.value()
+    :name(name) => if @outcomes[name] is :quantity(value, _, _) { value } else { panic("a rule") }
+    :operation(word, operands, rule) => {
+      value = @operate(word, operands.map(operand => @value(operand)), rule)
+      need(
+        value.above.magnitude.decimal().size <= 1000 and value.below.decimal().size <= 1000,
+        "overflow",
+      )
+      value
+    }
+  }
+}
+
+fn Model.operate(self, word: Str, of: [Ratio], rule: Text?) -> Ratio {
+  if word is "/" | "up" { need(of[1] != small(0), "div-zero") }
+  if word is "waste" | "up" | "net" { need(of.all(each => not each.above.negative), "range") }
+  if rule is some(name) { return @net(name, of) }
+  match word {
+    "+" => of[0].plus(of[1])
+    "-" => of[0].minus(of[1])
+    "*" => of[0].times(of[1])
+    "/" => of[0].over(of[1])
+    "waste" => {
+      need(not of[1].exceeds(small(100)), "range")
+      of[0].plus(of[0].times(of[1]).over(small(100)))
+    }
+    else => {
+      steps = of[0].over(of[1])
+      ratio(floor(steps.above.neg(), steps.below).neg(), Integer.from_int(1)).times(of[1])
+    }
+  }
+}
+
+fn Model.net(self, rule: Str, of: [Ratio]) -> Ratio {
+  :rule(mode, threshold) = @outcomes[rule] else panic("not a rule")
+  var left = of[0], covered = small(0)
+  for at in 1..of.size by 2 {
+    (area, count) = (of[at], of[at + 1])
+    need(count.below == Integer.from_int(1), "range")
+    covered = covered.plus(area.times(count))
+    is_large = area.exceeds(threshold)
+    if mode == "all" or (mode == "over" and is_large) { left = left.minus(area.times(count)) }
+    if mode == "excess" and is_large { left = left.minus(area.minus(threshold).times(count)) }
+  }
+
+  need(not covered.exceeds(of[0]), "openings")
+  left
+}
+
+// Returns `NAME ABOVE/BELOW UNIT STATE` for a quantity, or else the refusal.
+pub fn Model.get(self, name: Str, asked: Measure? = none) -> Text {
+  meaning = @meanings.get(name) else return "unknown {name}"
+  :quantity(declared, _, _) = meaning else return "kind {name}"
+  :quantity(base, dimension, is_wasted) = @outcomes[name] else panic("not a quantity")
+  unit = asked else declared
+  if (unit.length, unit.mass) != dimension { return "unit {name}" }
+  value = base.over(small(unit.above, unit.below))
+  "{name} {value.above}/{value.below} {unit.text} {if is_wasted { "wasted" } else { "raw" }}"
+}
+
+pub fn Model.orders(self) -> List<Text> {
+  names = @meanings.keys().sorted().filter(name => @meanings[name] is :quantity(_, _, true))
+  names.map(name => @get(name))
+}
+
+pub fn Model.dump(self) -> List<Text> { @order().map(name => @texts[name]) }
+
+test "the model takes a step and refuses a cycle" {
+  two_feet = Tree.number(Number { tenths: 20, unit: :ft })
+  (model, names) =
+    Model().after([Step { name: "a", meaning: :quantity(:m, two_feet, false), text: "" }])
+  expect names == ["a"] and model.get("a") == "a 381/625 m raw"
+  expect model.after([
+    Step { name: "a", meaning: :quantity(:m, :name("a"), false), text: "" },
+  ]) fails Refused { text: "cycle a a" }
+}
