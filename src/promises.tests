@@ -1,0 +1,71 @@
+// Promises P4 to P7, on random sequences of changes.
+import random
+import ./model { Measure, Model, Refused }
+import ./random_changes { all_names, random_change }
+import ./refusal { Word }
+import ./takeoff { Graph, Reading }
+
+fn reading_text(reading: Reading) -> Text {
+  value = "{reading.value.numerator}/{reading.value.denominator}"
+  "{reading.name} {value} {reading.unit} {reading.state.name}"
+}
+
+fn get(graph: Graph, name: Str, unit: Str? = none) -> Text {
+  reading_text(graph.get(name, unit) catch refusal { return refusal.text() })
+}
+
+fn all_answers(graph: Graph) -> List<Text> {
+  graph.dump() + all_names.map(name => get(graph, name)) + graph.orders().map(reading_text)
+}
+
+fn apply(edit graph: Graph, change: Str) -> Text {
+  names = graph.apply(change) catch refusal { return refusal.text() }
+  "ok {names.join(" ")}"
+}
+
+// Returns the answer to each change.
+fn check_changes(seed: u32, count: Size) -> List<Text> {
+  var rng = random.new(seed), graph = Graph(), slow = Model(), answers = List<Text>()
+  for _ in 0..count {
+    steps = random_change(edit rng)
+    change = steps.map(step => step.text).join("; ")
+    before = all_answers(graph)
+    answer = apply(edit graph, change)
+    answers.push(answer)
+
+    (next, worked_out) = slow.after(steps) catch Refused(refused) {
+      expect (change, answer) == (change, refused.text)  // P4
+      expect all_answers(graph) == before                // P5
+      continue
+    }
+
+    // P6: the library lists each name as it evaluates it, and the model's are in graph order.
+    expect (change, answer) == (change, "ok {worked_out.join(" ")}")
+
+    // P4. The model has no cycle, and the same dump means the same formulas.
+    slow = next
+    expect all_answers(graph) == slow.dump() + all_names.map(name => slow.get(name)) + slow.orders()
+    unit = Measure.all[rng.below(Measure.all.size)]
+    for name in all_names { expect get(graph, name, unit.text) == slow.get(name, unit) }
+
+    // P7
+    var rebuilt = Graph()
+    for line in graph.dump() { _ = rebuilt.apply(line) }
+    expect all_answers(rebuilt) == all_answers(graph)
+  }
+
+  answers
+}
+
+test "the graph keeps its promises" (seed: u32) {
+  set_time_limit(120s)
+  _ = check_changes(seed, 100)
+}
+
+test "a long run keeps them too, and meets each refusal that random changes can" {
+  set_time_limit(120s)
+  answers = check_changes(1, 5000)
+  missed = Word.all.filter(word => not answers.any(answer => answer.starts_with("{word.text} ")))
+  expect missed == [:limit, :syntax, :bad_unit, :overflow]
+  expect answers.count(answer => answer.starts_with("ok ") and answer.count(" ") > 3) > 100
+}

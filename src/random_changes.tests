@@ -1,0 +1,124 @@
+// Makes random changes over a few names, as trees for the model and as text for the library.
+// Each name has a usual kind and dimension, so that most changes get past the early steps.
+import random { Rng }
+import ./model { Meaning, Measure, Number, Step, Tree }
+
+pub const all_names: List<Text> = ["a", "a1", "a_", "b", "c", "d", "e", "f", "r", "s"]
+
+// These two are indexed by the power of length.
+const usual_names: List<List<Text>> = [["a", "c", "f", "a1"], ["b", "e"], ["a_", "d"]]
+const usual_units: List<List<Measure>> = [[:ea, :ea, :ea, :cm_per_m], [:m, :ft], [:m2, :l_per_cm]]
+const usual_rules: List<Text> = ["r", "s"]
+
+// A formula usually names only what comes earlier here, so that deep graphs can grow.
+const usual_order: List<Text> = ["r", "s", "f", "e", "a", "d", "c", "b", "a_", "a1"]
+
+const some_tenths = [0, 5, 10, 10, 10, 20, 20, 30, 100, 200, 1000, 1001]
+const modes: List<Text> = ["none", "all", "over", "excess"]
+
+fn pick<T: Copy>(edit rng: Rng, items: [T]) -> T { items[rng.below(items.size)] }
+
+fn usually<T: Copy>(edit rng: Rng, usual: [T], all: [T]) -> T {
+  if rng.chance(0.97) { pick(edit rng, usual) } else { pick(edit rng, all) }
+}
+
+fn random_number(edit rng: Rng, power: Size) -> Number {
+  Number {
+    tenths: pick(edit rng, some_tenths),
+    unit: usually(edit rng, usual_units[power], Measure.all),
+  }
+}
+
+fn random_tree(edit rng: Rng, usable: [Text], power: Size, depth: Int) -> Tree {
+  if depth == 0 or rng.chance(0.3) {
+    names = usual_names[power].filter(name => usable.has(name))
+    if names.is_empty() or rng.chance(0.4) { return :number(random_number(edit rng, power)) }
+    return :name(usually(edit rng, names, all_names))
+  }
+
+  is_net = power == 2 and rng.chance(0.5)
+  word = if is_net { "net" } else { pick(edit rng, ["+", "+", "-", "*", "/", "waste", "up"]) }
+  split = rng.below(power + 1)
+  powers: List<Int> = match word {
+    "net" => copy [2, 2, 0, 2, 0][..1 + 2 * rng.below(3)]
+    "*" => [split, power - split]
+    "/" => [2 - split, 2 - split - power].map(each => each + max(0, split + power - 2))
+    "waste" => [power, 0]
+    else => [power, power]
+  }
+
+  operands = powers.map(each => random_tree(edit rng, usable, each, depth - 1))
+  :operation(word, operands, if is_net { usually(edit rng, usual_rules, all_names) } else { none })
+}
+
+fn number_text(number: Number) -> Text {
+  digits = "{number.tenths / 10}.{number.tenths % 10}"
+  if number.unit == :ea { digits } else { "{digits}[{number.unit.text}]" }
+}
+
+// Writes only the parentheses that are needed around an operator that ranks below `least_rank`.
+fn tree_text(tree: Tree, least_rank: Int = 0) -> Text {
+  match tree {
+    :number(number) => number_text(number)
+    :name(name) => name
+    :operation(word, operands, rule) => {
+      if word.size > 1 {
+        var arguments = operands.map(operand => tree_text(operand))
+        if rule is some(name) { arguments.insert(1, name) }
+        return "{word}({arguments.join(", ")})"
+      }
+
+      rank = if word is "+" | "-" { 1 } else { 2 }
+      text = "{tree_text(operands[0], rank)} {word} {tree_text(operands[1], rank + 1)}"
+      if rank < least_rank { "({text})" } else { text }
+    }
+  }
+}
+
+fn random_rule(edit rng: Rng, name: Str) -> Step {
+  mode = pick(edit rng, modes)
+  if mode is "none" | "all" {
+    return Step { name, meaning: Meaning.rule(mode, none), text: "rule {name} {mode}" }
+  }
+
+  threshold = random_number(edit rng, 2)
+  Step {
+    name,
+    meaning: Meaning.rule(mode, threshold),
+    text: "rule {name} {mode} {number_text(threshold)}",
+  }
+}
+
+fn random_quantity(edit rng: Rng, name: Str, power: Size, depth: Int) -> Step {
+  unit = usually(edit rng, usual_units[power], Measure.all)
+  is_order = rng.chance(0.15)
+  earlier = usual_order[..usual_order.find(name) else panic("every name is there")]
+  usable = if rng.chance(0.8) { earlier } else { all_names[..] }
+  var formula = random_tree(edit rng, usable, power, depth)
+  if is_order and rng.chance(0.7) {
+    formula = :operation("waste", [formula, random_tree(edit rng, usable, 0, 0)], none)
+  }
+
+  text = "{if is_order { "order" } else { "set" }} {name} {unit.text} = {tree_text(formula)}"
+  Step { name, meaning: Meaning.quantity(unit, formula, is_order), text }
+}
+
+fn random_step(edit rng: Rng) -> Step {
+  if rng.chance(0.05) {
+    name = pick(edit rng, all_names)
+    return Step { name, meaning: none, text: "del {name}" }
+  }
+
+  if rng.chance(0.15) {
+    return random_rule(edit rng, usually(edit rng, usual_rules, all_names))
+  }
+
+  power = rng.below(3)
+  name = usually(edit rng, usual_names[power], all_names)
+  random_quantity(edit rng, name, power, rng.below(4))
+}
+
+pub fn random_change(edit rng: Rng) -> List<Step> {
+  count = pick(edit rng, [1, 1, 1, 1, 2, 2, 3])
+  List.filled_by(count, _ => random_step(edit rng))
+}
