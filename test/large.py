@@ -1,0 +1,97 @@
+#!/usr/bin/env python3
+"""Runs the largest inputs through the built program, $PROGRAM, and checks the whole output.
+
+The time limit is far above what a case takes, and far below what quadratic work would.
+"""
+import os
+import subprocess
+import time
+
+MOST = 100_000
+LINE = 65_536
+
+
+def check(title, exchanges):
+    """Each exchange is a line of input and its answer."""
+    lines, answers = zip(*exchanges)
+    text = "\n".join(lines).encode()
+    start = time.monotonic()
+    run = subprocess.run([os.environ["PROGRAM"]], input=text, capture_output=True, timeout=60)
+    print(f"{title}: {time.monotonic() - start:.2f} s")
+    assert run.stdout.decode() == "\n".join(answers) + "\n", title
+    assert run.returncode == any(answer.startswith("error") for answer in answers), title
+
+
+def ok(names):
+    return "ok " + " ".join(names)
+
+
+def chain():
+    names = [f"q{i}" for i in range(MOST)]
+    edits = ["set q0 m = 1[m]"] + [f"set q{i} m = q{i - 1} + 1[mm]" for i in range(1, MOST)]
+    yield from ((edit, f"ok {name}") for edit, name in zip(edits, names))
+    yield "dump", "\n".join(edits + ["end"])
+    yield "set extra ea = 1", "error limit"
+    for metres in range(2, 12):
+        yield f"set q0 m = {metres}[m]", ok(names)
+    yield "get q99999", "q99999 110.999 m raw"
+    yield "set q0 m = q99999", "error cycle q0 " + " ".join(reversed(names))
+    yield "set q0 m = 0[m]; set q99999 m = q99998 - 100[m]", "error range q99999"
+    yield "get q99999", "q99999 110.999 m raw"
+
+    # None of these may walk the chain.
+    for _ in range(10_000):
+        yield "set q0 m = 11[m]", "ok q0"
+        yield "set q50000 m = q49999 + 1[mm] + 0 * q7", "ok q50000"
+        yield edits[-1], "ok q99999"
+        yield edits[50_000], "ok q50000"
+        yield "orders", "end"
+    yield "set extra ea = 1; del q99999", "ok extra"
+    yield from ((f"del {name}", "ok") for name in reversed(names[:-1]))
+
+
+def chain_from_its_far_end():
+    """Each line raises the level of every entry so far, and changes no result."""
+    yield "set q0 ea = 1", "ok q0"
+    for i in range(1, MOST):
+        yield f"set q{i - 1} ea = q{i}; set q{i} ea = 1", f"ok q{i} q{i - 1}"
+    yield "set q99999 ea = 2", ok(f"q{i}" for i in reversed(range(MOST)))
+
+
+def hub():
+    names = [f"wall_{i * 7919 % MOST}" for i in range(MOST - 2)]
+    yield "rule r none; set door m2 = 2[m2]", "ok door r"
+    for name in names:
+        yield f"order {name} m2 = up(waste(net(20[m2], r, door, 3), 10), 0.5[m2])", f"ok {name}"
+    for mode in ["all", "none", "all", "none", "all"]:
+        yield f"rule r {mode}", ok(["r"] + sorted(names))
+    yield "orders", "\n".join([f"{name} 15.500 m2 wasted" for name in sorted(names)] + ["end"])
+    yield from [("del door", "error in-use door")] * 10_000
+    yield from ((f"del {name}", "ok") for name in names)
+
+
+def long_formulas():
+    for _ in range(20):
+        yield ("set a ea = 1" + "+1" * 32_762).ljust(LINE), "ok a"
+    yield "get a", "a 32763.000 ea raw"
+    yield "set b ea = " + "up(1+1*" * 100 + "1" + ",1)" * 100, "ok b"
+    yield "get b", "b 101.000 ea raw"
+    yield "set c ea = " + "(" * 65_000, "error syntax"
+    yield "rule r all; set o m2 = 1[m2]", "ok o r"
+    yield "set w m2 = net(20000[m2],r" + ",o,1" * 16_377 + ")", "ok w"
+    yield "get w", "w 3623.000 m2 raw"
+    yield "#" * 50_000_000, "error limit"
+
+
+def long_numbers():
+    """Each value has nearly 1,000 digits above and below."""
+    yield "set q0 ea = 1" + "*1.000000000000001" * 66, "ok q0"
+    for i in range(1, MOST):
+        yield f"set q{i} ea = q{i - 1} * 7 / 3 * 3 / 7", f"ok q{i}"
+    yield "get q99999", "q99999 1.000 ea raw"
+    yield "set x ea = q99999 * q0", "error limit"
+    yield "set q99999 ea = q99998 * q0", "error overflow q99999"
+
+
+for case in [chain, chain_from_its_far_end, hub, long_formulas, long_numbers]:
+    check(case.__name__, case())
