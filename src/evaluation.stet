@@ -7,6 +7,7 @@ import ./rounding
 
 const max_digits = 1000
 const too_long = Nat.from_u64(10).pow(max_digits)
+const max_common_bits = 1 << 14
 const hundred = Fraction(100)
 
 pub type Fault = div_zero | range | openings | overflow
@@ -90,19 +91,63 @@ fn net(gross: Fraction, rule: Rule, pairs: [(Fraction, Fraction)]) -> Fraction {
     if area.is_negative() or count.is_negative() or not count.is_whole() { fail Fault.range }
   }
 
-  deduct(gross, rule, pairs) else fail Fault.openings
+  if short_denominator(gross, rule, pairs) is some(common) {
+    return Fraction.of(deduct(gross, rule, pairs, common).to_integer(), common)
+  }
+
+  // The openings exceed the gross just when deducting all of them would leave less than nothing.
+  _ = deduct_by_halves(gross, Rule { ..rule, mode: :everything }, pairs)
+  (numerator, denominator) = deduct_by_halves(gross, rule, pairs)
+  reduce_long(numerator, denominator)
 }
 
-// Puts the areas over one denominator, as the proved deduction needs whole numbers.
-fn deduct(gross: Fraction, rule: Rule, pairs: [(Fraction, Fraction)]) -> Fraction? {
+// Returns the least common denominator of the areas, unless it's too long to scale each of them to.
+// Thousands of long denominators have one of millions of digits, which would take gigabytes.
+fn short_denominator(gross: Fraction, rule: Rule, pairs: [(Fraction, Fraction)]) -> Nat? {
   var common = gross.common_denominator(rule.threshold.denominator)
-  for (area, _) in pairs { common = area.common_denominator(common) }
+  for (area, _) in pairs {
+    common = area.common_denominator(common)
+    if pairs.size > 1 and common.bit_length() > max_common_bits { return none }
+  }
 
+  common
+}
+
+// Returns the net area's numerator over `common`, as the proved deduction needs whole numbers.
+fn deduct(gross: Fraction, rule: Rule, pairs: [(Fraction, Fraction)], common: Nat) -> Nat {
   openings = pairs.map(((area, count)) => {
     Opening { area: area.numerator_over(common), count: count.numerator.magnitude }
   })
 
   threshold = rule.threshold.numerator_over(common)
-  area = try deduction.net_area(rule.mode, threshold, gross.numerator_over(common), openings)
-  Fraction.of(area.to_integer(), common)
+  area = deduction.net_area(rule.mode, threshold, gross.numerator_over(common), openings)
+  area else fail Fault.openings
+}
+
+// Returns the net area's numerator and denominator, which aren't in lowest terms. Each half of the
+// pairs is deducted from the whole gross, so the sum of the two has the gross once too often.
+fn deduct_by_halves(gross: Fraction, rule: Rule, pairs: [(Fraction, Fraction)]) -> (Nat, Nat) {
+  if short_denominator(gross, rule, pairs) is some(common) {
+    return (deduct(gross, rule, pairs, common), common)
+  }
+
+  (left, left_denominator) = deduct_by_halves(gross, rule, pairs[..pairs.size / 2])
+  (right, right_denominator) = deduct_by_halves(gross, rule, pairs[pairs.size / 2..])
+  common = left_denominator.mul(right_denominator)
+  sum = left.mul(right_denominator).add(right.mul(left_denominator))
+  (sum.checked_sub(gross.numerator_over(common)) else fail Fault.openings, common)
+}
+
+// Puts a fraction in lowest terms by Euclid's algorithm, which takes minutes on millions of digits.
+// But the common factor is no greater than any remainder, so this can stop as soon as one is so
+// much shorter than the denominator that the result must overflow.
+fn reduce_long(numerator: Nat, denominator: Nat) -> Fraction {
+  var common = numerator, rest = denominator
+  while common.div_rem(rest) is some(division) {
+    if denominator.bit_length() - rest.bit_length() > too_long.bit_length() { fail Fault.overflow }
+    common = replace(edit rest, division.remainder)
+  }
+
+  above = fraction.quotient(numerator, common)
+  Fraction.of(above.to_integer(), fraction.quotient(denominator, common))
 }

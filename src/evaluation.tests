@@ -74,3 +74,28 @@ test "a result has at most 1,000 digits above and below" {
   )
   expect value(text) fails :overflow
 }
+
+// Ten areas just above 0, whose long denominators are unlike, and ten that bring each up to 1.
+fn unlike_pairs() -> List<(Fraction, Fraction)> {
+  tiny = List.filled_by(10, i => Fraction(1).div(value("{ten_to(990)} + {i}")))
+  areas = tiny + tiny.map(area => Fraction(1).sub(area))
+  areas.map(area => (area, Fraction(3)))
+}
+
+test "net is exact when its areas have no short common denominator" {
+  pairs = unlike_pairs()
+  rule = Rule { mode: :everything, threshold: Fraction(1, 2) }
+  expect short_denominator(Fraction(30), rule, pairs) is none
+  expect net(Fraction(100, 3), rule, pairs) == Fraction(10, 3)
+  expect net(Fraction(30), rule, pairs) == Fraction(0)
+  expect net(Fraction(30), Rule { ..rule, mode: :nothing }, pairs) == Fraction(30)
+  expect net(Fraction(30), Rule { ..rule, mode: each(:over, :excess) }, pairs) fails :overflow
+  expect net(Fraction(2999, 100), Rule { ..rule, mode: each(Mode.all) }, pairs) fails :openings
+}
+
+test "the slowest fraction to reduce that has 1,000 digits isn't taken for an overflow" {
+  // Neighbouring Fibonacci numbers take Euclid's algorithm the most steps.
+  var low = Nat.from_u64(1), high = Nat.from_u64(2)
+  while low.add(high).compare(too_long) < 0 { (low, high) = (high, low.add(high)) }
+  expect reduce_long(low.mul(too_long), high.mul(too_long)) == Fraction.of(low.to_integer(), high)
+}

@@ -92,7 +92,7 @@ pub fn Fraction.three_decimals(self) -> Text {
   "{digits[..digits.size - 3]}.{digits[digits.size - 3..]}"
 }
 
-fn quotient(dividend: Nat, divisor: Nat) -> Nat {
+pub fn quotient(dividend: Nat, divisor: Nat) -> Nat {
   division = dividend.div_rem(divisor) else panic("a denominator and its factors aren't 0")
   division.quotient
 }

@@ -3,7 +3,9 @@
 
 The time limit is far above what a case takes, and far below what quadratic work would.
 """
+import itertools
 import os
+import string
 import subprocess
 import time
 
@@ -93,5 +95,18 @@ def long_numbers():
     yield "set q99999 ea = q99998 * q0", "error overflow q99999"
 
 
-for case in [chain, chain_from_its_far_end, hub, long_formulas, long_numbers]:
+def unlike_openings():
+    """The areas have no common denominator of less than about 1,000 digits for each of them."""
+    letters = itertools.product(string.ascii_lowercase, repeat=3)
+    names = ["".join(name) for name in itertools.islice(letters, 10_900)]
+    yield "rule r all; set long ea = 1" + "*999999999999989" * 66, "ok long r"
+    for i, name in enumerate(names):
+        yield f"set {name} m2 = 1[m2] / (long + {i})", f"ok {name}"
+    wall = "set w m2 = net(1[m2], r" + "".join(f",{name},1" for name in names) + ")"
+    yield wall, "error overflow w"
+    yield f"rule r none; {wall}", "ok r w"
+    yield "get w", "w 1.000 m2 raw"
+
+
+for case in [chain, chain_from_its_far_end, hub, long_formulas, long_numbers, unlike_openings]:
     check(case.__name__, case())
