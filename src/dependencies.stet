@@ -190,10 +190,14 @@ pub fn Dependencies.in_graph_order(self) -> List<Id> {
 pub fn Dependencies.sweep<E>(edit self, starts: [Id], visit: fn(Id, Str, [Id]) -> Bool fails E) {
   var waiting = Worklist { heap: Heap(), seen: Set() }
   for id in starts { waiting.add(@nodes, edit @levels, id) }
-  while waiting.next(@nodes) is some(id) {
-    node = @nodes[id]
-    if visit(id, node.name, node.inputs) {
-      for user in node.users { waiting.add(@nodes, edit @levels, user) }
+
+  // A user's level is above its input's, so nothing joins a level once its turn has come.
+  while waiting.take_lowest_level() is some(ids) {
+    for id in ids.sorted_by(each => @nodes[each].name[..]) {
+      node = @nodes[id]
+      if visit(id, node.name, node.inputs) {
+        for user in node.users { waiting.add(@nodes, edit @levels, user) }
+      }
     }
   }
 }
@@ -201,16 +205,16 @@ pub fn Dependencies.sweep<E>(edit self, starts: [Id], visit: fn(Id, Str, [Id]) -
 type Waiting { level: Size, id: Id }
 type Worklist { heap: Heap<Waiting>, seen: Set<Id> }
 
+fn is_lower(a: Waiting, b: Waiting) -> Bool { a.level < b.level }
+
 fn Worklist.add(edit self, nodes: [Node], edit levels: [Level], id: Id) {
   if not @seen.add(id) { return }
-  level = level_without_cycles(nodes, edit levels, id)
-  @heap.push(Waiting { level, id }, (a, b) => comes_first(nodes, a, b))
+  @heap.push(Waiting { level: level_without_cycles(nodes, edit levels, id), id }, is_lower)
 }
 
-fn Worklist.next(edit self, nodes: [Node]) -> Id? {
-  @heap.pop((a, b) => comes_first(nodes, a, b))?.id
-}
-
-fn comes_first(nodes: [Node], a: Waiting, b: Waiting) -> Bool {
-  if a.level == b.level { nodes[a.id].name < nodes[b.id].name } else { a.level < b.level }
+fn Worklist.take_lowest_level(edit self) -> List<Id>? {
+  level = (try @heap.peek()).level
+  var ids = List<Id>()
+  while @heap.peek()?.level == level and @heap.pop(is_lower) is some(next) { ids.push(next.id) }
+  ids
 }

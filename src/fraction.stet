@@ -93,6 +93,7 @@ pub fn Fraction.three_decimals(self) -> Text {
 }
 
 pub fn quotient(dividend: Nat, divisor: Nat) -> Nat {
+  if divisor.to_u64() == 1 { return dividend }  // Most fractions have nothing to cancel.
   division = dividend.div_rem(divisor) else panic("a denominator and its factors aren't 0")
   division.quotient
 }
