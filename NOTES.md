@@ -13,3 +13,10 @@
 5. A refused change changes nothing.
 6. A change works out just the entries that it has to, each once and after those that it names.
 7. A dump rebuilds the same takeoff.
+
+## Other rules
+- The library's `apply` takes the text of one change. It gives `limit` for more than 65,536 bytes, and `syntax` for a query, a comment, a blank text or a line end.
+- A comment may hold any bytes. Anywhere else, a byte-order mark or any other byte outside the syntax is malformed.
+- Leading and trailing zeros count toward a literal's 15 digits.
+- The 1,000-digit limit applies to the result of a call, and not to the sums inside it.
+- The driver writes its answers before it waits for more input, so another program can talk to it line by line.
