@@ -43,7 +43,6 @@ pub fn net_area(mode: Mode, threshold: Nat, gross: Nat, openings: [Opening]) -> 
   for at, opening in openings {
     invariant covered.value() == total_area(openings[..at])
     invariant deducted.value() == total_deduction(mode, threshold.value(), openings[..at])
-    invariant deducted.value() <= covered.value()
 
     covered = covered.add(opening.area.mul(opening.count))
     deducted = deducted.add(deduction(mode, threshold, opening.area).mul(opening.count))

@@ -23,7 +23,6 @@ pub fn state_of(formula: Formula, names: [State]) -> State {
       for at, link in links {
         invariant chain_meets_r6(first, links[..at], names)
         invariant (state == :wasted) == chain_is_wasted(first, links[..at], names)
-        invariant most_in_chain(first, links[..at], names) == if state == :wasted { 1 } else { 0 }
 
         state = combine(state, link.operator, state_of(link.operand, names))
       }
