@@ -10,9 +10,7 @@ fn ratio(above: Integer, below: Integer) -> Ratio {
   Ratio { above: floor(above, common), below: floor(below, common) }
 }
 
-fn small(above: Int, below: Int = 1) -> Ratio {
-  ratio(Integer.from_int(above), Integer.from_int(below))
-}
+fn small(whole: Int) -> Ratio { ratio(Integer.from_int(whole), Integer.from_int(1)) }
 
 fn floor(a: Integer, b: Integer) -> Integer {
   (a.div_rem_floor(b) else panic("divided by 0")).quotient
@@ -30,20 +28,56 @@ fn Ratio.over(self, o: Ratio) -> Ratio { ratio(@above.mul(o.below), @below.mul(o
 
 fn Ratio.exceeds(self, o: Ratio) -> Bool { @minus(o).above.sign() > 0 }
 
-// A few units. The size of one is above / below, in base units.
-pub table Measure | text: Str | length: Int | mass: Int | above: Int | below: Int {
-  ea              | "ea"      | 0           | 0         | 1          | 1
-  cm_per_m        | "cm/m"    | 0           | 0         | 1          | 100
-  m               | "m"       | 1           | 0         | 1          | 1
-  ft              | "ft"      | 1           | 0         | 3048       | 10_000
-  m2              | "m2"      | 2           | 0         | 1          | 1
-  l_per_cm        | "l/cm"    | 2           | 0         | 1          | 10
-  lb_per_m        | "lb/m"    | -1          | 1         | 45_359_237 | 100_000_000
+// The exact value of digits that may have a point among them.
+fn decimal(digits: Str) -> Ratio {
+  above = Integer.parse_decimal(digits.replace(".", "")) else panic("not digits")
+  ratio(above, Integer.from_int(10).pow((digits.cut('.').1 else "").size))
 }
 
-pub data Number { tenths: Size, unit: Measure }
+// A unit. `size` is one of it, in base units.
+pub data Measure { text: Text, length: Int, mass: Int, size: Ratio }
 
-fn Number.value(self) -> Ratio { small(@tenths * @unit.above, 10 * @unit.below) }
+// R1, with each square and cube written out: a symbol, its two powers and its size.
+pub const symbols: List<(Text, Int, Int, Text)> = [
+  ("ea", 0, 0, "1"),
+  ("mm", 1, 0, "0.001"),
+  ("cm", 1, 0, "0.01"),
+  ("m", 1, 0, "1"),
+  ("in", 1, 0, "0.0254"),
+  ("ft", 1, 0, "0.3048"),
+  ("yd", 1, 0, "0.9144"),
+  ("mm2", 2, 0, "0.000001"),
+  ("cm2", 2, 0, "0.0001"),
+  ("m2", 2, 0, "1"),
+  ("in2", 2, 0, "0.00064516"),
+  ("ft2", 2, 0, "0.09290304"),
+  ("yd2", 2, 0, "0.83612736"),
+  ("mm3", 3, 0, "0.000000001"),
+  ("cm3", 3, 0, "0.000001"),
+  ("m3", 3, 0, "1"),
+  ("in3", 3, 0, "0.000016387064"),
+  ("ft3", 3, 0, "0.028316846592"),
+  ("yd3", 3, 0, "0.764554857984"),
+  ("l", 3, 0, "0.001"),
+  ("kg", 0, 1, "1"),
+  ("t", 0, 1, "1000"),
+  ("lb", 0, 1, "0.45359237"),
+]
+
+fn symbol(text: Str) -> Measure {
+  (_, length, mass, size) = symbols.first_where(row => row.0 == text) else panic("not a symbol")
+  Measure { text, length, mass, size: decimal(size) }
+}
+
+pub fn measure(text: Str) -> Measure {
+  (first, second) = text.cut('/')
+  (a, b) = (symbol(first), symbol(second else "ea"))
+  Measure { text, length: a.length - b.length, mass: a.mass - b.mass, size: a.size.over(b.size) }
+}
+
+pub data Number { digits: Text, unit: Measure }
+
+fn Number.value(self) -> Ratio { decimal(@digits).times(@unit.size) }
 
 // An operation is an operator, "waste", "up" or "net", whose rule isn't among its operands.
 pub type Tree =
@@ -302,7 +336,7 @@ pub fn Model.get(self, name: Str, asked: Measure? = none) -> Text {
   :quantity(base, dimension, is_wasted) = @outcomes[name] else panic("not a quantity")
   unit = asked else declared
   if (unit.length, unit.mass) != dimension { return "unit {name}" }
-  value = base.over(small(unit.above, unit.below))
+  value = base.over(unit.size)
   "{name} {value.above}/{value.below} {unit.text} {if is_wasted { "wasted" } else { "raw" }}"
 }
 
@@ -314,11 +348,11 @@ pub fn Model.orders(self) -> List<Text> {
 pub fn Model.dump(self) -> List<Text> { @order().map(name => @texts[name]) }
 
 test "the model takes a step and refuses a cycle" {
-  two_feet = Tree.number(Number { tenths: 20, unit: :ft })
+  two_feet = Tree.number(Number { digits: "2.0", unit: measure("ft") })
   (model, names) =
-    Model().after([Step { name: "a", meaning: :quantity(:m, two_feet, false), text: "" }])
+    Model().after([Step { name: "a", meaning: :quantity(measure("m"), two_feet, false), text: "" }])
   expect names == ["a"] and model.get("a") == "a 381/625 m raw"
   expect model.after([
-    Step { name: "a", meaning: :quantity(:m, :name("a"), false), text: "" },
+    Step { name: "a", meaning: :quantity(measure("m"), :name("a"), false), text: "" },
   ]) fails Refused { text: "cycle a a" }
 }

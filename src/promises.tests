@@ -1,7 +1,7 @@
 // Promises P4 to P7, on random sequences of changes.
 import random
-import ./model { Measure, Model, Refused }
-import ./random_changes { all_names, random_change }
+import ./model { Model, Number, Refused, Step, Tree }
+import ./random_changes { all_names, random_change, random_unit }
 import ./refusal { Word }
 import ./takeoff { Graph, Reading }
 
@@ -45,7 +45,7 @@ fn check_changes(seed: u32, count: Size) -> List<Text> {
     // P4. The model has no cycle, and the same dump means the same formulas.
     slow = next
     expect all_answers(graph) == slow.dump() + all_names.map(name => slow.get(name)) + slow.orders()
-    unit = Measure.all[rng.below(Measure.all.size)]
+    unit = random_unit(edit rng, rng.below(3))
     for name in all_names { expect get(graph, name, unit.text) == slow.get(name, unit) }
 
     // P7
@@ -66,6 +66,18 @@ test "a long run keeps them too, and meets each refusal that random changes can"
   set_time_limit(120s)
   answers = check_changes(1, 5000)
   missed = Word.all.filter(word => not answers.any(answer => answer.starts_with("{word.text} ")))
-  expect missed == [:limit, :syntax, :bad_unit, :overflow]
+  expect missed == [:limit, :syntax, :bad_unit]
   expect answers.count(answer => answer.starts_with("ok ") and answer.count(" ") > 3) > 100
+}
+
+test "each symbol has the model's size and dimension" {
+  var graph = Graph(), slow = Model()
+  unit = model.measure(model.symbols[each(0..model.symbols.size)].0)
+  one = Tree.number(Number { digits: "1", unit })
+  text = "set a {unit.text} = 1[{unit.text}]"
+  _ = graph.apply(text)
+  slow = slow.after([Step { name: "a", meaning: :quantity(unit, one, false), text }]).0
+  for (other, _, _, _) in model.symbols {
+    expect get(graph, "a", other) == slow.get("a", model.measure(other))
+  }
 }

@@ -7,13 +7,22 @@ pub const all_names: List<Text> = ["a", "a1", "a_", "b", "c", "d", "e", "f", "r"
 
 // These two are indexed by the power of length.
 const usual_names: List<List<Text>> = [["a", "c", "f", "a1"], ["b", "e"], ["a_", "d"]]
-const usual_units: List<List<Measure>> = [[:ea, :ea, :ea, :cm_per_m], [:m, :ft], [:m2, :l_per_cm]]
+
+const usual_units: List<List<Text>> = [
+  ["ea", "ea", "ea", "ea", "ea", "ea", "cm/m", "lb/t"],
+  ["m", "m", "ft", "in3/cm2"],
+  ["m2", "m2", "l/cm", "yd2"],
+]
+
 const usual_rules: List<Text> = ["r", "s"]
 
 // A formula usually names only what comes earlier here, so that deep graphs can grow.
 const usual_order: List<Text> = ["r", "s", "f", "e", "a", "d", "c", "b", "a_", "a1"]
 
-const some_tenths = [0, 5, 10, 10, 10, 20, 20, 30, 100, 200, 1000, 1001]
+const usual_digits: List<Text> = [
+  "0", "0.5", "1", "1.0", "01", "2", "2.0", "3", "10", "20", "100", "100.1",
+]
+
 const modes: List<Text> = ["none", "all", "over", "excess"]
 
 fn pick<T: Copy>(edit rng: Rng, items: [T]) -> T { items[rng.below(items.size)] }
@@ -22,11 +31,39 @@ fn usually<T: Copy>(edit rng: Rng, usual: [T], all: [T]) -> T {
   if rng.chance(0.97) { pick(edit rng, usual) } else { pick(edit rng, all) }
 }
 
+// Any symbol, or the quotient of any two.
+fn any_unit(edit rng: Rng) -> Measure {
+  (first, second) = (pick(edit rng, model.symbols).0, pick(edit rng, model.symbols).0)
+  model.measure(if rng.chance(0.5) { first } else { "{first}/{second}" })
+}
+
+pub fn random_unit(edit rng: Rng, power: Size) -> Measure {
+  if rng.chance(0.03) { return any_unit(edit rng) }
+  model.measure(pick(edit rng, usual_units[power]))
+}
+
+fn digit_run(edit rng: Rng) -> Text {
+  size = pick(edit rng, [1, 7, 14, 15, 15, 15])
+  rng.below(10.pow(size)).zero_pad(size)
+}
+
+fn long_digits(edit rng: Rng) -> Text { "{digit_run(edit rng)}.{digit_run(edit rng)}" }
+
 fn random_number(edit rng: Rng, power: Size) -> Number {
-  Number {
-    tenths: pick(edit rng, some_tenths),
-    unit: usually(edit rng, usual_units[power], Measure.all),
+  digits = if rng.chance(0.05) { long_digits(edit rng) } else { pick(edit rng, usual_digits) }
+  Number { digits, unit: random_unit(edit rng, power) }
+}
+
+// Scales a formula by hundreds of digits, so that two or three such values make an overflow.
+fn lengthened(edit rng: Rng, take tree: Tree) -> Tree {
+  word = pick(edit rng, ["*", "/"])
+  var longer = tree
+  for _ in 0..10 + rng.below(40) {
+    factor = Number { digits: long_digits(edit rng), unit: model.measure("ea") }
+    longer = :operation(word, [longer, :number(factor)], none)
   }
+
+  longer
 }
 
 fn random_tree(edit rng: Rng, usable: [Text], power: Size, depth: Int) -> Tree {
@@ -52,8 +89,7 @@ fn random_tree(edit rng: Rng, usable: [Text], power: Size, depth: Int) -> Tree {
 }
 
 fn number_text(number: Number) -> Text {
-  digits = "{number.tenths / 10}.{number.tenths % 10}"
-  if number.unit == :ea { digits } else { "{digits}[{number.unit.text}]" }
+  if number.unit.text == "ea" { number.digits } else { "{number.digits}[{number.unit.text}]" }
 }
 
 // Writes only the parentheses that are needed around an operator that ranks below `least_rank`.
@@ -90,11 +126,12 @@ fn random_rule(edit rng: Rng, name: Str) -> Step {
 }
 
 fn random_quantity(edit rng: Rng, name: Str, power: Size, depth: Int) -> Step {
-  unit = usually(edit rng, usual_units[power], Measure.all)
+  unit = random_unit(edit rng, power)
   is_order = rng.chance(0.15)
   earlier = usual_order[..usual_order.find(name) else panic("every name is there")]
   usable = if rng.chance(0.8) { earlier } else { all_names[..] }
   var formula = random_tree(edit rng, usable, power, depth)
+  if rng.chance(0.05) { formula = lengthened(edit rng, formula) }
   if is_order and rng.chance(0.7) {
     formula = :operation("waste", [formula, random_tree(edit rng, usable, 0, 0)], none)
   }
