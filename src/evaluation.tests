@@ -1,3 +1,5 @@
+import random { Rng }
+import ./model { Ratio, Refused }
 import ./parser
 
 // A name in the text is a rule that deducts the excess over a half.
@@ -91,6 +93,95 @@ test "net is exact when its areas have no short common denominator" {
   expect net(Fraction(30), Rule { ..rule, mode: :nothing }, pairs) == Fraction(30)
   expect net(Fraction(30), Rule { ..rule, mode: each(:over, :excess) }, pairs) fails :overflow
   expect net(Fraction(2999, 100), Rule { ..rule, mode: each(Mode.all) }, pairs) fails :openings
+}
+
+test "by halves, over and excess deduct just the areas above the threshold" {
+  // Each tiny area is below the threshold, and each of the others has a partner that makes 3.
+  tiny = List.filled_by(10, i => Fraction(1).div(value("{ten_to(990)} + {i}")))
+  areas = tiny + tiny.map(t => Fraction(1).add(t)) + tiny.map(t => Fraction(2).sub(t))
+  pairs = areas.map(area => (area, Fraction(2))) + [(Fraction(1, 3), Fraction(5))]
+  rule = Rule { mode: :over, threshold: Fraction(1, 3) }
+  expect short_denominator(Fraction(70), rule, pairs) is none
+  expect net(Fraction(70), rule, pairs) == Fraction(10)
+  expect net(Fraction(70), Rule { ..rule, mode: :excess }, pairs) == Fraction(70, 3)
+}
+
+table mode_word(mode: Mode) -> Str {
+  :nothing    => "none"
+  :everything => "all"
+  :over       => "over"
+  :excess     => "excess"
+}
+
+fn as_ratio(value: Fraction) -> Ratio {
+  Ratio { above: value.numerator, below: value.denominator.to_integer() }
+}
+
+// Makes pairs with long, unlike denominators. Most have a partner that cancels its long part, or
+// else nearly every result would overflow.
+fn random_pairs(edit rng: Rng, threshold: Fraction) -> List<(Fraction, Fraction)> {
+  var pairs: List<(Fraction, Fraction)> = [(threshold, Fraction(rng.between(1, 3)))]
+  for _ in 0..14 {
+    digits = if rng.chance(0.5) { rng.between(495, 502) } else { rng.between(600, 999) }
+    long = Nat.from_u64(10).pow(digits - 1).add(Nat.from_u64(rng.next()))
+    tiny = Fraction.of(Nat.from_u64(1).to_integer(), long)
+    count = Fraction(rng.below(4))
+
+    // Areas beside the threshold fall on both sides of it, so their long parts don't cancel.
+    middle = if rng.chance(0.06) { threshold } else { Fraction(rng.between(1, 12), 7) }
+    pairs.push((middle.add(tiny), count))
+    if rng.chance(0.94) { pairs.push((middle.sub(tiny), count)) }
+  }
+
+  rng.shuffle(edit pairs)
+  pairs
+}
+
+fn limited_net(gross: Fraction, rule: Rule, pairs: [(Fraction, Fraction)]) -> Fraction {
+  within_limit(net(gross, rule, pairs))
+}
+
+// Compares one random net with the model's, under each mode. Returns how each ended.
+fn check_net_by_halves(edit rng: Rng) -> List<Text> {
+  threshold = Fraction(rng.between(1, 5), 3)
+  pairs = random_pairs(edit rng, threshold)
+
+  // The gross is just below, at or just above the sum of the openings, or that sum rounded up.
+  var gross = Fraction(0)
+  for (area, count) in pairs { gross = gross.add(area.mul(count)) }
+  if gross.denominator.compare(too_long) >= 0 or rng.chance(0.4) { gross = up(gross, Fraction(1)) }
+  gross = gross.add(Fraction(rng.between(-1, 2), 11))
+
+  arguments = [as_ratio(gross)] + pairs.flat_map(((area, count)) => [area, count].map(as_ratio))
+  Mode.all.map(mode => {
+    rule = Rule { mode, threshold }
+    expect short_denominator(gross, rule, pairs) is none
+    word = mode_word(mode)
+    expected = model.within_limit(model.net(word, as_ratio(threshold), arguments)) catch refused {
+      expect limited_net(gross, rule, pairs) fails fault and fault.name == refused.text
+      return "{word} {refused.text}"
+    }
+
+    expect as_ratio(limited_net(gross, rule, pairs)) == expected
+    "{word} {if expected.below.decimal().size > 400 { "long" } else { "short" }}"
+  })
+}
+
+test "a net by halves agrees with the model" (seed: u32) {
+  set_time_limit(120s)
+  var rng = random.new(seed)
+  _ = check_net_by_halves(edit rng)
+}
+
+test "random nets by halves end in every way, under each mode that deducts" {
+  set_time_limit(120s)
+  var rng = random.new(1), endings = Set<Text>()
+  for _ in 0..40 { endings.extend(check_net_by_halves(edit rng)) }
+  for mode in ["all", "over", "excess"] {
+    for ending in ["short", "long", "openings", "overflow"] {
+      expect endings.has("{mode} {ending}")
+    }
+  }
 }
 
 test "the slowest fraction to reduce that has 1,000 digits isn't taken for an overflow" {

@@ -283,20 +283,25 @@ fn Model.value(self, tree: Tree) -> Ratio {
     :number(number) => number.value()
     :name(name) => if @outcomes[name] is :quantity(value, _, _) { value } else { panic("a rule") }
     :operation(word, operands, rule) => {
-      value = @operate(word, operands.map(operand => @value(operand)), rule)
-      need(
-        value.above.magnitude.decimal().size <= 1000 and value.below.decimal().size <= 1000,
-        "overflow",
-      )
-      value
+      within_limit(@operate(word, operands.map(operand => @value(operand)), rule))
     }
   }
+}
+
+pub fn within_limit(value: Ratio) -> Ratio {
+  need(value.above.magnitude.decimal().size <= 1000, "overflow")
+  need(value.below.decimal().size <= 1000, "overflow")
+  value
 }
 
 fn Model.operate(self, word: Str, of: [Ratio], rule: Text?) -> Ratio {
   if word is "/" | "up" { need(of[1] != small(0), "div-zero") }
   if word is "waste" | "up" | "net" { need(of.all(each => not each.above.negative), "range") }
-  if rule is some(name) { return @net(name, of) }
+  if rule is some(name) {
+    :rule(mode, threshold) = @outcomes[name] else panic("not a rule")
+    return net(mode, threshold, of)
+  }
+
   match word {
     "+" => of[0].plus(of[1])
     "-" => of[0].minus(of[1])
@@ -313,8 +318,8 @@ fn Model.operate(self, word: Str, of: [Ratio], rule: Text?) -> Ratio {
   }
 }
 
-fn Model.net(self, rule: Str, of: [Ratio]) -> Ratio {
-  :rule(mode, threshold) = @outcomes[rule] else panic("not a rule")
+// `of` has the gross, and then each area and its count.
+pub fn net(mode: Str, threshold: Ratio, of: [Ratio]) -> Ratio {
   var left = of[0], covered = small(0)
   for at in 1..of.size by 2 {
     (area, count) = (of[at], of[at + 1])
