@@ -1,6 +1,6 @@
 // A slow model of the spec, which checks and recalculates the whole graph for each change. It's
-// written from the spec's words, and must call nothing of the library's. It starts from trees, so
-// it leaves out steps 1 to 3, and the limit on entries.
+// written from the spec's words, and must call nothing of the library's. It starts from the trees
+// that model_reader.tests gives, and leaves out the limit on entries.
 import big { Integer }
 
 pub data Ratio { above: Integer, below: Integer }

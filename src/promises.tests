@@ -1,7 +1,9 @@
 // Promises P4 to P7, on random sequences of changes.
 import random
 import ./model { Model, Number, Refused, Step, Tree }
-import ./random_changes { all_names, random_change, random_unit }
+import ./model_reader { read_change }
+import ./parser
+import ./random_changes { all_names, damaged, random_change, random_unit }
 import ./refusal { Word }
 import ./takeoff { Graph, Reading }
 
@@ -27,13 +29,13 @@ fn apply(edit graph: Graph, change: Str) -> Text {
 fn check_changes(seed: u32, count: Size) -> List<Text> {
   var rng = random.new(seed), graph = Graph(), slow = Model(), answers = List<Text>()
   for _ in 0..count {
-    steps = random_change(edit rng)
-    change = steps.map(step => step.text).join("; ")
+    var change = random_change(edit rng).map(step => step.text).join("; ")
+    if rng.chance(0.2) { change = damaged(edit rng, change) }
     before = all_answers(graph)
     answer = apply(edit graph, change)
     answers.push(answer)
 
-    (next, worked_out) = slow.after(steps) catch Refused(refused) {
+    (next, worked_out) = slow.after(read_change(change)) catch Refused(refused) {
       expect (change, answer) == (change, refused.text)  // P4
       expect all_answers(graph) == before                // P5
       continue
@@ -65,8 +67,8 @@ test "the graph keeps its promises" (seed: u32) {
 test "a long run keeps them too, and meets each refusal that random changes can" {
   set_time_limit(120s)
   answers = check_changes(1, 5000)
-  missed = Word.all.filter(word => not answers.any(answer => answer.starts_with("{word.text} ")))
-  expect missed == [:limit, :syntax, :bad_unit]
+  missed = Word.all.filter(word => not answers.any(answer => answer.cut(' ').0 == word.text))
+  expect missed == [:limit]
   expect answers.count(answer => answer.starts_with("ok ") and answer.count(" ") > 3) > 100
 }
 
@@ -79,5 +81,19 @@ test "each symbol has the model's size and dimension" {
   slow = slow.after([Step { name: "a", meaning: :quantity(unit, one, false), text }]).0
   for (other, _, _, _) in model.symbols {
     expect get(graph, "a", other) == slow.get("a", model.measure(other))
+  }
+}
+
+test "the parser refuses just the damaged changes that the model does" (seed: u32) {
+  set_time_limit(120s)
+  var rng = random.new(seed)
+  for _ in 0..50 {
+    change = damaged(edit rng, random_change(edit rng).map(step => step.text).join(";"))
+    steps = read_change(change) catch Refused(refused) {
+      expect parser.parse_change(change) fails refusal and refusal.text() == refused.text
+      continue
+    }
+
+    expect parser.parse_change(change).map(one => "{one.name}") == steps.map(step => step.name)
   }
 }

@@ -159,3 +159,25 @@ pub fn random_change(edit rng: Rng) -> List<Step> {
   count = pick(edit rng, [1, 1, 1, 1, 2, 2, 3])
   List.filled_by(count, _ => random_step(edit rng))
 }
+
+// What damage puts into a line: a character, a few, or a run that's near a limit.
+const scraps: List<Text> = " \t\r;=+-*/(),.[]#_07mxAé".char_list().map(char => "{char}")
+  + ["[rod]", "/ell", ", 1", "up", "del ", "get "]
+  + ["z".repeat(63), "z".repeat(64), "0".repeat(14), "0".repeat(15)]
+
+// Drops, adds or replaces a little of a line. Some of what that gives is still well formed.
+pub fn damaged(edit rng: Rng, line: Str) -> Text {
+  if line.cut('=') is (head, some(formula)) and rng.chance(0.05) {
+    depth = rng.between(98, 101)
+    return "{head}={"(".repeat(depth)}{formula}{")".repeat(depth)}"
+  }
+
+  var pieces = line.char_list().map(char => "{char}") + [""]
+  for _ in 0..pick(edit rng, [1, 1, 1, 2, 3]) {
+    at = rng.below(pieces.size)
+    kept = if rng.chance(0.5) { pieces[at] } else { "" }
+    pieces[at] = if rng.chance(0.75) { "{pick(edit rng, scraps)}{kept}" } else { "" }
+  }
+
+  pieces.join("")
+}
