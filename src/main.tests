@@ -1,5 +1,9 @@
 // These tests run the real main on a simulated machine.
+import random
 import server/scenarios { CommandResult, run_command }
+import ./model_driver
+import ./random_changes { random_input }
+import ./refusal { Word }
 
 fn with_driver(scene: fn()) { scenarios.run(main, autostart: false, scene) }
 
@@ -259,4 +263,32 @@ test "any argument is a usage error" with scenarios {
     expect run_command(arguments, input: "dump\n")
       == CommandResult { exit_code: 2, stderr: "usage\n" }
   })
+}
+
+// Returns what the driver printed.
+fn check_against_model(seed: u32, line_count: Size) -> Text {
+  var rng = random.new(seed)
+  input = random_input(edit rng, line_count)
+  expected = model_driver.run(input)
+  with_driver(() => {
+    actual = run_command("", input: input)
+    expect actual.stdout == expected.stdout
+    expect actual.stderr == expected.stderr
+    expect actual.exit_code == expected.exit_code
+  })
+
+  expected.stdout
+}
+
+test "the driver writes what the model does, for random lines" (seed: u32) with scenarios {
+  set_time_limit(120s)
+  _ = check_against_model(seed, each(2, 150))
+}
+
+test "a long random input meets every refusal, and many readings" with scenarios {
+  set_time_limit(120s)
+  lines = check_against_model(1, 6000).lines()
+  expect Word.all.all(word => lines.any(line => line.starts_with("error {word.text}")))
+  expect lines.count(line => line.ends_with(" raw")) > 100
+  expect lines.count(line => line.ends_with(" wasted")) > 100
 }

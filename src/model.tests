@@ -334,21 +334,36 @@ pub fn net(mode: Str, threshold: Ratio, of: [Ratio]) -> Ratio {
   left
 }
 
-// Returns `NAME ABOVE/BELOW UNIT STATE` for a quantity, or else the refusal.
-pub fn Model.get(self, name: Str, asked: Measure? = none) -> Text {
-  meaning = @meanings.get(name) else return "unknown {name}"
-  :quantity(declared, _, _) = meaning else return "kind {name}"
+// Returns a quantity's value, and its unit and state.
+fn Model.reading(self, name: Str, asked: Measure?) -> (Ratio, Text) {
+  meaning = @meanings.get(name) else fail Refused { text: "unknown {name}" }
+  :quantity(declared, _, _) = meaning else fail Refused { text: "kind {name}" }
   :quantity(base, dimension, is_wasted) = @outcomes[name] else panic("not a quantity")
   unit = asked else declared
-  if (unit.length, unit.mass) != dimension { return "unit {name}" }
-  value = base.over(unit.size)
-  "{name} {value.above}/{value.below} {unit.text} {if is_wasted { "wasted" } else { "raw" }}"
+  need((unit.length, unit.mass) == dimension, "unit {name}")
+  (base.over(unit.size), "{unit.text} {if is_wasted { "wasted" } else { "raw" }}")
 }
 
-pub fn Model.orders(self) -> List<Text> {
-  names = @meanings.keys().sorted().filter(name => @meanings[name] is :quantity(_, _, true))
-  names.map(name => @get(name))
+// Returns `NAME ABOVE/BELOW UNIT STATE` for a quantity, or else the refusal.
+pub fn Model.get(self, name: Str, asked: Measure? = none) -> Text {
+  (value, rest) = @reading(name, asked) catch refused { return refused.text }
+  "{name} {value.above}/{value.below} {rest}"
 }
+
+// The driver's line for a quantity (R2).
+pub fn Model.printed(self, name: Str, asked: Measure? = none) -> Text {
+  (value, rest) = @reading(name, asked)
+  raised = value.plus(decimal("0.0005"))
+  whole = floor(raised.above, raised.below)
+  thousandths = floor(raised.above.mul_int(1000), raised.below).sub(whole.mul_int(1000))
+  "{name} {whole}.{thousandths.decimal().pad_start(3, '0')} {rest}"
+}
+
+pub fn Model.order_names(self) -> List<Text> {
+  @meanings.keys().sorted().filter(name => @meanings[name] is :quantity(_, _, true))
+}
+
+pub fn Model.orders(self) -> List<Text> { @order_names().map(name => @get(name)) }
 
 pub fn Model.dump(self) -> List<Text> { @order().map(name => @texts[name]) }
 

@@ -19,9 +19,8 @@ const usual_rules: List<Text> = ["r", "s"]
 // A formula usually names only what comes earlier here, so that deep graphs can grow.
 const usual_order: List<Text> = ["r", "s", "f", "e", "a", "d", "c", "b", "a_", "a1"]
 
-const usual_digits: List<Text> = [
-  "0", "0.5", "1", "1.0", "01", "2", "2.0", "3", "10", "20", "100", "100.1",
-]
+const usual_digits: List<Text> =
+  "0 0.5 1 1.0 01 1.0005 2 2.0 3 10 20 100 100.1".words().map(word => "{word}")
 
 const modes: List<Text> = ["none", "all", "over", "excess"]
 
@@ -180,4 +179,46 @@ pub fn damaged(edit rng: Rng, line: Str) -> Text {
   }
 
   pieces.join("")
+}
+
+fn random_operation(edit rng: Rng) -> Text {
+  match rng.below(20) {
+    0 => pick(edit rng, ["orders", "dump"])
+    1 => pick(edit rng, ["", "#", "# set a ea = 1"])
+    2..=4 => "get {pick(edit rng, all_names)}"
+    5..=7 => {
+      power = rng.below(3)
+      "get {usually(edit rng, usual_names[power], all_names)} {random_unit(edit rng, power).text}"
+    }
+    else => random_change(edit rng).map(step => step.text).join(pick(edit rng, [";", " ; "]))
+  }
+}
+
+// Gives each space another width, which may be 0 beside a mark.
+fn respaced(edit rng: Rng, line: Str) -> Text {
+  var text = ""
+  for word in "{line} ".split(' ') {
+    is_optional = text == ""
+      or word == ""
+      or (text.last_bytes(1) + word[..1]).bytes.any(byte => { "=;+-*/(),".has(byte) })
+    text.add(if is_optional and rng.chance(0.7) { "" } else { pick(edit rng, [" ", "\t", " \t "]) })
+    text.add(word)
+  }
+
+  text
+}
+
+// Makes input for the driver, with every kind of line and of line end.
+pub fn random_input(edit rng: Rng, line_count: Size) -> Text {
+  var input = ""
+  for at in 0..line_count {
+    var line = random_operation(edit rng)
+    if rng.chance(0.3) { line = respaced(edit rng, line) }
+    if rng.chance(0.15) { line = damaged(edit rng, line) }
+    if rng.chance(0.005) { line = line.pad_end(rng.between(65_535, 65_538)) }
+    input.add(line)
+    if at < line_count - 1 or rng.chance(0.5) { input.add(pick(edit rng, ["\n", "\n", "\r\n"])) }
+  }
+
+  input
 }
