@@ -1,3 +1,20 @@
+// Checks what no answer shows directly: each id is in use or free, links go both ways, and each
+// known level is right.
+fn Dependencies.audit(self) {
+  expect (@ids.values() + @free_ids).sorted() == List.filled_by(@nodes.size, id => id)
+  expect @ids.all((name, id) => @nodes[id].name == name)
+  expect @free_ids.all(id => @nodes[id].inputs.is_empty() and @nodes[id].users.is_empty())
+  for id, node in @nodes {
+    expect node.inputs.all(input => @nodes[input].users.has(id))
+    expect node.users.all(user => @nodes[user].inputs.has(id))
+    if @levels[id] is :forgotten { continue }
+    below = node.inputs.filter_map(input => if @levels[input] is :known(n) { n } else { none })
+    expect below.size == node.inputs.size and @levels[id] == :known((below.max() else -1) + 1)
+  }
+}
+
+pub fn audit(links: Dependencies) { links.audit() }
+
 // Returns the ids of some one-letter names, and adds any that are new.
 fn Dependencies.letters(edit self, names: Str) -> List<Id> {
   var ids = List<Id>()

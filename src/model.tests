@@ -100,6 +100,7 @@ pub type Model {
   meanings: Map<Text, Meaning>,
   texts: Map<Text, Text>,
   outcomes: Map<Text, Outcome>,
+  wasted: Set<Text> = Set(),
 }
 
 pub fn Model.new() -> Model { Model { meanings: Map(), texts: Map(), outcomes: Map() } }
@@ -125,26 +126,40 @@ fn Model.named_by(self, name: Str) -> List<Text> {
   Set.of(@mentions_of(name).map(pair => pair.0)).keys()
 }
 
-fn Model.level(self, name: Str) -> Int {
-  @named_by(name).map(other => @level(other) + 1).max() else 0
+// Each name, and those that it names.
+fn Model.links(self) -> List<(Text, List<Text>)> {
+  @meanings.keys().sorted().map(name => (name, @named_by(name)))
 }
 
-fn Model.order(self) -> List<Text> { @meanings.keys().sorted().sorted_by(name => @level(name)) }
+// Lists one level at a time. This leaves out whatever is on a cycle or depends on one.
+fn Model.order(self) -> List<Text> {
+  links = @links()
+  var listed = Set<Text>()
+  loop {
+    level = links.filter(((name, named)) => not listed.has(name) and named.all(n => listed.has(n)))
+    if level.is_empty() { return listed.keys() }
+    for (name, _) in level { listed.add(name) }
+  }
+}
 
-// Every path back to the first name that begins with `path`, and repeats no other name.
-fn Model.cycles_from(self, path: [Text]) -> List<List<Text>> {
-  var found = List<List<Text>>()
-  for next in @named_by(path[path.size - 1]) {
-    var longer = copy path
-    longer.push(next)
-    if next == path[0] {
-      found.push(longer)
-    } else if not path.has(next) {
-      found.append(@cycles_from(longer))
-    }
+// The least of the shortest paths from a name back to itself.
+fn Model.cycle_from(self, start: Text) -> List<Text>? {
+  // `away[n]` has the names from which a path of exactly n steps leads to `start`, sorted.
+  links = @links()
+  var away: List<List<Text>> = [[start]]
+  while away.size == 1 or not away[away.size - 1].has(start) {
+    nearer = away[away.size - 1]
+    if nearer.is_empty() or away.size > links.size { return none }
+    away.push(links.filter(((_, named)) => named.any(n => nearer.has(n))).map(link => link.0))
   }
 
-  found
+  var path: List<Text> = [start]
+  for names in reverse away[..away.size - 1] {
+    named = @named_by(path[path.size - 1])
+    path.push(names.first_where(name => named.has(name)) else panic("a path leads on"))
+  }
+
+  path
 }
 
 fn refuse_least(word: Str, names: [Text]) {
@@ -153,7 +168,7 @@ fn refuse_least(word: Str, names: [Text]) {
 
 // Returns the model after a change, and the names that R11 has worked out.
 pub fn Model.after(self, steps: [Step]) -> (Model, List<Text>) {
-  var next = Model { ..self, outcomes: Map() }
+  var next = Model { ..self, outcomes: Map(), wasted: Set() }
   for step in steps {
     next.texts[step.name] = step.text
     if step.meaning is some(meaning) {
@@ -180,12 +195,12 @@ pub fn Model.after(self, steps: [Step]) -> (Model, List<Text>) {
       .map(pair => pair.0),
   )
 
-  for name in edited.sorted().filter(each => next.meanings.has(each)) {
-    cycles = next.cycles_from([name]).sorted().sorted_by(path => path.size)
-    if cycles.first() is some(path) { fail Refused { text: "cycle {path.join(" ")}" } }
+  order = next.order()
+  for name in edited.sorted().filter(each => not order.has(each)) {
+    if next.cycle_from(name) is some(path) { fail Refused { text: "cycle {path.join(" ")}" } }
   }
 
-  order = next.order()
+  expect order.size == next.meanings.size
   for name in order {
     next.check_unit(name) catch Refused(e) { fail Refused { text: "{e.text} {name}" } }
   }
@@ -209,10 +224,6 @@ fn need(is_met: Bool, word: Str) {
   if not is_met { fail Refused { text: word } }
 }
 
-fn Model.formula(self, name: Str) -> Tree {
-  if @meanings[name] is :quantity(_, formula, _) { formula } else { panic("not a quantity") }
-}
-
 fn Model.check_unit(self, name: Str) {
   match @meanings[name] {
     :quantity(unit, formula, _) => need(@dimension(formula) == (unit.length, unit.mass), "unit")
@@ -225,7 +236,11 @@ fn Model.check_unit(self, name: Str) {
 fn Model.dimension(self, tree: Tree) -> (Int, Int) {
   match tree {
     :number(number) => (number.unit.length, number.unit.mass)
-    :name(name) => @dimension(@formula(name))
+    :name(name) => {
+      // This name came earlier in graph order, so its formula was found to have this unit.
+      :quantity(unit, _, _) = @meanings[name] else panic("not a quantity")
+      (unit.length, unit.mass)
+    }
     :operation(word, operands, _) => {
       of = operands.map(operand => @dimension(operand))
       match word {
@@ -243,15 +258,15 @@ fn Model.dimension(self, tree: Tree) -> (Int, Int) {
   }
 }
 
-fn Model.check_waste(self, name: Str) {
+fn Model.check_waste(edit self, name: Str) {
   :quantity(_, formula, is_order) = @meanings[name] else return
-  need(@is_wasted(formula) or not is_order, "waste-missing")
+  if @is_wasted(formula) { @wasted.add(name) } else { need(not is_order, "waste-missing") }
 }
 
 fn Model.is_wasted(self, tree: Tree) -> Bool {
   match tree {
     :number(_) => false
-    :name(name) => @is_wasted(@formula(name))
+    :name(name) => @wasted.has(name)
     :operation(word, operands, _) => {
       of = operands.map(operand => @is_wasted(operand))
       if word == "waste" { need(not of[0], "waste-twice") }
@@ -358,6 +373,8 @@ pub fn Model.printed(self, name: Str, asked: Measure? = none) -> Text {
   thousandths = floor(raised.above.mul_int(1000), raised.below).sub(whole.mul_int(1000))
   "{name} {whole}.{thousandths.decimal().pad_start(3, '0')} {rest}"
 }
+
+pub fn Model.names(self) -> List<Text> { @meanings.keys() }
 
 pub fn Model.order_names(self) -> List<Text> {
   @meanings.keys().sorted().filter(name => @meanings[name] is :quantity(_, _, true))

@@ -1,3 +1,8 @@
+import random
+import ./large_graphs { rewiring_change }
+import ./model { Model, Refused }
+import ./model_reader { read_change }
+
 // Applies a change, and returns the names worked out, or the refusal.
 fn Graph.answer(edit self, change: Str) -> Text {
   names = @apply(change) catch refusal { return refusal.text() }
@@ -105,4 +110,65 @@ test "a dump has the latest edits as written, in graph order" {
   var graph = graph_of("set a  m=z\t*2 ; set z m = 1[m];rule r all")
   expect graph.answer("  set z m = 1.0[m]\t") == "z"
   expect graph.dump() == ["rule r all", "set z m = 1.0[m]", "set a  m=z\t*2"]
+}
+
+// All that's kept for each entry, in graph order. Unlike a dump, this shows ids and links.
+fn Graph.insides(self) -> List<(Id, Text, List<Id>, Entry?, State, Value, Unit?)> {
+  dependencies.audit(@links)
+  expect @entries.count(entry => entry is not none) == @links.count()
+  expect @order_lines.all((id, _) => @entries[id] is not none)
+  @links.in_graph_order().map(id => {
+    (
+      id,
+      "{@links.name(id)}",
+      copy @links.inputs(id),
+      @entries[id],
+      @states.items[id],
+      @values.items[id],
+      @order_lines.get(id),
+    )
+  })
+}
+
+// Returns the answer to each change.
+fn check_rewiring(seed: u32, count: Size) -> List<Text> {
+  var rng = random.new(seed), graph = Graph(), slow = Model(), answers = List<Text>()
+  for _ in 0..count {
+    change = rewiring_change(edit rng, slow.names())
+    before = graph.insides()
+    answer = graph.answer(change)
+    answers.push(answer)
+    (next, worked_out) = slow.after(read_change(change)) catch Refused(refused) {
+      expect (change, answer) == (change, refused.text)
+      expect graph.insides() == before
+      continue
+    }
+
+    slow = next
+    expect (change, answer) == (change, worked_out.join(" "))
+    expect graph.dump() == slow.dump()
+    for name in slow.names() {
+      Reading { value, unit, state, .. } = graph.get(name)
+      expect "{name} {value.numerator}/{value.denominator} {unit} {state.name}" == slow.get(name)
+    }
+  }
+
+  // Only a refused change's new names can have needed more ids than there are names.
+  expect graph.entries.size <= 84
+  answers
+}
+
+test "a deep graph agrees with the model, and a refusal puts its ids and links back" (seed: u32) {
+  set_time_limit(120s)
+  _ = check_rewiring(seed, 150)
+}
+
+test "a long run of rewiring has long cycles, wide changes and refusals at each late step" {
+  set_time_limit(120s)
+  answers = check_rewiring(1, 2000)
+  expect answers.count(answer => answer.starts_with("cycle ") and answer.count(" ") > 8) > 10
+  expect answers.count(answer => answer.starts_with("q") and answer.count(" ") > 10) > 10
+  for word in ["in-use", "unit", "waste-mixed", "div-zero"] {
+    expect answers.count(answer => answer.starts_with(word)) > 10
+  }
 }
