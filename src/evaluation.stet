@@ -1,8 +1,11 @@
 // Works out the exact value of a formula (R4, R5, R8).
+part proofs/evaluation
+
 import big { Nat }
 import ./deduction { Mode, Opening }
 import ./formula { Formula, Operator }
 import ./fraction { Fraction }
+import ./ratio { Ratio }
 import ./rounding
 
 const max_digits = 1000
@@ -54,6 +57,8 @@ fn value_of(formula: Formula, names: [read Value]) -> Fraction {
 }
 
 fn within_limit(take value: Fraction) -> Fraction {
+  claim if succeeds { result == value }
+
   if value.numerator.magnitude.compare(too_long) >= 0 or value.denominator.compare(too_long) >= 0 {
     fail Fault.overflow
   }
@@ -62,6 +67,11 @@ fn within_limit(take value: Fraction) -> Fraction {
 }
 
 fn operate(left: Fraction, operator: Operator, right: Fraction) -> Fraction {
+  claim fails == (operator == :divide and right.value().above == 0)
+  claim if succeeds {
+    result.value().equals(operated(left.value(), operator, right.value()))
+  }
+
   match operator {
     :add => left.add(right)
     :subtract => left.sub(right)
@@ -71,17 +81,43 @@ fn operate(left: Fraction, operator: Operator, right: Fraction) -> Fraction {
 }
 
 fn waste(amount: Fraction, percent: Fraction) -> Fraction {
+  spec x = amount.value()
+  spec p = percent.value()
+  claim fails == (x.above < 0 or p.above < 0 or p.exceeds(Ratio { above: 100 }))
+  claim if succeeds { result.value().equals(with_waste(x, p)) }
+
+  // Waste never leaves less than was measured, or more than twice as much.
+  claim if succeeds {
+    not x.exceeds(result.value()) and not result.value().exceeds(x.plus(x))
+  }
+
   if amount.is_negative() or percent.is_negative() or percent.is_above(hundred) { fail Fault.range }
-  amount.mul(hundred.add(percent).div(hundred))
+  share = hundred.add(percent)
+  factor = share.div(hundred)
+  wasted = amount.mul(factor)
+  proof waste_in_steps(x, p, share.value(), factor.value(), wasted.value())
+  proof waste_is_bounded(wasted.value(), x, p)
+  wasted
 }
 
 fn up(amount: Fraction, step: Fraction) -> Fraction {
+  claim fails == (amount.value().above < 0 or step.value().above <= 0)
+
+  // The result is whole steps, is enough, and one step less wouldn't be.
+  claim if succeeds { result.value().is_multiple_of(step.value()) }
+  claim if succeeds { not amount.value().exceeds(result.value()) }
+  claim if succeeds { amount.value().exceeds(result.value().minus(step.value())) }
+
   if step.is_zero() { fail Fault.div_zero }
   if amount.is_negative() or step.is_negative() { fail Fault.range }
 
   common = amount.common_denominator(step.denominator)
-  rounded = rounding.round_up(amount.numerator_over(common), step.numerator_over(common))
-  Fraction.of(rounded.to_integer(), common)
+  (whole_amount, whole_step) = (amount.numerator_over(common), step.numerator_over(common))
+  rounded = rounding.round_up(whole_amount, whole_step)
+  spec (x, s, r) = (whole_amount.value(), whole_step.value(), rounded.value())
+  value = Fraction.of(rounded.to_integer(), common)
+  proof scaled_rounding(amount.value(), step.value(), value.value(), x, s, r, common.value())
+  value
 }
 
 // Each pair is an area and a count.
@@ -150,4 +186,19 @@ fn reduce_long(numerator: Nat, denominator: Nat) -> Fraction {
 
   above = fraction.quotient(numerator, common)
   Fraction.of(above.to_integer(), fraction.quotient(denominator, common))
+}
+
+// What the spec says each operation gives.
+
+spec fn operated(left: Ratio, operator: Operator, right: Ratio) -> Ratio {
+  match operator {
+    :add => left.plus(right)
+    :subtract => left.minus(right)
+    :multiply => left.times(right)
+    :divide => left.over(right)
+  }
+}
+
+spec fn with_waste(amount: Ratio, percent: Ratio) -> Ratio {
+  amount.times(Ratio { above: 1 }.plus(percent.over(Ratio { above: 100 })))
 }

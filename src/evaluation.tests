@@ -1,5 +1,5 @@
 import random { Rng }
-import ./model { Ratio, Refused }
+import ./model { Refused }
 import ./parser
 
 // A name in the text is a rule that deducts the excess over a half.
@@ -113,8 +113,8 @@ table mode_word(mode: Mode) -> Str {
   :excess     => "excess"
 }
 
-fn as_ratio(value: Fraction) -> Ratio {
-  Ratio { above: value.numerator, below: value.denominator.to_integer() }
+fn as_ratio(value: Fraction) -> model.Ratio {
+  model.Ratio { above: value.numerator, below: value.denominator.to_integer() }
 }
 
 // Makes pairs with long, unlike denominators. Most have a partner that cancels its long part, or

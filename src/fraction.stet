@@ -88,7 +88,7 @@ pub fn Fraction.mul(self, other: Fraction) -> Fraction {
 
 pub fn Fraction.div(self, divisor: Fraction) -> Fraction {
   require not divisor.is_zero()
-  claim result.value().times(divisor.value()).equals(@value())
+  claim result.value().equals(@value().over(divisor.value()))
 
   @mul(Fraction {
     numerator: Integer.from_sign_and_magnitude(divisor.is_negative(), divisor.denominator),

@@ -23,7 +23,61 @@ pub spec fn Ratio.times(self, other: Ratio) -> Ratio {
   Ratio { above: @above * other.above, below: @below * other.below }
 }
 
+// Dividing by 0 gives 0, which no claim relies on.
+pub spec fn Ratio.over(self, other: Ratio) -> Ratio {
+  if other.above == 0 { return Ratio { above: 0 } }
+  if other.above > 0 {
+    return Ratio { above: @above * other.below, below: @below * other.above }
+  }
+
+  Ratio { above: -@above * other.below, below: -@below * other.above }
+}
+
+pub spec fn Ratio.is_multiple_of(self, step: Ratio) -> Bool {
+  step.above > 0 and (@above * step.below) % (step.above * @below) == 0
+}
+
 pub proof fn equal_ratios_share_a_sign(a: Ratio, b: Ratio) {
   require a.equals(b)
   claim (a.above < 0) == (b.above < 0) and (a.above == 0) == (b.above == 0)
+}
+
+pub proof fn equality_carries(a: Ratio, b: Ratio, c: Ratio) {
+  require a.equals(b), b.equals(c)
+  claim a.equals(c)
+}
+
+// A ratio can stand in for one that equals it, in a comparison or in arithmetic.
+pub proof fn same_order(a: Ratio, b: Ratio, like_a: Ratio, like_b: Ratio) {
+  require a.equals(like_a), b.equals(like_b)
+  claim a.exceeds(b) == like_a.exceeds(like_b)
+  claim b.exceeds(a) == like_b.exceeds(like_a)
+
+  same_sum(a, b, like_a, like_b)
+  equal_ratios_share_a_sign(a.minus(b), like_a.minus(like_b))
+}
+
+pub proof fn same_sum(a: Ratio, b: Ratio, like_a: Ratio, like_b: Ratio) {
+  require a.equals(like_a), b.equals(like_b)
+  claim a.plus(b).equals(like_a.plus(like_b))
+  claim a.minus(b).equals(like_a.minus(like_b))
+}
+
+pub proof fn same_product(a: Ratio, b: Ratio, like_a: Ratio, like_b: Ratio) {
+  require a.equals(like_a), b.equals(like_b)
+  claim a.times(b).equals(like_a.times(like_b))
+}
+
+pub proof fn same_quotient(a: Ratio, b: Ratio, like_a: Ratio, like_b: Ratio) {
+  require a.equals(like_a), b.equals(like_b)
+  claim a.over(b).equals(like_a.over(like_b))
+
+  equal_ratios_share_a_sign(b, like_b)
+}
+
+pub proof fn whole_steps_are_a_multiple(a: Ratio, count: Int, step: Ratio) {
+  require step.above > 0, count >= 0, a.equals(step.times(Ratio { above: count }))
+  claim a.is_multiple_of(step)
+
+  division_is_unique(a.above * step.below, step.above * a.below, count, 0)
 }
