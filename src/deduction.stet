@@ -8,7 +8,7 @@ pub type Mode = nothing | everything | over | excess
 pub data Opening { area: Nat, count: Nat }
 
 // R5's deduction for one opening.
-spec fn deduction_for(mode: Mode, threshold: Int, area: Int) -> Int {
+pub spec fn deduction_for(mode: Mode, threshold: Int, area: Int) -> Int {
   match mode {
     :nothing => 0
     :everything => area
@@ -17,11 +17,11 @@ spec fn deduction_for(mode: Mode, threshold: Int, area: Int) -> Int {
   }
 }
 
-spec fn total_area(openings: [Opening]) -> Int {
+pub spec fn total_area(openings: [Opening]) -> Int {
   openings.sum(opening => opening.area.value() * opening.count.value())
 }
 
-spec fn total_deduction(mode: Mode, threshold: Int, openings: [Opening]) -> Int {
+pub spec fn total_deduction(mode: Mode, threshold: Int, openings: [Opening]) -> Int {
   openings.sum(opening => {
     deduction_for(mode, threshold, opening.area.value()) * opening.count.value()
   })

@@ -16,7 +16,7 @@ const hundred = Fraction(100)
 pub type Fault = div_zero | range | openings | overflow
 
 // The threshold is in base units. It's 0 in a mode that has none.
-pub data Rule { mode: Mode, threshold: Fraction }
+pub data Rule { mode: Mode, threshold: Fraction } where not threshold.is_negative()
 
 // What a name stands for.
 pub type Value = amount(Fraction) | rule(Rule)
@@ -122,24 +122,49 @@ fn up(amount: Fraction, step: Fraction) -> Fraction {
 
 // Each pair is an area and a count.
 fn net(gross: Fraction, rule: Rule, pairs: [(Fraction, Fraction)]) -> Fraction {
+  spec holes = holes_of(pairs)
+  spec is_in_range = gross.value().above >= 0 and are_in_range(pairs)
+  claim (fails :range) == not is_in_range
+  claim (fails :openings) == (is_in_range and covered(holes).exceeds(gross.value()))
+  claim if succeeds { result.value().equals(net_of(gross, rule, pairs)) }
+
+  // No rule adds area, or takes away more than the openings do.
+  claim if succeeds {
+    not result.value().exceeds(gross.value())
+      and not gross.value().minus(covered(holes)).exceeds(result.value())
+  } by {
+    if succeeds { net_is_bounded(gross, rule, pairs, result.value()) }
+  }
+
   if gross.is_negative() { fail Fault.range }
-  for (area, count) in pairs {
+  for at, (area, count) in pairs {
+    invariant are_in_range(pairs[..at])
+
     if area.is_negative() or count.is_negative() or not count.is_whole() { fail Fault.range }
   }
 
   if short_denominator(gross, rule, pairs) is some(common) {
-    return Fraction.of(deduct(gross, rule, pairs, common).to_integer(), common)
+    numerator = deduct(gross, rule, pairs, common)
+    spec unreduced = Ratio { above: numerator.value(), below: common.value() }
+    area = Fraction.of(numerator.to_integer(), common)
+    proof ratio.equality_carries(area.value(), unreduced, net_of(gross, rule, pairs))
+    return area
   }
 
   // The openings exceed the gross just when deducting all of them would leave less than nothing.
   _ = deduct_by_halves(gross, Rule { ..rule, mode: :everything }, pairs)
   (numerator, denominator) = deduct_by_halves(gross, rule, pairs)
-  reduce_long(numerator, denominator)
+  area = reduce_long(numerator, denominator)
+  spec unreduced = Ratio { above: numerator.value(), below: denominator.value() }
+  proof ratio.equality_carries(area.value(), unreduced, net_of(gross, rule, pairs))
+  area
 }
 
 // Returns the least common denominator of the areas, unless it's too long to scale each of them to.
 // Thousands of long denominators have one of millions of digits, which would take gigabytes.
 fn short_denominator(gross: Fraction, rule: Rule, pairs: [(Fraction, Fraction)]) -> Nat? {
+  claim if result is some(common) { common.value() > 0 }
+
   var common = gross.common_denominator(rule.threshold.denominator)
   for (area, _) in pairs {
     common = area.common_denominator(common)
@@ -151,36 +176,107 @@ fn short_denominator(gross: Fraction, rule: Rule, pairs: [(Fraction, Fraction)])
 
 // Returns the net area's numerator over `common`, as the proved deduction needs whole numbers.
 fn deduct(gross: Fraction, rule: Rule, pairs: [(Fraction, Fraction)], common: Nat) -> Nat {
+  proved require common.value() > 0, are_in_range(pairs)
+  claim never fails :range
+  claim fails == covered(holes_of(pairs)).exceeds(gross.value())
+  claim if succeeds {
+    Ratio { above: result.value(), below: common.value() }.equals(net_of(gross, rule, pairs))
+  }
+
   openings = pairs.map(((area, count)) => {
     Opening { area: area.numerator_over(common), count: count.numerator.magnitude }
   })
 
   threshold = rule.threshold.numerator_over(common)
-  area = deduction.net_area(rule.mode, threshold, gross.numerator_over(common), openings)
-  area else fail Fault.openings
+  whole_gross = gross.numerator_over(common)
+  spec holes = holes_of(pairs)
+  prove are_scaled(holes, openings, common.value())
+  proof scaled_net(
+    gross.value(),
+    rule.mode,
+    rule.threshold.value(),
+    holes,
+    whole_gross.value(),
+    threshold.value(),
+    openings,
+    common.value(),
+  )
+  deduction.net_area(rule.mode, threshold, whole_gross, openings) else fail Fault.openings
 }
 
 // Returns the net area's numerator and denominator, which aren't in lowest terms. Each half of the
 // pairs is deducted from the whole gross, so the sum of the two has the gross once too often.
 fn deduct_by_halves(gross: Fraction, rule: Rule, pairs: [(Fraction, Fraction)]) -> (Nat, Nat) {
+  proved require are_in_range(pairs)
+  claim if fails {
+    fails :openings and covered(holes_of(pairs)).exceeds(gross.value())
+  }
+
+  claim if succeeds {
+    result.1.value() > 0
+      and Ratio { above: result.0.value(), below: result.1.value() }.equals(
+        net_of(gross, rule, pairs)
+      )
+  }
+
+  claim if succeeds and rule.mode == :everything {
+    not covered(holes_of(pairs)).exceeds(gross.value())
+  }
+
   if short_denominator(gross, rule, pairs) is some(common) {
     return (deduct(gross, rule, pairs, common), common)
   }
 
-  (left, left_denominator) = deduct_by_halves(gross, rule, pairs[..pairs.size / 2])
-  (right, right_denominator) = deduct_by_halves(gross, rule, pairs[pairs.size / 2..])
+  half = pairs.size / 2
+  proof halves_fit(gross.value(), pairs, half)
+  (left, left_denominator) = deduct_by_halves(gross, rule, pairs[..half])
+  (right, right_denominator) = deduct_by_halves(gross, rule, pairs[half..])
   common = left_denominator.mul(right_denominator)
   sum = left.mul(right_denominator).add(right.mul(left_denominator))
-  (sum.checked_sub(gross.numerator_over(common)) else fail Fault.openings, common)
+  extra = gross.numerator_over(common)
+  proof {
+    left_net = Ratio { above: left.value(), below: left_denominator.value() }
+    right_net = Ratio { above: right.value(), below: right_denominator.value() }
+    halves_join(gross, rule, pairs, half, left_net, right_net, extra.value())
+    net_is_bounded(gross, rule, pairs, Ratio {
+      above: sum.value() - extra.value(),
+      below: common.value(),
+    })
+  }
+
+  (sum.checked_sub(extra) else fail Fault.openings, common)
 }
 
 // Puts a fraction in lowest terms by Euclid's algorithm, which takes minutes on millions of digits.
 // But the common factor is no greater than any remainder, so this can stop as soon as one is so
 // much shorter than the denominator that the result must overflow.
 fn reduce_long(numerator: Nat, denominator: Nat) -> Fraction {
+  proved require denominator.value() > 0
+  claim if fails { fails :overflow }
+  claim if succeeds {
+    result.value().equals(Ratio { above: numerator.value(), below: denominator.value() })
+  }
+
+  // It gives up only if there's no way to write the value with a denominator that's short enough.
+  claim if fails {
+    needs_long_denominator(numerator.value(), denominator.value())
+  }
+
   var common = numerator, rest = denominator
+  spec var common_mix = Mix { numerators: 1, denominators: 0 }
+  spec var rest_mix = Mix { numerators: 0, denominators: 1 }
   while common.div_rem(rest) is some(division) {
-    if denominator.bit_length() - rest.bit_length() > too_long.bit_length() { fail Fault.overflow }
+    invariant common.value() == common_mix.of(numerator.value(), denominator.value())
+    invariant rest.value() == rest_mix.of(numerator.value(), denominator.value())
+
+    if denominator.bit_length() - rest.bit_length() > too_long.bit_length() {
+      proof short_remainder_overflows(numerator, denominator, rest, rest_mix)
+      fail Fault.overflow
+    }
+
+    spec next_mix = common_mix.less(division.quotient.value(), rest_mix)
+    spec common_mix = rest_mix
+    spec rest_mix = next_mix
     common = replace(edit rest, division.remainder)
   }
 
@@ -201,4 +297,47 @@ spec fn operated(left: Ratio, operator: Operator, right: Ratio) -> Ratio {
 
 spec fn with_waste(amount: Ratio, percent: Ratio) -> Ratio {
   amount.times(Ratio { above: 1 }.plus(percent.over(Ratio { above: 100 })))
+}
+
+// `count` openings of `area` each.
+spec data Holes { area: Ratio, count: Ratio }
+
+spec fn holes_of(pairs: [(Fraction, Fraction)]) -> [Holes] {
+  pairs.map(pair => Holes { area: pair.0.value(), count: pair.1.value() })
+}
+
+spec fn are_in_range(pairs: [(Fraction, Fraction)]) -> Bool {
+  every pair in pairs {
+    pair.0.value().above >= 0 and pair.1.value().above >= 0 and pair.1.value().below == 1
+  }
+}
+
+spec fn deduction_for(mode: Mode, threshold: Ratio, area: Ratio) -> Ratio {
+  match mode {
+    :nothing => Ratio { above: 0 }
+    :everything => area
+    :over => if area.exceeds(threshold) { area } else { Ratio { above: 0 } }
+    :excess => if area.exceeds(threshold) { area.minus(threshold) } else { Ratio { above: 0 } }
+  }
+}
+
+spec fn deducted(mode: Mode, threshold: Ratio, holes: [Holes]) -> Ratio {
+  last = holes.last() else return Ratio { above: 0 }
+  deducted(mode, threshold, holes[..holes.size - 1])
+    .plus(deduction_for(mode, threshold, last.area).times(last.count))
+}
+
+spec fn covered(holes: [Holes]) -> Ratio {
+  last = holes.last() else return Ratio { above: 0 }
+  covered(holes[..holes.size - 1]).plus(last.area.times(last.count))
+}
+
+spec fn net_of(gross: Fraction, rule: Rule, pairs: [(Fraction, Fraction)]) -> Ratio {
+  gross.value().minus(deducted(rule.mode, rule.threshold.value(), holes_of(pairs)))
+}
+
+spec fn needs_long_denominator(above: Int, below: Int) -> Bool {
+  every other: Ratio {
+    if other.above * below == above * other.below { other.below >= too_long.value() }
+  }
 }

@@ -55,3 +55,334 @@ proof fn scaled_rounding(
   ratio.equality_carries(rounded, like_rounded, step.times(Ratio { above: r / s }))
   ratio.whole_steps_are_a_multiple(rounded, r / s, step)
 }
+
+proof fn everything_is_covered(threshold: Ratio, holes: [Holes]) {
+  claim deducted(:everything, threshold, holes) == covered(holes)
+}
+
+// Whether `openings` are the same as `holes`, with each area's numerator over `common`.
+spec fn are_scaled(holes: [Holes], openings: [Opening], common: Int) -> Bool {
+  common > 0 and holes.size == openings.size and every i in 0..holes.size {
+    holes[i].area.equals(Ratio { above: openings[i].area.value(), below: common })
+      and holes[i].count == Ratio { above: openings[i].count.value() }
+  }
+}
+
+proof fn scaled_deduction(mode: Mode, threshold: Ratio, area: Ratio, t: Int, a: Int, common: Int) {
+  require common > 0, threshold.equals(Ratio { above: t, below: common })
+  require area.equals(Ratio { above: a, below: common })
+  claim deduction_for(mode, threshold, area)
+    .equals(Ratio { above: deduction.deduction_for(mode, t, a), below: common })
+
+  (like_area, like_threshold) =
+    (Ratio { above: a, below: common }, Ratio { above: t, below: common })
+  ratio.same_order(area, threshold, like_area, like_threshold)
+  prove like_area.exceeds(like_threshold) == (a > t)
+  ratio.same_sum(area, threshold, like_area, like_threshold)
+  ratio.equality_carries(area.minus(threshold), like_area.minus(like_threshold), Ratio {
+    above: a - t,
+    below: common,
+  })
+}
+
+proof fn scaled_step(before: Ratio, each: Ratio, sum: Int, part: Int, count: Int, common: Int) {
+  require common > 0, before.equals(Ratio { above: sum, below: common })
+  require each.equals(Ratio { above: part, below: common })
+  claim before.plus(each.times(Ratio { above: count }))
+    .equals(Ratio { above: sum + part * count, below: common })
+}
+
+proof fn scaled_sum(
+  mode: Mode,
+  threshold: Ratio,
+  holes: [Holes],
+  t: Int,
+  openings: [Opening],
+  common: Int,
+) {
+  require are_scaled(holes, openings, common), threshold.equals(Ratio { above: t, below: common })
+  claim deducted(mode, threshold, holes)
+    .equals(Ratio { above: deduction.total_deduction(mode, t, openings), below: common })
+
+  if holes.size > 0 {
+    n = holes.size - 1
+    scaled_sum(mode, threshold, holes[..n], t, openings[..n], common)
+    scaled_deduction(mode, threshold, holes[n].area, t, openings[n].area.value(), common)
+    part = deduction.deduction_for(mode, t, openings[n].area.value())
+    sum = deduction.total_deduction(mode, t, openings[..n])
+    prove deduction.total_deduction(mode, t, openings) == sum + part * openings[n].count.value()
+    scaled_step(
+      deducted(mode, threshold, holes[..n]),
+      deduction_for(mode, threshold, holes[n].area),
+      sum,
+      part,
+      openings[n].count.value(),
+      common,
+    )
+  }
+}
+
+// `g` and `t` are the numerators of the gross and the threshold over `common`.
+proof fn scaled_net(
+  gross: Ratio,
+  mode: Mode,
+  threshold: Ratio,
+  holes: [Holes],
+  g: Int,
+  t: Int,
+  openings: [Opening],
+  common: Int,
+) {
+  require are_scaled(holes, openings, common), threshold.equals(Ratio { above: t, below: common })
+  require gross.equals(Ratio { above: g, below: common })
+  claim covered(holes).exceeds(gross) == (deduction.total_area(openings) > g)
+  claim Ratio { above: g - deduction.total_deduction(mode, t, openings), below: common }.equals(
+    gross.minus(deducted(mode, threshold, holes))
+  )
+
+  like_gross = Ratio { above: g, below: common }
+  like_covered = Ratio { above: deduction.total_area(openings), below: common }
+  scaled_sum(:everything, threshold, holes, t, openings, common)
+  everything_is_covered(threshold, holes)
+  prove deduction.total_deduction(:everything, t, openings) == deduction.total_area(openings)
+  ratio.same_order(covered(holes), gross, like_covered, like_gross)
+  prove like_covered.exceeds(like_gross) == (like_covered.above > g)
+
+  like_deducted = Ratio { above: deduction.total_deduction(mode, t, openings), below: common }
+  scaled_sum(mode, threshold, holes, t, openings, common)
+  ratio.same_sum(gross, deducted(mode, threshold, holes), like_gross, like_deducted)
+  ratio.equality_carries(
+    Ratio { above: g - like_deducted.above, below: common },
+    like_gross.minus(like_deducted),
+    gross.minus(deducted(mode, threshold, holes)),
+  )
+}
+
+proof fn halves_add_up(mode: Mode, threshold: Ratio, holes: [Holes], at: Int) {
+  require 0 <= at <= holes.size
+  claim deducted(mode, threshold, holes)
+    == deducted(mode, threshold, holes[..at]).plus(deducted(mode, threshold, holes[at..]))
+
+  if at < holes.size {
+    n = holes.size - 1
+    halves_add_up(mode, threshold, holes[..n], at)
+    prove holes[..n][..at] == holes[..at] and holes[..n][at..] == holes[at..][..n - at]
+    ratio.sums_regroup(
+      deducted(mode, threshold, holes[..at]),
+      deducted(mode, threshold, holes[..n][at..]),
+      deduction_for(mode, threshold, holes[n].area).times(holes[n].count),
+    )
+  }
+}
+
+proof fn deductions_are_bounded(mode: Mode, threshold: Ratio, holes: [Holes]) {
+  require threshold.above >= 0,
+    every each in holes { each.area.above >= 0 and each.count.above >= 0 }
+  claim deducted(mode, threshold, holes).above >= 0
+  claim not deducted(mode, threshold, holes).exceeds(covered(holes))
+
+  if holes.size > 0 {
+    n = holes.size - 1
+    deductions_are_bounded(mode, threshold, holes[..n])
+    Holes { area, count } = holes[n]
+    each = deduction_for(mode, threshold, area)
+    prove each.above >= 0 and not each.exceeds(area) by {
+      mul_nonnegative(threshold.above, area.below * area.below)
+    }
+
+    ratio.products_keep_order(each, area, count)
+    ratio.sums_keep_order(
+      deducted(mode, threshold, holes[..n]),
+      each.times(count),
+      covered(holes[..n]),
+      area.times(count),
+    )
+  }
+}
+
+proof fn net_is_bounded(gross: Fraction, rule: Rule, pairs: [(Fraction, Fraction)], area: Ratio) {
+  spec holes = holes_of(pairs)
+
+  require are_in_range(pairs), area.equals(net_of(gross, rule, pairs))
+
+  claim not area.exceeds(gross.value()) and not gross.value().minus(covered(holes)).exceeds(area)
+  claim if area.above < 0 { covered(holes).exceeds(gross.value()) }
+  claim if area.above >= 0 and rule.mode == :everything {
+    not covered(holes).exceeds(gross.value())
+  }
+
+  (whole, taken) = (gross.value(), deducted(rule.mode, rule.threshold.value(), holes))
+  deductions_are_bounded(rule.mode, rule.threshold.value(), holes)
+  everything_is_covered(rule.threshold.value(), holes)
+  ratio.equal_ratios_share_a_sign(area, whole.minus(taken))
+  ratio.same_order(area, whole, whole.minus(taken), whole)
+  ratio.same_order(
+    area,
+    whole.minus(covered(holes)),
+    whole.minus(taken),
+    whole.minus(covered(holes)),
+  )
+  mul_nonnegative(taken.above, whole.below * whole.below)
+  mul_monotonic(
+    taken.above * covered(holes).below,
+    covered(holes).above * taken.below,
+    whole.below * whole.below,
+  )
+  if not covered(holes).exceeds(whole) { ratio.order_carries(taken, covered(holes), whole) }
+}
+
+// If all the openings fit in the gross, so does each half of them.
+proof fn halves_fit(gross: Ratio, pairs: [(Fraction, Fraction)], at: Int) {
+  require are_in_range(pairs), 0 <= at <= pairs.size
+  claim if not covered(holes_of(pairs)).exceeds(gross) {
+    not covered(holes_of(pairs[..at])).exceeds(gross)
+      and not covered(holes_of(pairs[at..])).exceeds(gross)
+  }
+
+  (holes, zero) = (holes_of(pairs), Ratio { above: 0 })
+  (left, right) = (holes[..at], holes[at..])
+  prove holes_of(pairs[..at]) == left and holes_of(pairs[at..]) == right
+  halves_add_up(:everything, zero, holes, at)
+  everything_is_covered(zero, holes)
+  everything_is_covered(zero, left)
+  everything_is_covered(zero, right)
+  deductions_are_bounded(:everything, zero, left)
+  deductions_are_bounded(:everything, zero, right)
+  ratio.sums_keep_order(covered(left), zero, covered(left), covered(right))
+  ratio.sums_keep_order(zero, covered(right), covered(left), covered(right))
+  if not covered(holes).exceeds(gross) {
+    ratio.order_carries(covered(left), covered(holes), gross)
+    ratio.order_carries(covered(right), covered(holes), gross)
+  }
+}
+
+// `extra` is the numerator of the gross, over the product of the halves' denominators.
+proof fn halves_join(
+  gross: Fraction,
+  rule: Rule,
+  pairs: [(Fraction, Fraction)],
+  at: Int,
+  left: Ratio,
+  right: Ratio,
+  extra: Int,
+) {
+  spec sum = left.plus(right)
+
+  require 0 <= at <= pairs.size, gross.value().equals(Ratio { above: extra, below: sum.below })
+  require left.equals(net_of(gross, rule, pairs[..at])),
+    right.equals(net_of(gross, rule, pairs[at..]))
+
+  claim Ratio { above: sum.above - extra, below: sum.below }.equals(net_of(gross, rule, pairs))
+
+  holes = holes_of(pairs)
+  prove holes_of(pairs[..at]) == holes[..at] and holes_of(pairs[at..]) == holes[at..]
+  halves_add_up(rule.mode, rule.threshold.value(), holes, at)
+  first = deducted(rule.mode, rule.threshold.value(), holes[..at])
+  second = deducted(rule.mode, rule.threshold.value(), holes[at..])
+  gross_counts_twice(gross.value(), first, second, left, right, extra)
+}
+
+proof fn gross_counts_twice(
+  gross: Ratio,
+  first: Ratio,
+  second: Ratio,
+  left: Ratio,
+  right: Ratio,
+  extra: Int,
+) {
+  spec sum = left.plus(right)
+  spec joined = Ratio { above: sum.above - extra, below: sum.below }
+
+  require gross.equals(Ratio { above: extra, below: sum.below })
+  require left.equals(gross.minus(first)), right.equals(gross.minus(second))
+
+  claim joined.equals(gross.minus(first.plus(second)))
+
+  exact_sum = gross.minus(first).plus(gross.minus(second))
+  like_gross = Ratio { above: extra, below: sum.below }
+  ratio.same_sum(left, right, gross.minus(first), gross.minus(second))
+  ratio.same_sum(sum, like_gross, exact_sum, gross)
+  ratio.equality_carries(joined, sum.minus(like_gross), exact_sum.minus(gross))
+  gross_cancels(gross, first, second)
+  ratio.equality_carries(joined, exact_sum.minus(gross), gross.minus(first.plus(second)))
+}
+
+proof fn gross_cancels(gross: Ratio, first: Ratio, second: Ratio) {
+  spec long = gross.minus(first).plus(gross.minus(second)).minus(gross)
+  spec short = gross.minus(first.plus(second))
+  claim long.equals(short)
+
+  factor = gross.below * gross.below
+  prove long.above == short.above * factor and long.below == short.below * factor
+}
+
+// Each remainder in Euclid's algorithm is some numerators plus some denominators.
+spec data Mix { numerators: Int, denominators: Int }
+
+spec fn Mix.of(self, above: Int, below: Int) -> Int { @numerators * above + @denominators * below }
+
+spec fn Mix.less(self, count: Int, other: Mix) -> Mix {
+  Mix {
+    numerators: @numerators - count * other.numerators,
+    denominators: @denominators - count * other.denominators,
+  }
+}
+
+proof fn short_remainder_overflows(numerator: Nat, denominator: Nat, rest: Nat, mix: Mix) {
+  spec (above, below) = (numerator.value(), denominator.value())
+
+  require rest.value() == mix.of(above, below), rest.value() > 0
+  require denominator.bit_length() - rest.bit_length() > too_long.bit_length()
+
+  claim needs_long_denominator(above, below)
+
+  more_bits_exceed_a_product(denominator, rest, too_long)
+  prove every other: Ratio {
+    if other.above * below == above * other.below { other.below >= too_long.value() }
+  } by {
+    remainder_bounds_a_denominator(above, below, mix, other, too_long.value())
+  }
+}
+
+proof fn remainder_bounds_a_denominator(
+  above: Int,
+  below: Int,
+  mix: Mix,
+  other: Ratio,
+  limit: Int,
+) {
+  spec rest = mix.of(above, below)
+
+  require other.above * below == above * other.below,
+    rest > 0,
+    0 <= rest * limit <= below,
+    below > 0
+
+  claim other.below >= limit
+
+  count = mix.of(other.above, other.below)
+  prove rest * other.below == count * below
+  prove count >= 1
+  mul_monotonic(1, count, below)
+  prove rest * other.below >= rest * limit
+}
+
+proof fn more_bits_exceed_a_product(long: Nat, a: Nat, b: Nat) {
+  require long.bit_length() > a.bit_length() + b.bit_length()
+  claim 0 <= a.value() * b.value() < long.value()
+
+  powers_multiply(a.bit_length(), b.bit_length(), long.bit_length() - 1)
+  mul_monotonic(a.value(), big.power(2, a.bit_length()), b.value())
+  mul_monotonic(b.value() + 1, big.power(2, b.bit_length()), big.power(2, a.bit_length()))
+}
+
+proof fn powers_multiply(m: Int, n: Int, total: Int) {
+  require m >= 0, n >= 0, total >= m + n
+  claim big.power(2, m) * big.power(2, n) <= big.power(2, total)
+
+  if total > m + n {
+    powers_multiply(m, n, total - 1)
+  } else if m > 0 {
+    powers_multiply(m - 1, n, total - 1)
+  }
+}
