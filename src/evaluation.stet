@@ -3,7 +3,7 @@ part proofs/evaluation
 
 import big { Nat }
 import ./deduction { Mode, Opening }
-import ./formula { Formula, Operator }
+import ./formula { Formula, Link, Operator, Pair }
 import ./fraction { Fraction }
 import ./ratio { Ratio }
 import ./rounding
@@ -24,12 +24,18 @@ pub type Value = amount(Fraction) | rule(Rule)
 // Returns the value of a quantity with this formula, or fails with the first fault. `names` has
 // the value of each name, whose kinds have been checked.
 pub fn quantity_value(formula: Formula, names: [read Value]) -> Fraction {
+  claim if succeeds {
+    result.value().equals(worth(formula, names)) and result.value().above >= 0
+  }
+
   value = value_of(formula, names)
   if value.is_negative() { fail Fault.range }
   value
 }
 
 fn value_of(formula: Formula, names: [read Value]) -> Fraction {
+  claim if succeeds { result.value().equals(worth(formula, names)) }
+
   match formula {
     :literal(literal) => literal.value
     :name(slot) => {
@@ -38,25 +44,74 @@ fn value_of(formula: Formula, names: [read Value]) -> Fraction {
     }
     :chain(first, links) => {
       var value = value_of(first, names)
-      for link in links {
-        value = within_limit(operate(value, link.operator, value_of(link.operand, names)))
+      for at, link in links {
+        invariant value.value().equals(chain_worth(first, links[..at], names))
+
+        operand = value_of(link.operand, names)
+        spec left = value.value()
+        value = within_limit(operate(value, link.operator, operand))
+        proof same_operation(
+          value.value(),
+          left,
+          link.operator,
+          operand.value(),
+          chain_worth(first, links[..at], names),
+          worth(link.operand, names),
+        )
       }
 
       value
     }
-    :waste(amount, percent) =>
-      within_limit(waste(value_of(amount, names), value_of(percent, names)))
-    :up(amount, step) => within_limit(up(value_of(amount, names), value_of(step, names)))
+    :waste(amount, percent) => {
+      (x, p) = (value_of(amount, names), value_of(percent, names))
+      value = waste(x, p)
+      proof same_waste(
+        value.value(),
+        x.value(),
+        p.value(),
+        worth(amount, names),
+        worth(percent, names),
+      )
+      within_limit(value)
+    }
+    :up(amount, step) => {
+      (x, s) = (value_of(amount, names), value_of(step, names))
+      value = up(x, s)
+      proof same_rounding(
+        value.value(),
+        x.value(),
+        s.value(),
+        worth(amount, names),
+        worth(step, names),
+      )
+      within_limit(value)
+    }
     :net(gross, slot, pairs) => {
       :rule(rule) = names[slot] else panic("this name was checked to be a rule")
       gross_area = value_of(gross, names)
       openings = pairs.map(pair => (value_of(pair.area, names), value_of(pair.count, names)))
-      within_limit(net(gross_area, rule, openings))
+      prove every i in 0..pairs.size {
+        openings[i].0.value().equals(worth(pairs[i].area, names))
+          and openings[i].1.value().equals(worth(pairs[i].count, names))
+      }
+
+      value = net(gross_area, rule, openings)
+      proof same_net(
+        value.value(),
+        gross_area,
+        rule,
+        openings,
+        worth(gross, names),
+        holes_worth(pairs, names),
+      )
+      within_limit(value)
     }
   }
 }
 
 fn within_limit(take value: Fraction) -> Fraction {
+  spec limit = big.power(10, 1000)
+  claim succeeds == (-limit < value.value().above < limit and value.value().below < limit)
   claim if succeeds { result == value }
 
   if value.numerator.magnitude.compare(too_long) >= 0 or value.denominator.compare(too_long) >= 0 {
@@ -284,7 +339,45 @@ fn reduce_long(numerator: Nat, denominator: Nat) -> Fraction {
   Fraction.of(above.to_integer(), fraction.quotient(denominator, common))
 }
 
-// What the spec says each operation gives.
+// What the spec says a formula is worth, where it has no fault.
+spec fn worth(formula: Formula, names: [read Value]) -> Ratio {
+  match formula {
+    :literal(literal) => literal.value.value()
+    :name(slot) => if names.get(slot) is some(:amount(amount)) {
+      amount.value()
+    } else {
+      Ratio { above: 0 }
+    }
+    :chain(first, links) => chain_worth(first, links, names)
+    :waste(amount, percent) => with_waste(worth(amount, names), worth(percent, names))
+    :up(amount, step) => rounded_up(worth(amount, names), worth(step, names))
+    :net(gross, slot, pairs) => {
+      some(:rule(rule)) = names.get(slot) else return Ratio { above: 0 }
+      worth(gross, names)
+        .minus(deducted(rule.mode, rule.threshold.value(), holes_worth(pairs, names)))
+    }
+  }
+}
+
+spec fn chain_worth(first: Formula, links: [Link], names: [read Value]) -> Ratio {
+  last = links.last() else return worth(first, names)
+  operated(
+    chain_worth(first, links[..links.size - 1], names),
+    last.operator,
+    worth(last.operand, names),
+  )
+}
+
+spec fn holes_worth(pairs: [Pair], names: [read Value]) -> [Holes] {
+  claim result.size == pairs.size
+  claim every i, pair in pairs {
+    result[i] == Holes { area: worth(pair.area, names), count: worth(pair.count, names) }
+  }
+
+  last = pairs.last() else return []
+  holes_worth(pairs[..pairs.size - 1], names)
+    + [Holes { area: worth(last.area, names), count: worth(last.count, names) }]
+}
 
 spec fn operated(left: Ratio, operator: Operator, right: Ratio) -> Ratio {
   match operator {
@@ -297,6 +390,11 @@ spec fn operated(left: Ratio, operator: Operator, right: Ratio) -> Ratio {
 
 spec fn with_waste(amount: Ratio, percent: Ratio) -> Ratio {
   amount.times(Ratio { above: 1 }.plus(percent.over(Ratio { above: 100 })))
+}
+
+spec fn rounded_up(amount: Ratio, step: Ratio) -> Ratio {
+  steps = amount.over(step)
+  step.times(Ratio { above: (steps.above + steps.below - 1) / steps.below })
 }
 
 // `count` openings of `area` each.

@@ -386,3 +386,119 @@ proof fn powers_multiply(m: Int, n: Int, total: Int) {
     powers_multiply(m - 1, n, total - 1)
   }
 }
+
+// Each operation gives equal results for equal operands, however they're written. So reducing the
+// parts of a formula doesn't change what the whole is worth.
+
+proof fn same_operation(
+  value: Ratio,
+  a: Ratio,
+  operator: Operator,
+  b: Ratio,
+  like_a: Ratio,
+  like_b: Ratio,
+) {
+  require value.equals(operated(a, operator, b)), a.equals(like_a), b.equals(like_b)
+  claim value.equals(operated(like_a, operator, like_b))
+
+  ratio.same_sum(a, b, like_a, like_b)
+  ratio.same_product(a, b, like_a, like_b)
+  ratio.same_quotient(a, b, like_a, like_b)
+  ratio.equality_carries(value, operated(a, operator, b), operated(like_a, operator, like_b))
+}
+
+proof fn same_waste(value: Ratio, x: Ratio, p: Ratio, like_x: Ratio, like_p: Ratio) {
+  require value.equals(with_waste(x, p)), x.equals(like_x), p.equals(like_p)
+  claim value.equals(with_waste(like_x, like_p))
+
+  (one, whole) = (Ratio { above: 1 }, Ratio { above: 100 })
+  ratio.same_product(x, one.plus(p.over(whole)), like_x, one.plus(like_p.over(whole)))
+  ratio.equality_carries(value, with_waste(x, p), with_waste(like_x, like_p))
+}
+
+proof fn same_rounding(value: Ratio, x: Ratio, step: Ratio, like_x: Ratio, like_step: Ratio) {
+  require value.is_multiple_of(step), not x.exceeds(value), x.exceeds(value.minus(step))
+  require x.above >= 0, x.equals(like_x), step.equals(like_step)
+  claim value.equals(rounded_up(like_x, like_step))
+
+  count = Ratio { above: (value.above * step.below) / (step.above * value.below) }
+  enough = like_step.times(count)
+  prove value.equals(step.times(count))
+  ratio.same_product(step, count, like_step, count)
+  ratio.equality_carries(value, step.times(count), enough)
+  ratio.same_order(x, value, like_x, enough)
+  ratio.same_sum(value, step, enough, like_step)
+  ratio.same_order(x, value.minus(step), like_x, enough.minus(like_step))
+  ratio.equal_ratios_share_a_sign(x, like_x)
+  ratio.equal_ratios_share_a_sign(step, like_step)
+  least_steps_round_up(like_x, like_step, count.above)
+}
+
+proof fn least_steps_round_up(x: Ratio, step: Ratio, count: Int) {
+  spec enough = step.times(Ratio { above: count })
+
+  require x.above >= 0, step.above > 0, not x.exceeds(enough), x.exceeds(enough.minus(step))
+
+  claim enough == rounded_up(x, step)
+
+  Ratio { above, below } = x.over(step)
+  prove above <= count * below
+  prove above * step.below > (count - 1) * below * step.below
+  prove above > (count - 1) * below
+  division_is_unique(above + below - 1, below, count, above + below - 1 - count * below)
+}
+
+spec fn are_alike(holes: [Holes], like: [Holes]) -> Bool {
+  holes.size == like.size and every i in 0..holes.size {
+    holes[i].area.equals(like[i].area) and holes[i].count.equals(like[i].count)
+  }
+}
+
+proof fn same_deductions(mode: Mode, threshold: Ratio, holes: [Holes], like: [Holes]) {
+  require are_alike(holes, like)
+  claim deducted(mode, threshold, holes).equals(deducted(mode, threshold, like))
+
+  if holes.size > 0 {
+    n = holes.size - 1
+    same_deductions(mode, threshold, holes[..n], like[..n])
+    same_deduction(mode, threshold, holes[n].area, like[n].area)
+    each = deduction_for(mode, threshold, holes[n].area)
+    like_each = deduction_for(mode, threshold, like[n].area)
+    ratio.same_product(each, holes[n].count, like_each, like[n].count)
+    ratio.same_sum(
+      deducted(mode, threshold, holes[..n]),
+      each.times(holes[n].count),
+      deducted(mode, threshold, like[..n]),
+      like_each.times(like[n].count),
+    )
+  }
+}
+
+proof fn same_deduction(mode: Mode, threshold: Ratio, area: Ratio, like: Ratio) {
+  require area.equals(like)
+  claim deduction_for(mode, threshold, area).equals(deduction_for(mode, threshold, like))
+
+  ratio.same_order(area, threshold, like, threshold)
+  ratio.same_sum(area, threshold, like, threshold)
+}
+
+proof fn same_net(
+  value: Ratio,
+  gross: Fraction,
+  rule: Rule,
+  pairs: [(Fraction, Fraction)],
+  like_gross: Ratio,
+  like: [Holes],
+) {
+  spec like_taken = deducted(rule.mode, rule.threshold.value(), like)
+
+  require value.equals(net_of(gross, rule, pairs))
+  require gross.value().equals(like_gross), are_alike(holes_of(pairs), like)
+
+  claim value.equals(like_gross.minus(like_taken))
+
+  taken = deducted(rule.mode, rule.threshold.value(), holes_of(pairs))
+  same_deductions(rule.mode, rule.threshold.value(), holes_of(pairs), like)
+  ratio.same_sum(gross.value(), taken, like_gross, like_taken)
+  ratio.equality_carries(value, net_of(gross, rule, pairs), like_gross.minus(like_taken))
+}
