@@ -1,5 +1,7 @@
 // Which entries name which, and the graph order that follows (R10). Nothing here recurses, since
 // a chain may be 100,000 entries long.
+part dependencies/sweep
+
 import graph
 
 // The id of a removed name is given to a later one.
@@ -182,39 +184,4 @@ pub fn Dependencies.in_graph_order(self) -> List<Id> {
 
   ranked.sort()
   ranked.map(((_, _, id)) => id)
-}
-
-// Calls `visit` on each of `starts`, and on each user of an entry for which it returned true. It
-// goes in graph order, and visits no entry twice. `visit` is given an entry, its name and its
-// inputs.
-pub fn Dependencies.sweep<E>(edit self, starts: [Id], visit: fn(Id, Str, [Id]) -> Bool fails E) {
-  var waiting = Worklist { heap: Heap(), seen: Set() }
-  for id in starts { waiting.add(@nodes, edit @levels, id) }
-
-  // A user's level is above its input's, so nothing joins a level once its turn has come.
-  while waiting.take_lowest_level() is some(ids) {
-    for id in ids.sorted_by(each => @nodes[each].name[..]) {
-      node = @nodes[id]
-      if visit(id, node.name, node.inputs) {
-        for user in node.users { waiting.add(@nodes, edit @levels, user) }
-      }
-    }
-  }
-}
-
-type Waiting { level: Size, id: Id }
-type Worklist { heap: Heap<Waiting>, seen: Set<Id> }
-
-fn is_lower(a: Waiting, b: Waiting) -> Bool { a.level < b.level }
-
-fn Worklist.add(edit self, nodes: [Node], edit levels: [Level], id: Id) {
-  if not @seen.add(id) { return }
-  @heap.push(Waiting { level: level_without_cycles(nodes, edit levels, id), id }, is_lower)
-}
-
-fn Worklist.take_lowest_level(edit self) -> List<Id>? {
-  level = (try @heap.peek()).level
-  var ids = List<Id>()
-  while @heap.peek()?.level == level and @heap.pop(is_lower) is some(next) { ids.push(next.id) }
-  ids
 }

@@ -59,10 +59,12 @@ test "a removed name leaves nothing behind" {
 
 test "a sweep goes in graph order, once each, and stops where nothing changed" {
   var links = linked("azy zs ys xs wx"), visited = ""
-  links.sweep(links.letters("as"), (_, name, _) => {
-    visited.add(name)
-    name != "x"
-  })
+  starts = links.letters("as")
+  var sweep = Sweep(edit links, starts)
+  while sweep.next(links) is some(id) {
+    visited.add(links.name(id))
+    if links.name(id) != "x" { sweep.add_users(edit links, id) }
+  }
 
   expect visited == "sxyza"
 }

@@ -3,7 +3,7 @@
 part takeoff/names, takeoff/change
 
 import ./definition { Definition, Edit, Entry, Kind, Reference }
-import ./dependencies { Dependencies, Id }
+import ./dependencies { Dependencies, Id, Sweep }
 import ./dimensions
 import ./evaluation { Rule, Value }
 import ./fraction { Fraction }

@@ -89,16 +89,18 @@ fn Graph.work_out(edit self, replaced: [Patch]) -> List<Text> {
 
 // Step 10. Returns the entries that it checked.
 fn Graph.check_units(edit self, defined: [Id], new_dimensions: Set<Id>) -> List<Id> {
-  var checked = List<Id>()
-  @links.sweep(defined, (id, name, inputs) => {
-    names = inputs.map(input => entry_at(@entries, input).definition.dimension())
-    if not meets_r3(entry_at(@entries, id).definition, names) { fail Refusal.about(:unit, name) }
+  var checked = List<Id>(), sweep = Sweep(edit @links, defined)
+  while sweep.next(@links) is some(id) {
+    names = @links.inputs(id).map(input => entry_at(@entries, input).definition.dimension())
+    if not meets_r3(entry_at(@entries, id).definition, names) { fail @refusal(:unit, id) }
     checked.push(id)
-    new_dimensions.has(id)
-  })
+    if new_dimensions.has(id) { sweep.add_users(edit @links, id) }
+  }
 
   checked
 }
+
+fn Graph.refusal(self, word: Word, id: Id) -> Refusal { Refusal.about(word, @links.name(id)) }
 
 fn meets_r3(entry: Definition, names: [Dimension]) -> Bool {
   match entry {
@@ -109,33 +111,37 @@ fn meets_r3(entry: Definition, names: [Dimension]) -> Bool {
 
 // Step 11. Returns the quantities that it checked.
 fn Graph.check_waste(edit self, defined: [Id]) -> List<Id> {
-  var checked = List<Id>()
-  @links.sweep(defined, (id, name, inputs) => {
-    :quantity(quantity) = entry_at(@entries, id).definition else return false
-    names = inputs.map(input => @states.items[input])
+  var checked = List<Id>(), sweep = Sweep(edit @links, defined)
+  while sweep.next(@links) is some(id) {
+    :quantity(quantity) = entry_at(@entries, id).definition else continue
+    names = @links.inputs(id).map(input => @states.items[input])
     state = waste.state_of(quantity.formula, names) catch fault {
-      fail Refusal.about(waste_word(fault), name)
+      fail @refusal(waste_word(fault), id)
     }
 
-    if quantity.is_order and state == :raw { fail Refusal.about(:waste_missing, name) }
+    if quantity.is_order and state == :raw { fail @refusal(:waste_missing, id) }
     checked.push(id)
-    @states.set(id, state)
-  })
+    if @states.set(id, state) { sweep.add_users(edit @links, id) }
+  }
 
   checked
 }
 
 // Step 12. Returns the name of each entry as it's evaluated.
 fn Graph.evaluate(edit self, due: [Id]) -> List<Text> {
-  var evaluated = List<Text>()
-  @links.sweep(due, (id, name, inputs) => {
-    evaluated.push(name)
-    value = value_of(entry_at(@entries, id).definition, inputs, @values.items) catch fault {
-      fail Refusal.about(value_word(fault), name)
+  var evaluated = List<Text>(), sweep = Sweep(edit @links, due)
+  while sweep.next(@links) is some(id) {
+    evaluated.push(@links.name(id))
+    value = value_of(
+      entry_at(@entries, id).definition,
+      @links.inputs(id),
+      @values.items,
+    ) catch fault {
+      fail @refusal(value_word(fault), id)
     }
 
-    @values.set(id, value)
-  })
+    if @values.set(id, value) { sweep.add_users(edit @links, id) }
+  }
 
   evaluated
 }
