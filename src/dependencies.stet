@@ -11,8 +11,7 @@ pub type Id = Size
 type Node { name: Text, inputs: List<Id> = [], users: Set<Id> = Set() }
 
 // One edit can shift the level of every entry after it without changing any result. So levels are
-// forgotten then, and found again only when they're needed. A known level is always right, and its
-// inputs' levels are known too, so an entry that has one is on no cycle.
+// forgotten then, and found again only when they're needed.
 type Level = known(Size) | forgotten | being_found
 
 pub type Dependencies {
@@ -21,8 +20,67 @@ pub type Dependencies {
   levels: List<Level> = [],
   free_ids: List<Id> = [],
 }
+  claim are_linked(@nodes)
+  claim are_levels_right(@nodes, @levels) and not @levels.has(:being_found)
+  // No two names share an id, and an id that isn't in use has no links.
+  claim every name, id in @ids { id < @nodes.size and @nodes[id].name == name }
+  claim every id, node in @nodes {
+    @ids.get(node.name) == id or (node.inputs.is_empty() and node.users.is_empty())
+  }
+  claim every i, id in @free_ids {
+    id < @nodes.size and @ids.get(@nodes[id].name) != id and every j in 0..i { @free_ids[j] != id }
+  }
+
+// Each link is recorded at both of its ends.
+spec fn are_linked(nodes: [Node]) -> Bool {
+  every id, node in nodes {
+    (every input in node.inputs { input < nodes.size and nodes[input].users.has(id) })
+      and every user in node.users { user < nodes.size and nodes[user].inputs.has(id) }
+  }
+}
+
+// A known level is always right, and its inputs' levels are known too.
+spec fn are_levels_right(nodes: [Node], levels: [Level]) -> Bool {
+  levels.size == nodes.size and every id, node in nodes {
+    if levels[id] is :known(level) { is_level_of(node.inputs, levels, level) }
+  }
+}
+
+// R10: a level is above that of each input, and is 0 or just above one of them.
+spec fn is_level_of(inputs: [Id], levels: [Level], level: Int) -> Bool {
+  (every input in inputs { 0 <= level_in(levels, input) < level })
+    and (level == 0 or any input in inputs { level_in(levels, input) == level - 1 })
+}
+
+// This is -1 if the level isn't known.
+spec fn level_in(levels: [Level], id: Int) -> Int {
+  if levels.get(id) is some(:known(level)) { level } else { -1 }
+}
+
+spec fn keeps_known(before: [Level], after: [Level]) -> Bool {
+  before.size == after.size and every id, level in before {
+    if level is :known(_) { after[id] == level }
+  }
+}
+
+// Whether the two differ only in which levels are known.
+pub spec fn Dependencies.is_like(self, other: Dependencies) -> Bool {
+  identical(@ids, other.ids) and identical(@nodes, other.nodes) and @free_ids == other.free_ids
+}
+
+pub spec fn Dependencies.id_count(self) -> Int { @nodes.size }
+
+pub spec fn Dependencies.inputs_of(self, id: Int) -> [Id] {
+  if 0 <= id < @nodes.size { @nodes[id].inputs } else { [] }
+}
+
+pub spec fn Dependencies.level(self, id: Int) -> Int { level_in(@levels, id) }
 
 pub fn Dependencies.new() -> Dependencies { Dependencies { ids: Map() } }
+
+pub fn Dependencies.is_in_use(self, id: Id) -> Bool {
+  id < @nodes.size and @ids.get(@nodes[id].name) == id
+}
 
 pub fn Dependencies.count(self) -> Size { @ids.size }
 
@@ -40,6 +98,8 @@ pub fn Dependencies.users(self, id: Id) -> read Set<Id> { @nodes[id].users }
 
 // Adds a new name, with no inputs.
 pub fn Dependencies.add(edit self, name: Str) -> Id {
+  require @find(name) is none
+
   id = @free_ids.pop() else @nodes.size
   if id < @nodes.size {
     @nodes[id] = Node { name }
@@ -54,7 +114,7 @@ pub fn Dependencies.add(edit self, name: Str) -> Id {
 }
 
 pub fn Dependencies.remove(edit self, id: Id) {
-  require @inputs(id).is_empty(), @users(id).is_empty()
+  require @is_in_use(id), @inputs(id).is_empty(), @users(id).is_empty()
 
   @ids.swap_remove(@nodes[id].name)
   @free_ids.push(id)
@@ -62,31 +122,100 @@ pub fn Dependencies.remove(edit self, id: Id) {
 
 // Replaces an entry's inputs, and returns those that it had. This may make a cycle.
 pub fn Dependencies.relink(edit self, id: Id, take inputs: List<Id>) -> List<Id> {
-  if inputs == @nodes[id].inputs { return inputs }
-  if level_above(inputs, @levels) != @levels[id] { @forget_levels_from(id) }
+  require @is_in_use(id), every input in inputs { @is_in_use(input) }
 
-  previous = replace(edit @nodes[id].inputs, [])
-  for input in previous { @nodes[input].users.swap_remove(id) }
-  for input in inputs { @nodes[input].users.add(id) }
-  @nodes[id].inputs = inputs
+  if inputs == @nodes[id].inputs { return inputs }
+  if level_above(inputs, @levels) != @levels[id] { forget_levels_from(@nodes, edit @levels, id) }
+
+  move_links(edit @nodes, id, inputs)
+}
+
+fn move_links(edit nodes: [Node], id: Id, take inputs: List<Id>) -> List<Id> {
+  proved require are_linked(nodes), id < nodes.size, every input in inputs { input < nodes.size }
+  claim are_linked(nodes) and result == (old nodes)[id].inputs
+  claim every at, node in nodes {
+    node.name == (old nodes)[at].name
+      and node.inputs == if at == id { inputs } else { (old nodes)[at].inputs }
+  }
+
+  previous = replace(edit nodes[id].inputs, [])
+  spec before = nodes
+  for done, input in previous {
+    invariant every at, node in nodes {
+      node.name == before[at].name and node.inputs == before[at].inputs
+    }
+
+    invariant every at, node in nodes {
+      every user: Id {
+        node.users.has(user)
+          == (before[at].users.has(user) and not (user == id and previous[..done].has(at)))
+      }
+    }
+
+    nodes[input].users.swap_remove(id)
+  }
+
+  for done, input in inputs {
+    invariant every at, node in nodes {
+      node.name == before[at].name and node.inputs == before[at].inputs
+    }
+
+    invariant every at, node in nodes {
+      every user: Id {
+        node.users.has(user)
+          == if user == id { inputs[..done].has(at) } else { before[at].users.has(user) }
+      }
+    }
+
+    nodes[input].users.add(id)
+  }
+
+  nodes[id].inputs = inputs
   previous
 }
 
-fn Dependencies.forget_levels_from(edit self, start: Id) {
+fn forget_levels_from(nodes: [Node], edit levels: [Level], start: Id) {
+  proved require are_linked(nodes), are_levels_right(nodes, levels), start < nodes.size
+  claim are_levels_right(nodes, levels) and levels[start] is not :known(_)
+  claim every id, level in levels { level == (old levels)[id] or level == :forgotten }
+
   var stack: List<Id> = [start]
   while stack.pop() is some(id) {
-    if @levels[id] is not :known(_) { continue }
-    @levels[id] = :forgotten
-    for user in @nodes[id].users {
-      if @levels[user] is :known(_) { stack.push(user) }
+    invariant every at, level in levels { level == (old levels)[at] or level == :forgotten }
+    invariant levels[start] is not :known(_) or stack.has(start)
+    invariant every at, node in nodes {
+      levels[at] is not :known(_)
+        or stack.has(at)
+        or every input in node.inputs { levels[input] is :known(_) }
+    }
+
+    if levels[id] is not :known(_) { continue }
+    levels[id] = :forgotten
+    spec waiting = stack
+    users = nodes[id].users
+    for user in users {
+      invariant every other in waiting { stack.has(other) }
+      invariant every other in users {
+        _rest.has(other) or levels[other] is not :known(_) or stack.has(other)
+      }
+
+      if levels[user] is :known(_) { stack.push(user) }
     }
   }
 }
 
 // Returns the level of an entry with these inputs, if theirs are all known.
 fn level_above(inputs: [Id], levels: [Level]) -> Level {
+  claim if result is :known(level) {
+    is_level_of(inputs, levels, level)
+  } else {
+    result == :forgotten
+  }
+
   var level = 0
-  for input in inputs {
+  for done, input in inputs {
+    invariant is_level_of(inputs[..done], levels, level)
+
     :known(below) = levels[input] else return :forgotten
     level = max(level, below + 1)
   }
@@ -96,12 +225,26 @@ fn level_above(inputs: [Id], levels: [Level]) -> Level {
 
 // Returns an entry's level, or none if it's on a cycle or depends on one.
 fn find_level(nodes: [Node], edit levels: [Level], start: Id) -> Size? {
+  proved require are_levels_right(nodes, levels), not levels.has(:being_found)
+  claim are_levels_right(nodes, levels) and not levels.has(:being_found)
+  claim keeps_known(old levels, levels)
+  claim if result is some(level) { level_in(levels, start) == level }
+
   if levels[start] is :known(level) { return level }
 
   // Each item is an entry, and how many of its inputs have been visited.
   var path: List<(Id, Size)> = [(start, 0)]
   levels[start] = :being_found
   while path.pop() is some((id, visited)) {
+    invariant are_levels_right(nodes, levels) and keeps_known(old levels, levels)
+    invariant every i, step in path {
+      levels.get(step.0) == :being_found and every j in 0..i { path[j].0 != step.0 }
+    }
+
+    invariant every at, level in levels {
+      level != :being_found or any step in path { step.0 == at }
+    }
+
     inputs = nodes[id].inputs
     if visited == inputs.size {
       levels[id] = level_above(inputs, levels)
@@ -117,7 +260,15 @@ fn find_level(nodes: [Node], edit levels: [Level], start: Id) -> Size? {
         path.push((input, 0))
       }
       :being_found => {
-        for (unfinished, _) in path { levels[unfinished] = :forgotten }
+        spec before = levels
+        for done, (unfinished, _) in path {
+          invariant every at, level in levels {
+            level == if any step in path[..done] { step.0 == at } { :forgotten } else { before[at] }
+          }
+
+          levels[unfinished] = :forgotten
+        }
+
         return none
       }
     }
@@ -127,6 +278,10 @@ fn find_level(nodes: [Node], edit levels: [Level], start: Id) -> Size? {
 }
 
 fn level_without_cycles(nodes: [Node], edit levels: [Level], id: Id) -> Size {
+  proved require are_levels_right(nodes, levels), not levels.has(:being_found)
+  claim are_levels_right(nodes, levels) and not levels.has(:being_found)
+  claim keeps_known(old levels, levels) and level_in(levels, id) == result
+
   find_level(nodes, edit levels, id) else panic("cycles are refused before order is asked for")
 }
 

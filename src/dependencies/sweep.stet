@@ -9,13 +9,59 @@ fn is_lower(a: Waiting, b: Waiting) -> Bool { a.level < b.level }
 // the higher levels. No entry is added twice.
 pub type Sweep { level: Int = -1, turn: List<Id> = [], later: Heap<Waiting>, seen: Set<Id> }
 
+pub spec fn Sweep.is_waiting(self, id: Int) -> Bool {
+  (any other in @turn { other == id }) or any other in @later.items() { other.id == id }
+}
+
+// Each entry that was added is still waiting in its right place, or its level has had its turn.
+spec fn Sweep.fits_levels(self, levels: [Level]) -> Bool {
+  is_heap(@later.items(), is_lower)
+    and (every next in @later.items() { level_in(levels, next.id) == next.level > @level })
+    and (every id in @turn { level_in(levels, id) == @level >= 0 })
+    and every id in @seen { @is_waiting(id) or 0 <= level_in(levels, id) <= @level }
+}
+
+pub spec fn Sweep.fits(self, links: Dependencies) -> Bool { @fits_levels(links.levels) }
+
+pub spec fn Sweep.is_at(self, links: Dependencies, id: Id) -> Bool {
+  links.level(id) == @level >= 0
+}
+
 pub fn Sweep.new(edit links: Dependencies, starts: [Id]) -> Sweep {
+  claim result.fits(links) and links.is_like(old links)
+  claim every id in starts { result.is_waiting(id) }
+
   var sweep = Sweep { later: Heap(), seen: Set() }
-  for id in starts { sweep.add(links.nodes, edit links.levels, id) }
+  for done, id in starts {
+    invariant sweep.fits(links) and sweep.level == -1 and links.is_like(old links)
+    invariant are_levels_right(links.nodes, links.levels) and not links.levels.has(:being_found)
+    invariant every other in starts[..done] { sweep.is_waiting(other) }
+
+    sweep.add(links.nodes, edit links.levels, id)
+  }
+
   sweep
 }
 
 pub fn Sweep.next(edit self, links: Dependencies) -> Id? {
+  proved require @fits(links)
+  claim @fits(links)
+
+  // It skips no entry, and gives none while one at a lower level is waiting.
+  claim every id: Id {
+    if (old self).is_waiting(id) { @is_waiting(id) or result == id }
+  }
+
+  claim if result is none {
+    every id: Id { not @is_waiting(id) }
+  }
+
+  claim if result is some(id) {
+    @is_at(links, id) and every other: Id {
+      if @is_waiting(other) { links.level(other) >= links.level(id) }
+    }
+  }
+
   if @turn.is_empty() { @begin_level(links) }
   @turn.pop()
 }
@@ -23,17 +69,57 @@ pub fn Sweep.next(edit self, links: Dependencies) -> Id? {
 // Adds the users of the entry that `next` has just given. Their levels are above its own, so
 // nothing joins a level once its turn has come.
 pub fn Sweep.add_users(edit self, edit links: Dependencies, id: Id) {
-  for user in links.nodes[id].users { @add(links.nodes, edit links.levels, user) }
+  proved require @fits(links), @is_at(links, id)
+  claim @fits(links) and links.is_like(old links)
+  claim every other: Id {
+    if (old self).is_waiting(other) or links.inputs_of(other).has(id) { @is_waiting(other) }
+  }
+
+  users = links.nodes[id].users
+  for user in users {
+    invariant @fits(links) and @is_at(links, id) and links.is_like(old links)
+    invariant are_levels_right(links.nodes, links.levels) and not links.levels.has(:being_found)
+    invariant every other: Id {
+      if (old self).is_waiting(other) { @is_waiting(other) }
+    }
+
+    invariant every other in users { _rest.has(other) or @is_waiting(other) }
+
+    @add(links.nodes, edit links.levels, user)
+  }
 }
 
 fn Sweep.add(edit self, nodes: [Node], edit levels: [Level], id: Id) {
+  proved require are_levels_right(nodes, levels), not levels.has(:being_found), @fits_levels(levels)
+  proved require @level == -1
+    or (id < nodes.size and any input in nodes[id].inputs { level_in(levels, input) == @level })
+  claim are_levels_right(nodes, levels) and not levels.has(:being_found)
+  claim keeps_known(old levels, levels) and @fits_levels(levels) and @level == old @level
+  claim @is_waiting(id) and every other: Id {
+    if (old self).is_waiting(other) { @is_waiting(other) }
+  }
+
   if not @seen.add(id) { return }
   @later.push(Waiting { level: level_without_cycles(nodes, edit levels, id), id }, is_lower)
 }
 
 fn Sweep.begin_level(edit self, links: Dependencies) {
+  proved require @fits(links), @turn.is_empty()
+  claim @fits(links) and (@turn.size > 0 or @later.items().size == 0)
+  claim every id: Id {
+    if (old self).is_waiting(id) { @is_waiting(id) }
+  }
+
   @level = (@later.peek() else return).level
   while @later.peek()?.level == @level and @later.pop(is_lower) is some(next) {
+    invariant is_heap(@later.items(), is_lower)
+    invariant every other in @later.items() { links.level(other.id) == other.level >= @level }
+    invariant every id in @turn { links.level(id) == @level }
+    invariant @turn.size > 0 or @later.items() == old @later.items()
+    invariant every id: Id {
+      if (old self).is_waiting(id) { @is_waiting(id) }
+    }
+
     @turn.push(next.id)
   }
 
