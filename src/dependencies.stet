@@ -285,10 +285,56 @@ fn level_without_cycles(nodes: [Node], edit levels: [Level], id: Id) -> Size {
   find_level(nodes, edit levels, id) else panic("cycles are refused before order is asked for")
 }
 
+// Whether each entry on a path names the next, and it ends where it began.
+pub spec fn Dependencies.is_cycle(self, path: [Id]) -> Bool {
+  path.size >= 2 and path[0] == path[path.size - 1] and @is_path(path)
+}
+
+spec fn Dependencies.is_path(self, path: [Id]) -> Bool {
+  every i in 1..path.size { @inputs_of(path[i - 1]).has(path[i]) }
+}
+
+proof fn levels_fall_along(links: Dependencies, path: [Id], first: Int, last: Int) {
+  require links.is_path(path), 0 <= first <= last < path.size, links.level(path[first]) >= 0
+  claim 0 <= links.level(path[last]) <= links.level(path[first]) - (last - first)
+
+  if first < last { levels_fall_along(links, path, first, last - 1) }
+}
+
+proof fn a_cycle_has_no_levels(links: Dependencies, path: [Id]) {
+  require links.is_cycle(path)
+  claim every id in path { links.level(id) < 0 }
+
+  if path.find_where(id => links.level(id) >= 0) is some(at) {
+    levels_fall_along(links, path, at, path.size - 1)
+    levels_fall_along(links, path, 0, path.size - 1)
+  }
+}
+
 // Returns the cycle that step 9 reports, if there is one. There was none before `edited` were
 // relinked, so any cycle passes through one of them.
 pub fn Dependencies.find_cycle(edit self, edited: [Id]) -> List<Id>? {
-  if edited.all(id => find_level(@nodes, edit @levels, id) is not none) { return none }
+  claim @is_like(old self)
+  claim if result is some(path) { @is_cycle(path) and edited.has(path[0]) }
+  claim if result is none {
+    every path: List<Id> {
+      if @is_cycle(path) {
+        every id in edited { not path.has(id) }
+      }
+    }
+  }
+
+  if @find_levels(edited) {
+    prove every path: List<Id> {
+      if @is_cycle(path) {
+        every id in path { @level(id) < 0 }
+      }
+    } by {
+      a_cycle_has_no_levels(self, path)
+    }
+
+    return none
+  }
 
   // Only entries with no known level can be on a cycle. They're numbered by their place in this
   // set.
@@ -305,16 +351,39 @@ pub fn Dependencies.find_cycle(edit self, edited: [Id]) -> List<Id>? {
   @shortest_cycle(start)
 }
 
+// Returns whether each of these entries has a level.
+fn Dependencies.find_levels(edit self, ids: [Id]) -> Bool {
+  claim @is_like(old self)
+    and if result {
+      every id in ids { @level(id) >= 0 }
+    }
+
+  for done, id in ids {
+    invariant are_levels_right(@nodes, @levels) and not @levels.has(:being_found)
+    invariant every other in ids[..done] { level_in(@levels, other) >= 0 }
+
+    if find_level(@nodes, edit @levels, id) is none { return false }
+  }
+
+  true
+}
+
 fn Dependencies.suspect_inputs(self, id: Id) -> List<Id> {
   @inputs(id).filter(input => @levels[input] is :forgotten)
 }
 
 // A breadth-first search that tries inputs by name reaches each entry by its least shortest path.
 fn Dependencies.shortest_cycle(self, start: Id) -> List<Id> {
+  claim @is_cycle(result) and result[0] == start
+
   var named_by = Map.of_pairs([(start, start)]), done = 0
   while not @inputs(named_by.key_at(done)).has(start) {
+    invariant every input, user in named_by { input == start or @inputs_of(user).has(input) }
+
     id = named_by.key_at(done)
     for input in @suspect_inputs(id).sorted_by(other => @name(other)) {
+      invariant every other, user in named_by { other == start or @inputs_of(user).has(other) }
+
       _ = named_by.get_or_insert(input, id)
     }
 
@@ -323,6 +392,9 @@ fn Dependencies.shortest_cycle(self, start: Id) -> List<Id> {
 
   var path: List<Id> = [start], id = named_by.key_at(done)
   while id != start {
+    invariant path.size > 0 and path[0] == start and @inputs_of(id).has(path[path.size - 1])
+    invariant every i in 1..path.size { @inputs_of(path[i]).has(path[i - 1]) }
+
     path.push(id)
     id = named_by[id]
   }
@@ -332,11 +404,29 @@ fn Dependencies.shortest_cycle(self, start: Id) -> List<Id> {
 }
 
 pub fn Dependencies.in_graph_order(self) -> List<Id> {
+  claim result.size == @ids.size and every _, id in @ids { result.has(id) }
+
+  // No entry is listed before one that it names.
+  claim every i, id in result {
+    every j in i..result.size { not @inputs_of(id).has(result[j]) }
+  }
+
   var levels = copy @levels, ranked = List<(Size, Str, Id)>()
   for name, id in @ids {
+    invariant are_levels_right(@nodes, levels) and not levels.has(:being_found)
+    invariant every item in ranked { level_in(levels, item.2) == item.0 }
+    invariant ranked.size + _rest.size() == @ids.size
+    invariant every key, other in @ids {
+      _rest.has(key) or any item in ranked { item.2 == other }
+    }
+
     ranked.push((level_without_cycles(@nodes, edit levels, id), name, id))
   }
 
   ranked.sort()
+  prove every i, item in ranked {
+    every j in i..ranked.size { item.0 <= ranked[j].0 }
+  }
+
   ranked.map(((_, _, id)) => id)
 }
