@@ -16,8 +16,11 @@ import ./waste { State }
 pub const max_line_bytes = 65_536
 const max_entries = 100_000
 
-// The lists are indexed by the ids of `links`. An id that isn't in use has no entry.
-pub type Graph {
+pub type Graph { tables: Tables }
+
+// What a graph keeps. This is a type of its own so that a change can pass it around while it's half
+// made. The lists are indexed by the ids of `links`. An id that isn't in use has no entry.
+type Tables {
   links: Dependencies,
   entries: List<Entry?> = [],
   states: Journal<State>,
@@ -29,43 +32,51 @@ pub type Graph {
 pub data Reading { name: Text, value: Fraction, unit: Text, state: State }
 
 pub fn Graph.new() -> Graph {
-  Graph { links: Dependencies(), states: Journal.new(), values: Journal.new(), order_lines: Map() }
+  Graph {
+    tables: Tables {
+      links: Dependencies(),
+      states: Journal.new(),
+      values: Journal.new(),
+      order_lines: Map(),
+    },
+  }
 }
 
 // Applies one or more edits, separated by `;`. Returns the names worked out, in graph order.
 pub fn Graph.apply(edit self, change: Str) -> List<Text> fails Refusal uses nothing {
   if change.size > max_line_bytes { fail Refusal { word: :limit } }
   edits = parser.parse_change(change)
-  @check_names(edits)
-  @check_count(edits, max_entries)
-  @apply_edits(edits)
+  @tables.check_names(edits)
+  @tables.check_count(edits, max_entries)
+  @tables.apply_edits(edits)
 }
 
 // Reads a quantity in the unit that's asked for, or else in its declared unit.
 pub fn Graph.get(self, name: Str, unit: Str? = none) -> Reading fails Refusal uses nothing {
   parser.check_name(name)
   asked: Unit? = if unit is some(text) { parser.parse_unit(text) } else { none }
-  id = @links.find(name) else fail Refusal.about(:unknown, name)
-  :quantity(quantity) = entry_at(@entries, id).definition else fail Refusal.about(:kind, name)
+  id = @tables.links.find(name) else fail Refusal.about(:unknown, name)
+  :quantity(quantity) =
+    entry_at(@tables.entries, id).definition else fail Refusal.about(:kind, name)
 
   shown = asked else quantity.unit
   if shown.dimension() != quantity.unit.dimension() { fail Refusal.about(:unit, name) }
-  @reading(id, shown)
+  @tables.reading(id, shown)
 }
 
 // Reads each order line in its declared unit, by name.
 pub fn Graph.orders(self) -> List<Reading> uses nothing {
-  var readings = @order_lines.map((id, unit) => @reading(id, unit))
+  var readings = @tables.order_lines.map((id, unit) => @tables.reading(id, unit))
   readings.sort_by(line => line.name[..])
   readings
 }
 
 // Returns each entry's defining edit, in graph order.
 pub fn Graph.dump(self) -> List<Text> uses nothing {
-  @links.in_graph_order().map(id => entry_at(@entries, id).source)
+  @tables.links.in_graph_order().map(id => entry_at(@tables.entries, id).source)
 }
 
-fn Graph.reading(self, id: Id, unit: Unit) -> Reading {
+fn Tables.reading(self, id: Id, unit: Unit) -> Reading {
   :amount(value) = @values.items[id] else panic("a quantity's value is an amount")
   Reading {
     name: @links.name(id),

@@ -85,8 +85,8 @@ test "a refused change leaves nothing of what it had worked out" {
 
 test "the limit on entries counts those that would be left" {
   graph = graph_of("set a ea = 1; set b ea = 1")
-  graph.check_count(parser.parse_change("set c ea = 1; del a; rule b all"), 2)
-  expect graph.check_count(parser.parse_change("set c ea = 1"), 2) fails Refusal {
+  graph.tables.check_count(parser.parse_change("set c ea = 1; del a; rule b all"), 2)
+  expect graph.tables.check_count(parser.parse_change("set c ea = 1"), 2) fails Refusal {
     word: :limit,
     details: [],
   }
@@ -113,7 +113,7 @@ test "a dump has the latest edits as written, in graph order" {
 }
 
 // All that's kept for each entry, in graph order. Unlike a dump, this shows ids and links.
-fn Graph.insides(self) -> List<(Id, Text, List<Id>, Entry?, State, Value, Unit?)> {
+fn Tables.insides(self) -> List<(Id, Text, List<Id>, Entry?, State, Value, Unit?)> {
   dependencies.audit(@links)
   expect @entries.count(entry => entry is not none) == @links.count()
   expect @order_lines.all((id, _) => @entries[id] is not none)
@@ -135,12 +135,12 @@ fn check_rewiring(seed: u32, count: Size) -> List<Text> {
   var rng = random.new(seed), graph = Graph(), slow = Model(), answers = List<Text>()
   for _ in 0..count {
     change = rewiring_change(edit rng, slow.names())
-    before = graph.insides()
+    before = graph.tables.insides()
     answer = graph.answer(change)
     answers.push(answer)
     (next, worked_out) = slow.after(read_change(change)) catch Refused(refused) {
       expect (change, answer) == (change, refused.text)
-      expect graph.insides() == before
+      expect graph.tables.insides() == before
       continue
     }
 
@@ -154,7 +154,7 @@ fn check_rewiring(seed: u32, count: Size) -> List<Text> {
   }
 
   // Only a refused change's new names can have needed more ids than there are names.
-  expect graph.entries.size <= 84
+  expect graph.tables.entries.size <= 84
   answers
 }
 

@@ -5,7 +5,7 @@ part of takeoff
 // All that an edit sets for one id. Swapping it into the graph leaves the one that undoes it.
 type Patch { id: Id, entry: Entry?, inputs: List<Id> }
 
-fn Graph.apply_edits(edit self, take edits: List<Edit>) -> List<Text> {
+fn Tables.apply_edits(edit self, take edits: List<Edit>) -> List<Text> {
   var patches = @patches_for(edits)
   @swap_in(edit patches)
   worked_out = @work_out(patches) catch refusal {
@@ -22,7 +22,7 @@ fn Graph.apply_edits(edit self, take edits: List<Edit>) -> List<Text> {
   worked_out
 }
 
-fn Graph.patches_for(edit self, take edits: List<Edit>) -> List<Patch> {
+fn Tables.patches_for(edit self, take edits: List<Edit>) -> List<Patch> {
   var patches = List<Patch>()
   for change in take edits {
     var inputs = List<Id>()
@@ -34,7 +34,7 @@ fn Graph.patches_for(edit self, take edits: List<Edit>) -> List<Patch> {
 }
 
 // Returns a name's id, and makes one if the name is new.
-fn Graph.id_for(edit self, name: Str) -> Id {
+fn Tables.id_for(edit self, name: Str) -> Id {
   id = @links.find(name) else @links.add(name)
   if id == @entries.size {
     // Nothing reads this state or value, since an entry is worked out before any that names it.
@@ -46,7 +46,7 @@ fn Graph.id_for(edit self, name: Str) -> Id {
   id
 }
 
-fn Graph.swap_in(edit self, edit patches: [Patch]) {
+fn Tables.swap_in(edit self, edit patches: [Patch]) {
   for edit patch in patches {
     swap(edit @entries[patch.id], edit patch.entry)
     patch.inputs = @links.relink(patch.id, replace(edit patch.inputs, []))
@@ -58,14 +58,14 @@ fn Graph.swap_in(edit self, edit patches: [Patch]) {
   }
 }
 
-fn Graph.release_unused_ids(edit self, patches: [Patch]) {
+fn Tables.release_unused_ids(edit self, patches: [Patch]) {
   for patch in patches {
     if @entries[patch.id] is none { @links.remove(patch.id) }
   }
 }
 
 // `replaced` has what each edited entry was before the change.
-fn Graph.work_out(edit self, replaced: [Patch]) -> List<Text> {
+fn Tables.work_out(edit self, replaced: [Patch]) -> List<Text> {
   var defined = List<Id>(), new_dimensions = Set<Id>()
   for patch in replaced {
     entry = @entries[patch.id] else continue
@@ -88,7 +88,7 @@ fn Graph.work_out(edit self, replaced: [Patch]) -> List<Text> {
 }
 
 // Step 10. Returns the entries that it checked.
-fn Graph.check_units(edit self, defined: [Id], new_dimensions: Set<Id>) -> List<Id> {
+fn Tables.check_units(edit self, defined: [Id], new_dimensions: Set<Id>) -> List<Id> {
   var checked = List<Id>(), sweep = Sweep(edit @links, defined)
   while sweep.next(@links) is some(id) {
     names = @links.inputs(id).map(input => entry_at(@entries, input).definition.dimension())
@@ -100,7 +100,7 @@ fn Graph.check_units(edit self, defined: [Id], new_dimensions: Set<Id>) -> List<
   checked
 }
 
-fn Graph.refusal(self, word: Word, id: Id) -> Refusal { Refusal.about(word, @links.name(id)) }
+fn Tables.refusal(self, word: Word, id: Id) -> Refusal { Refusal.about(word, @links.name(id)) }
 
 fn meets_r3(entry: Definition, names: [Dimension]) -> Bool {
   match entry {
@@ -110,7 +110,7 @@ fn meets_r3(entry: Definition, names: [Dimension]) -> Bool {
 }
 
 // Step 11. Returns the quantities that it checked.
-fn Graph.check_waste(edit self, defined: [Id]) -> List<Id> {
+fn Tables.check_waste(edit self, defined: [Id]) -> List<Id> {
   var checked = List<Id>(), sweep = Sweep(edit @links, defined)
   while sweep.next(@links) is some(id) {
     :quantity(quantity) = entry_at(@entries, id).definition else continue
@@ -128,7 +128,7 @@ fn Graph.check_waste(edit self, defined: [Id]) -> List<Id> {
 }
 
 // Step 12. Returns the name of each entry as it's evaluated.
-fn Graph.evaluate(edit self, due: [Id]) -> List<Text> {
+fn Tables.evaluate(edit self, due: [Id]) -> List<Text> {
   var evaluated = List<Text>(), sweep = Sweep(edit @links, due)
   while sweep.next(@links) is some(id) {
     evaluated.push(@links.name(id))

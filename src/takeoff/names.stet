@@ -4,7 +4,7 @@ part of takeoff
 // What a change does to each name that it edits.
 type Fate = defined(Kind) | deleted
 
-fn Graph.check_names(self, edits: [Edit]) {
+fn Tables.check_names(self, edits: [Edit]) {
   var fates = Map<Str, Fate>(), faults = NameFaults {}
   for change in edits {
     fate: Fate = if change.entry is some(entry) {
@@ -27,7 +27,7 @@ fn Graph.check_names(self, edits: [Edit]) {
 }
 
 // Says what's wrong with deleting or replacing an entry, given the formulas that stay as they are.
-fn Graph.fault_in_edit(self, change: Edit, fates: Map<Str, Fate>) -> Word? {
+fn Tables.fault_in_edit(self, change: Edit, fates: Map<Str, Fate>) -> Word? {
   id = @links.find(change.name) else return if change.entry is none { :unknown } else { none }
   word: Word = match fates[change.name] {
     :deleted => :in_use
@@ -38,7 +38,7 @@ fn Graph.fault_in_edit(self, change: Edit, fates: Map<Str, Fate>) -> Word? {
 }
 
 // Says what's wrong with a name in one of the change's own formulas.
-fn Graph.fault_in_reference(self, reference: Reference, fates: Map<Str, Fate>) -> Word? {
+fn Tables.fault_in_reference(self, reference: Reference, fates: Map<Str, Fate>) -> Word? {
   kind = match fates.get(reference.name) {
     some(:defined(new_kind)) => new_kind
     some(:deleted) => return :in_use  // If it never existed, its `del` is `unknown`, which wins.
@@ -48,7 +48,7 @@ fn Graph.fault_in_reference(self, reference: Reference, fates: Map<Str, Fate>) -
   if kind == reference.kind { none } else { :kind }
 }
 
-fn Graph.kind_of(self, id: Id) -> Kind { entry_at(@entries, id).definition.kind() }
+fn Tables.kind_of(self, id: Id) -> Kind { entry_at(@entries, id).definition.kind() }
 
 // Keeps the fault of the earliest step, and within that step, the least name.
 type NameFaults { first: Refusal? = none }
@@ -58,7 +58,7 @@ fn NameFaults.note(edit self, word: Word, name: Str) {
   @first = Refusal.about(word, name)
 }
 
-fn Graph.check_count(self, edits: [Edit], limit: Size) {
+fn Tables.check_count(self, edits: [Edit], limit: Size) {
   deleted = edits.count(change => change.entry is none)
   added = edits.count(change => @links.find(change.name) is none)
   if @links.count() + added - deleted > limit { fail Refusal { word: :limit } }
