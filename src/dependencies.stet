@@ -74,11 +74,18 @@ pub spec fn Dependencies.inputs_of(self, id: Int) -> [Id] {
   if 0 <= id < @nodes.size { @nodes[id].inputs } else { [] }
 }
 
+// This is none for an id that isn't in use.
+pub spec fn Dependencies.name_of(self, id: Id) -> Text? {
+  if id < @nodes.size and @ids.get(@nodes[id].name) == id { @nodes[id].name } else { none }
+}
+
 pub spec fn Dependencies.level(self, id: Int) -> Int { level_in(@levels, id) }
 
 pub fn Dependencies.new() -> Dependencies { Dependencies { ids: Map() } }
 
 pub fn Dependencies.is_in_use(self, id: Id) -> Bool {
+  claim result == (@name_of(id) is not none)
+
   id < @nodes.size and @ids.get(@nodes[id].name) == id
 }
 
@@ -86,6 +93,9 @@ pub fn Dependencies.count(self) -> Size { @ids.size }
 
 pub fn Dependencies.find(self, name: Str) -> Id? {
   from self
+  claim every id: Id {
+    (result == id) == (@name_of(id) is some(other) and other == name)
+  }
 
   @ids.get(name)
 }
@@ -99,6 +109,10 @@ pub fn Dependencies.users(self, id: Id) -> read Set<Id> { @nodes[id].users }
 // Adds a new name, with no inputs.
 pub fn Dependencies.add(edit self, name: Str) -> Id {
   require @find(name) is none
+  claim (old self).name_of(result) is none and @name_of(result) is some(added) and added == name
+  claim every id: Id { id == result or @name_of(id) == (old self).name_of(id) }
+  claim every id: Id { @inputs_of(id) == (old self).inputs_of(id) }
+  claim result <= (old self).id_count() and @id_count() == max((old self).id_count(), result + 1)
 
   id = @free_ids.pop() else @nodes.size
   if id < @nodes.size {
@@ -115,6 +129,12 @@ pub fn Dependencies.add(edit self, name: Str) -> Id {
 
 pub fn Dependencies.remove(edit self, id: Id) {
   require @is_in_use(id), @inputs(id).is_empty(), @users(id).is_empty()
+  claim every other: Id {
+    @name_of(other) == if other == id { none } else { (old self).name_of(other) }
+  }
+
+  claim every other: Id { @inputs_of(other) == (old self).inputs_of(other) }
+  claim @id_count() == (old self).id_count()
 
   @ids.swap_remove(@nodes[id].name)
   @free_ids.push(id)
@@ -123,6 +143,13 @@ pub fn Dependencies.remove(edit self, id: Id) {
 // Replaces an entry's inputs, and returns those that it had. This may make a cycle.
 pub fn Dependencies.relink(edit self, id: Id, take inputs: List<Id>) -> List<Id> {
   require @is_in_use(id), every input in inputs { @is_in_use(input) }
+  claim result == (old self).inputs_of(id) and @inputs_of(id) == inputs
+  claim every other: Id {
+    other == id or @inputs_of(other) == (old self).inputs_of(other)
+  }
+
+  claim every other: Id { @name_of(other) == (old self).name_of(other) }
+  claim @id_count() == (old self).id_count()
 
   if inputs == @nodes[id].inputs { return inputs }
   if level_above(inputs, @levels) != @levels[id] { forget_levels_from(@nodes, edit @levels, id) }

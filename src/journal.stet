@@ -5,6 +5,18 @@ pub type Journal<T: Owned> {
   // What `set` has replaced since the last commit, oldest first.
   overwritten: List<(Size, T)> = [],
 }
+  claim every change in @overwritten { change.0 < @items.size }
+
+pub spec fn Journal.is_committed(self) -> Bool { @overwritten.is_empty() }
+
+// The items as they were at the last commit.
+pub spec fn Journal.committed(self) -> [T] { undone(@items, @overwritten) }
+
+spec fn undone<T: Exact>(items: [T], overwritten: [(Size, T)]) -> [T] {
+  (at, item) = overwritten.last() else return items
+  if at >= items.size { return items }
+  undone(items.with_item_at(at, item), overwritten[..overwritten.size - 1])
+}
 
 pub fn Journal.new() -> Journal<T> { Journal {} }
 
@@ -13,15 +25,26 @@ pub fn Journal.push(edit self, take item: T) { @items.push(item) }
 
 // Sets an item, and returns whether that changed it.
 pub fn Journal.set<T: Owned + Equal>(edit self, at: Size, take item: T) -> Bool {
+  claim @items == (old @items).with_item_at(at, item) and result == (@items != old @items)
+  claim @committed() == (old self).committed()
+
   if @items[at] == item { return false }
   @overwritten.push((at, replace(edit @items[at], item)))
+  prove @items.with_item_at(at, (old @items)[at]) == old @items
   true
 }
 
 pub fn Journal.commit(edit self) { @overwritten.clear() }
 
 pub fn Journal.roll_back(edit self) {
-  while @overwritten.pop() is some((at, item)) { @items[at] = item }
+  claim @is_committed() and identical(@items, (old self).committed())
+
+  while @overwritten.pop() is some((at, item)) {
+    invariant every change in @overwritten { change.0 < @items.size }
+    invariant identical(undone(@items, @overwritten), (old self).committed())
+
+    @items[at] = item
+  }
 }
 
 test "rolling back returns to the last commit" {

@@ -4,9 +4,35 @@ part of takeoff
 // What a change does to each name that it edits.
 type Fate = defined(Kind) | deleted
 
+// No name is edited twice, and each name in a formula exists or is edited.
+spec fn Tables.can_take(self, edits: [Edit]) -> Bool {
+  are_distinct(edits) and every change in edits { @knows_names(change.references, edits) }
+}
+
+spec fn are_distinct(edits: [Edit]) -> Bool {
+  every i, change in edits {
+    every j in 0..i { edits[j].name != change.name }
+  }
+}
+
+spec fn Tables.knows_names(self, references: [Reference], edits: [Edit]) -> Bool {
+  every reference in references {
+    @links.find(reference.name) is not none or any change in edits { change.name == reference.name }
+  }
+}
+
 fn Tables.check_names(self, edits: [Edit]) {
+  claim if succeeds { @can_take(edits) }
+
   var fates = Map<Str, Fate>(), faults = NameFaults {}
-  for change in edits {
+  for done, change in edits {
+    invariant every name, _ in fates {
+      any other in edits[..done] { other.name == name }
+    }
+
+    invariant every other in edits[..done] { fates.has(other.name) }
+    invariant faults.first is not none or are_distinct(edits[..done])
+
     fate: Fate = if change.entry is some(entry) {
       :defined(entry.definition.kind())
     } else {
@@ -16,9 +42,17 @@ fn Tables.check_names(self, edits: [Edit]) {
     if fates.put(change.name, fate) is not none { faults.note(:repeat, change.name) }
   }
 
-  for change in edits {
+  for done, change in edits {
+    invariant faults.first is not none or are_distinct(edits)
+    invariant faults.first is not none
+      or every other in edits[..done] { @knows_names(other.references, edits) }
+
     if @fault_in_edit(change, fates) is some(word) { faults.note(word, change.name) }
-    for reference in change.references {
+    spec had_fault = faults.first is not none
+    for at, reference in change.references {
+      invariant faults.first is not none
+        or (not had_fault and @knows_names(change.references[..at], edits))
+
       if @fault_in_reference(reference, fates) is some(word) { faults.note(word, reference.name) }
     }
   }
