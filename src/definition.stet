@@ -29,4 +29,4 @@ pub data Edit {
   name: Str,
   entry: Entry?,                // This is none for `del`.
   references: List<Reference>,  // The formula's, in the order of their slots.
-}
+} where entry is not none or references.is_empty()

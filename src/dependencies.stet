@@ -83,12 +83,6 @@ pub spec fn Dependencies.level(self, id: Int) -> Int { level_in(@levels, id) }
 
 pub fn Dependencies.new() -> Dependencies { Dependencies { ids: Map() } }
 
-pub fn Dependencies.is_in_use(self, id: Id) -> Bool {
-  claim result == (@name_of(id) is not none)
-
-  id < @nodes.size and @ids.get(@nodes[id].name) == id
-}
-
 pub fn Dependencies.count(self) -> Size { @ids.size }
 
 pub fn Dependencies.find(self, name: Str) -> Id? {
@@ -108,7 +102,7 @@ pub fn Dependencies.users(self, id: Id) -> read Set<Id> { @nodes[id].users }
 
 // Adds a new name, with no inputs.
 pub fn Dependencies.add(edit self, name: Str) -> Id {
-  require @find(name) is none
+  proved require @find(name) is none
   claim (old self).name_of(result) is none and @name_of(result) is some(added) and added == name
   claim every id: Id { id == result or @name_of(id) == (old self).name_of(id) }
   claim every id: Id { @inputs_of(id) == (old self).inputs_of(id) }
@@ -128,7 +122,8 @@ pub fn Dependencies.add(edit self, name: Str) -> Id {
 }
 
 pub fn Dependencies.remove(edit self, id: Id) {
-  require @is_in_use(id), @inputs(id).is_empty(), @users(id).is_empty()
+  proved require @name_of(id) is not none
+  require @inputs(id).is_empty(), @users(id).is_empty()
   claim every other: Id {
     @name_of(other) == if other == id { none } else { (old self).name_of(other) }
   }
@@ -142,7 +137,7 @@ pub fn Dependencies.remove(edit self, id: Id) {
 
 // Replaces an entry's inputs, and returns those that it had. This may make a cycle.
 pub fn Dependencies.relink(edit self, id: Id, take inputs: List<Id>) -> List<Id> {
-  require @is_in_use(id), every input in inputs { @is_in_use(input) }
+  proved require @name_of(id) is not none, every input in inputs { @name_of(input) is not none }
   claim result == (old self).inputs_of(id) and @inputs_of(id) == inputs
   claim every other: Id {
     other == id or @inputs_of(other) == (old self).inputs_of(other)

@@ -1,6 +1,6 @@
 // The library: a graph of named quantities and deduction rules. Every call that's refused fails
 // with a Refusal, and leaves the graph as it was.
-part takeoff/names, takeoff/change
+part takeoff/names, takeoff/change, takeoff/soundness
 
 import ./definition { Definition, Edit, Entry, Kind, Reference }
 import ./dependencies { Dependencies, Id, Sweep }
@@ -17,6 +17,7 @@ pub const max_line_bytes = 65_536
 const max_entries = 100_000
 
 pub type Graph { tables: Tables }
+  claim @tables.is_sound()
 
 // What a graph keeps. This is a type of its own so that a change can pass it around while it's half
 // made. The lists are indexed by the ids of `links`. An id that isn't in use has no entry.
@@ -44,6 +45,11 @@ pub fn Graph.new() -> Graph {
 
 // Applies one or more edits, separated by `;`. Returns the names worked out, in graph order.
 pub fn Graph.apply(edit self, change: Str) -> List<Text> fails Refusal uses nothing {
+  claim if fails { @tables.is_same_takeoff(old @tables) }
+  claim if succeeds and parser.parse_change(change) returns edits {
+    @tables.has_applied(edits, old @tables)
+  }
+
   if change.size > max_line_bytes { fail Refusal { word: :limit } }
   edits = parser.parse_change(change)
   @tables.check_names(edits)

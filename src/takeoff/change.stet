@@ -6,27 +6,76 @@ part of takeoff
 type Patch { id: Id, entry: Entry?, inputs: List<Id> }
 
 fn Tables.apply_edits(edit self, take edits: List<Edit>) -> List<Text> {
+  proved require @is_sound(), @can_take(edits)
+  claim @is_sound()
+  claim if fails { @is_same_takeoff(old self) } else { @has_applied(edits, old self) }
+
   var patches = @patches_for(edits)
   @swap_in(edit patches)
+  prove every path: List<Id> {
+    if @links.is_cycle(path) {
+      any patch in patches { @entry(patch.id) is not none and path.has(patch.id) }
+    }
+  } by {
+    new_cycles_are_patched(old self, self, patches, path)
+  }
+
   worked_out = @work_out(patches) catch refusal {
     @swap_in(edit patches)
     @states.roll_back()
     @values.roll_back()
+    prove @extends(old self)
     @release_unused_ids(patches)
+    proof same_links_have_no_cycle(old self, self)
     fail refusal
   }
 
+  spec accepted = self
   @states.commit()
   @values.commit()
   @release_unused_ids(patches)
+  proof same_links_have_no_cycle(accepted, self)
   worked_out
 }
 
 fn Tables.patches_for(edit self, take edits: List<Edit>) -> List<Patch> {
+  proved require @is_sound(), @can_take(edits)
+  claim @is_in_step() and @states.is_committed() and @values.is_committed() and @extends(old self)
+  claim @can_swap(result) and @are_patches_for(result, edits)
+
+  // Each new id is that of a patch, so a refusal will release it.
+  claim every id: Id {
+    @links.name_of(id) is none or (old self).links.name_of(id) is not none or is_patched(result, id)
+  }
+
   var patches = List<Patch>()
-  for change in take edits {
+  spec all = edits
+  for done, change in take edits {
+    invariant @is_in_step()
+      and @states.is_committed()
+      and @values.is_committed()
+      and @extends(old self)
+    invariant @are_patches_for(patches, all[..done])
+    invariant @adds_only_names_of(old self, all)
+
     var inputs = List<Id>()
-    for reference in change.references { inputs.push(@id_for(reference.name)) }
+    for at, reference in change.references {
+      invariant @is_in_step()
+        and @states.is_committed()
+        and @values.is_committed()
+        and @extends(old self)
+      invariant @are_patches_for(patches, all[..done])
+      invariant @adds_only_names_of(old self, all)
+      invariant @are_ids_for(inputs, change.references[..at])
+
+      prove (old self).knows_names(change.references, all)
+      prove if (old self).links.find(reference.name) is some(id) {
+        @has_name(id, reference.name) and @links.find(reference.name) == id
+      }
+
+      inputs.push(@id_for(reference.name))
+    }
+
     patches.push(Patch { id: @id_for(change.name), entry: change.entry, inputs })
   }
 
@@ -35,6 +84,14 @@ fn Tables.patches_for(edit self, take edits: List<Edit>) -> List<Patch> {
 
 // Returns a name's id, and makes one if the name is new.
 fn Tables.id_for(edit self, name: Str) -> Id {
+  proved require @is_in_step(), @states.is_committed(), @values.is_committed()
+  claim @is_in_step() and @states.is_committed() and @values.is_committed() and @extends(old self)
+  claim @has_name(result, name)
+    and ((old self).links.find(name) is none or (old self).has_name(result, name))
+  claim every id: Id {
+    id == result or @links.name_of(id) == (old self).links.name_of(id)
+  }
+
   id = @links.find(name) else @links.add(name)
   if id == @entries.size {
     // Nothing reads this state or value, since an entry is worked out before any that names it.
@@ -47,7 +104,16 @@ fn Tables.id_for(edit self, name: Str) -> Id {
 }
 
 fn Tables.swap_in(edit self, edit patches: [Patch]) {
-  for edit patch in patches {
+  proved require @is_in_step(), @lists_its_orders(), @can_swap(patches)
+  claim @is_in_step() and @lists_its_orders() and @can_swap(patches)
+  claim @has_swapped(old self, patches, old patches)
+
+  spec planned = patches
+  for done, edit patch in patches {
+    invariant @is_in_step() and @lists_its_orders()
+    invariant @has_swapped(old self, patches[..done], planned[..done])
+    invariant every i in done..patches.size { patches[i] == planned[i] }
+
     swap(edit @entries[patch.id], edit patch.entry)
     patch.inputs = @links.relink(patch.id, replace(edit patch.inputs, []))
     if @entries[patch.id]?.definition is some(:quantity(quantity)) and quantity.is_order {
@@ -59,15 +125,31 @@ fn Tables.swap_in(edit self, edit patches: [Patch]) {
 }
 
 fn Tables.release_unused_ids(edit self, patches: [Patch]) {
-  for patch in patches {
+  proved require @can_swap(patches)
+  claim @has_released(old self, patches)
+
+  for done, patch in patches {
+    invariant @has_released(old self, patches[..done])
+
     if @entries[patch.id] is none { @links.remove(patch.id) }
   }
 }
 
 // `replaced` has what each edited entry was before the change.
 fn Tables.work_out(edit self, replaced: [Patch]) -> List<Text> {
+  proved require every path: List<Id> {
+    if @links.is_cycle(path) {
+      any patch in replaced { @entry(patch.id) is not none and path.has(patch.id) }
+    }
+  }
+
+  claim @is_like(old self)
+  claim if succeeds { @has_no_cycle() }
+
   var defined = List<Id>(), new_dimensions = Set<Id>()
-  for patch in replaced {
+  for done, patch in replaced {
+    invariant every other in replaced[..done] { @entry(other.id) is none or defined.has(other.id) }
+
     entry = @entries[patch.id] else continue
     defined.push(patch.id)
     if patch.entry is some(before)
@@ -89,8 +171,12 @@ fn Tables.work_out(edit self, replaced: [Patch]) -> List<Text> {
 
 // Step 10. Returns the entries that it checked.
 fn Tables.check_units(edit self, defined: [Id], new_dimensions: Set<Id>) -> List<Id> {
+  claim @is_like(old self)
+
   var checked = List<Id>(), sweep = Sweep(edit @links, defined)
   while sweep.next(@links) is some(id) {
+    invariant sweep.fits(@links) and @is_like(old self)
+
     names = @links.inputs(id).map(input => entry_at(@entries, input).definition.dimension())
     if not meets_r3(entry_at(@entries, id).definition, names) { fail @refusal(:unit, id) }
     checked.push(id)
@@ -111,8 +197,12 @@ fn meets_r3(entry: Definition, names: [Dimension]) -> Bool {
 
 // Step 11. Returns the quantities that it checked.
 fn Tables.check_waste(edit self, defined: [Id]) -> List<Id> {
+  claim @is_like(old self)
+
   var checked = List<Id>(), sweep = Sweep(edit @links, defined)
   while sweep.next(@links) is some(id) {
+    invariant sweep.fits(@links) and @is_like(old self)
+
     :quantity(quantity) = entry_at(@entries, id).definition else continue
     names = @links.inputs(id).map(input => @states.items[input])
     state = waste.state_of(quantity.formula, names) catch fault {
@@ -129,8 +219,12 @@ fn Tables.check_waste(edit self, defined: [Id]) -> List<Id> {
 
 // Step 12. Returns the name of each entry as it's evaluated.
 fn Tables.evaluate(edit self, due: [Id]) -> List<Text> {
+  claim @is_like(old self)
+
   var evaluated = List<Text>(), sweep = Sweep(edit @links, due)
   while sweep.next(@links) is some(id) {
+    invariant sweep.fits(@links) and @is_like(old self)
+
     evaluated.push(@links.name(id))
     value = value_of(
       entry_at(@entries, id).definition,

@@ -1,0 +1,176 @@
+// The words of the claims about a whole graph. Nothing here is run.
+part of takeoff
+
+// What holds between changes.
+spec fn Tables.is_sound(self) -> Bool {
+  @is_in_step()
+    and @states.is_committed()
+    and @values.is_committed()
+    and (every id: Id { (@links.name_of(id) is none) == (@entry(id) is none) })
+    and @lists_its_orders()
+    and @has_no_cycle()
+}
+
+// Each list has an item for each id.
+spec fn Tables.is_in_step(self) -> Bool {
+  @entries.size == @links.id_count()
+    and @states.items.size == @entries.size
+    and @values.items.size == @entries.size
+}
+
+spec fn Tables.entry(self, id: Id) -> Entry? {
+  if id < @entries.size { @entries[id] } else { none }
+}
+
+// The declared unit of an order line, and none for anything else.
+spec fn order_unit(entry: Entry?) -> Unit? {
+  if entry?.definition is some(:quantity(quantity)) and quantity.is_order {
+    quantity.unit
+  } else {
+    none
+  }
+}
+
+spec fn Tables.lists_its_orders(self) -> Bool {
+  every id: Id { @order_lines.get(id) == order_unit(@entry(id)) }
+}
+
+spec fn Tables.has_no_cycle(self) -> Bool {
+  every path: List<Id> { not @links.is_cycle(path) }
+}
+
+// Whether each id has the name, entry, links, state and value that it had. There may be more ids
+// that aren't in use, and other levels may be known.
+spec fn Tables.is_same_takeoff(self, before: Tables) -> Bool {
+  @extends(before) and every id: Id { @links.name_of(id) == before.links.name_of(id) }
+}
+
+// Whether each edit is now in force, linked to the entries that it names, and every other entry is
+// defined as it was.
+spec fn Tables.has_applied(self, edits: [Edit], before: Tables) -> Bool {
+  (every change in edits {
+    match @links.find(change.name) {
+      some(id) =>
+        @entry(id) == change.entry and @are_ids_for(@links.inputs_of(id), change.references)
+      none => change.entry is none
+    }
+  })
+    and every id: Id {
+      (any change in edits {
+        @has_name(id, change.name) or before.has_name(id, change.name)
+      })
+        or (@links.name_of(id) == before.links.name_of(id)
+          and @entry(id) == before.entry(id)
+          and @links.inputs_of(id) == before.links.inputs_of(id))
+    }
+}
+
+// The same, except that new names may have been given ids.
+spec fn Tables.extends(self, before: Tables) -> Bool {
+  before.states.items.is_prefix_of(@states.items)
+    and before.values.items.is_prefix_of(@values.items)
+    and every id: Id {
+      @entry(id) == before.entry(id)
+        and @links.inputs_of(id) == before.links.inputs_of(id)
+        and @order_lines.get(id) == before.order_lines.get(id)
+        and (before.links.name_of(id) is none or @links.name_of(id) == before.links.name_of(id))
+    }
+}
+
+// Whether the two differ only in their states, their values and which levels are known.
+spec fn Tables.is_like(self, other: Tables) -> Bool {
+  @entries == other.entries
+    and identical(@order_lines, other.order_lines)
+    and @links.is_like(other.links)
+    and @states.committed() == other.states.committed()
+    and @values.committed() == other.values.committed()
+    and @states.items.size == other.states.items.size
+    and @values.items.size == other.values.items.size
+}
+
+spec fn is_patched(patches: [Patch], id: Id) -> Bool {
+  any patch in patches { patch.id == id }
+}
+
+// The patches are for different ids, and mention only ids that are in use.
+spec fn Tables.can_swap(self, patches: [Patch]) -> Bool {
+  every i, patch in patches {
+    @links.name_of(patch.id) is not none
+      and (every input in patch.inputs { @links.name_of(input) is not none })
+      and every j in 0..i { patches[j].id != patch.id }
+  }
+}
+
+spec fn Tables.has_name(self, id: Id, name: Str) -> Bool {
+  @links.name_of(id) is some(other) and other == name
+}
+
+spec fn Tables.are_ids_for(self, ids: [Id], references: [Reference]) -> Bool {
+  ids.size == references.size and every slot, id in ids { @has_name(id, references[slot].name) }
+}
+
+spec fn Tables.are_patches_for(self, patches: [Patch], edits: [Edit]) -> Bool {
+  patches.size == edits.size and every i, patch in patches {
+    @has_name(patch.id, edits[i].name)
+      and patch.entry == edits[i].entry
+      and @are_ids_for(patch.inputs, edits[i].references)
+  }
+}
+
+spec fn Tables.adds_only_names_of(self, before: Tables, edits: [Edit]) -> Bool {
+  every id: Id {
+    @links.name_of(id) == before.links.name_of(id)
+      or any change in edits { @has_name(id, change.name) }
+  }
+}
+
+// Whether each of `planned` is now in the tables, `patches` has what it replaced, and nothing else
+// has changed.
+spec fn Tables.has_swapped(self, before: Tables, patches: [Patch], planned: [Patch]) -> Bool {
+  patches.size == planned.size
+    and @states == before.states
+    and @values == before.values
+    and (every i, patch in planned {
+      @entry(patch.id) == patch.entry
+        and @links.inputs_of(patch.id) == patch.inputs
+        and patches[i].id == patch.id
+        and patches[i].entry == before.entry(patch.id)
+        and patches[i].inputs == before.links.inputs_of(patch.id)
+    })
+    and every id: Id {
+      @links.name_of(id) == before.links.name_of(id)
+        and (is_patched(planned, id)
+          or (@entry(id) == before.entry(id)
+            and @links.inputs_of(id) == before.links.inputs_of(id)))
+    }
+}
+
+// Whether each patched id with no entry has lost its name, and nothing else has changed.
+spec fn Tables.has_released(self, before: Tables, patches: [Patch]) -> Bool {
+  identical(self, Tables { ..before, links: @links })
+    and @links.id_count() == before.links.id_count()
+    and every id: Id {
+      is_released = is_patched(patches, id) and @entry(id) is none
+      @links.inputs_of(id) == before.links.inputs_of(id)
+        and @links.name_of(id) == if is_released { none } else { before.links.name_of(id) }
+    }
+}
+
+proof fn same_links_have_no_cycle(before: Tables, after: Tables) {
+  require before.has_no_cycle(),
+    every id: Id { after.links.inputs_of(id) == before.links.inputs_of(id) }
+  claim after.has_no_cycle()
+}
+
+proof fn new_cycles_are_patched(before: Tables, after: Tables, patches: [Patch], path: List<Id>) {
+  require not before.links.is_cycle(path), after.links.is_cycle(path)
+  require every id: Id {
+    is_patched(patches, id) or after.links.inputs_of(id) == before.links.inputs_of(id)
+  }
+
+  require every patch in patches {
+    after.entry(patch.id) is not none or after.links.inputs_of(patch.id).is_empty()
+  }
+
+  claim any patch in patches { after.entry(patch.id) is not none and path.has(patch.id) }
+}
