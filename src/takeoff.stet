@@ -59,6 +59,10 @@ pub fn Graph.apply(edit self, change: Str) -> List<Text> fails Refusal uses noth
 
 // Reads a quantity in the unit that's asked for, or else in its declared unit.
 pub fn Graph.get(self, name: Str, unit: Str? = none) -> Reading fails Refusal uses nothing {
+  claim if succeeds {
+    @tables.links.find(name) is some(id) and @tables.states.items.get(id) == result.state
+  }
+
   parser.check_name(name)
   asked: Unit? = if unit is some(text) { parser.parse_unit(text) } else { none }
   id = @tables.links.find(name) else fail Refusal.about(:unknown, name)
@@ -72,6 +76,8 @@ pub fn Graph.get(self, name: Str, unit: Str? = none) -> Reading fails Refusal us
 
 // Reads each order line in its declared unit, by name.
 pub fn Graph.orders(self) -> List<Reading> uses nothing {
+  claim result.size == @tables.order_lines.size and every line in result { line.state == :wasted }
+
   var readings = @tables.order_lines.map((id, unit) => @tables.reading(id, unit))
   readings.sort_by(line => line.name[..])
   readings

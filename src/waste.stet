@@ -66,7 +66,7 @@ fn combine(left: State, operator: Operator, right: State) -> State {
 }
 
 // The state that R6 gives a formula.
-spec fn is_wasted(formula: Formula, names: [State]) -> Bool {
+pub spec fn is_wasted(formula: Formula, names: [State]) -> Bool {
   match formula {
     :literal(_) | :net(_, _, _) => false
     :name(slot) => names.get(slot) is some(:wasted)
@@ -83,7 +83,7 @@ spec fn chain_is_wasted(first: Formula, links: [Link], names: [State]) -> Bool {
 }
 
 // Whether every operation in a formula meets R6.
-spec fn meets_r6(formula: Formula, names: [State]) -> Bool {
+pub spec fn meets_r6(formula: Formula, names: [State]) -> Bool {
   match formula {
     :literal(_) | :name(_) => true
     :chain(first, links) => chain_meets_r6(first, links, names)
@@ -121,7 +121,7 @@ spec fn pairs_are_raw(pairs: [Pair], names: [State]) -> Bool {
 
 // The most wastes on any path from the root to a leaf, where a wasted name counts as one. This
 // knows nothing of R6.
-spec fn most_wastes(formula: Formula, names: [State]) -> Int {
+pub spec fn most_wastes(formula: Formula, names: [State]) -> Int {
   match formula {
     :literal(_) => 0
     :name(slot) => if names.get(slot) is some(:wasted) { 1 } else { 0 }

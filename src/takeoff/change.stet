@@ -137,6 +137,7 @@ fn Tables.release_unused_ids(edit self, patches: [Patch]) {
 
 // `replaced` has what each edited entry was before the change.
 fn Tables.work_out(edit self, replaced: [Patch]) -> List<Text> {
+  proved require every id: Id { is_patched(replaced, id) or @is_state_right(id) }
   proved require every path: List<Id> {
     if @links.is_cycle(path) {
       any patch in replaced { @entry(patch.id) is not none and path.has(patch.id) }
@@ -144,7 +145,9 @@ fn Tables.work_out(edit self, replaced: [Patch]) -> List<Text> {
   }
 
   claim @is_like(old self)
-  claim if succeeds { @has_no_cycle() }
+  claim if succeeds {
+    @has_no_cycle() and every id: Id { @is_state_right(id) }
+  }
 
   var defined = List<Id>(), new_dimensions = Set<Id>()
   for done, patch in replaced {
@@ -171,7 +174,7 @@ fn Tables.work_out(edit self, replaced: [Patch]) -> List<Text> {
 
 // Step 10. Returns the entries that it checked.
 fn Tables.check_units(edit self, defined: [Id], new_dimensions: Set<Id>) -> List<Id> {
-  claim @is_like(old self)
+  claim @is_like(old self) and @states == old @states and @values == old @values
 
   var checked = List<Id>(), sweep = Sweep(edit @links, defined)
   while sweep.next(@links) is some(id) {
@@ -197,12 +200,18 @@ fn meets_r3(entry: Definition, names: [Dimension]) -> Bool {
 
 // Step 11. Returns the quantities that it checked.
 fn Tables.check_waste(edit self, defined: [Id]) -> List<Id> {
-  claim @is_like(old self)
+  proved require every id: Id { defined.has(id) or @is_state_right(id) }
+  claim @is_like(old self) and @values == old @values
+  claim if succeeds {
+    every id: Id { @is_state_right(id) }
+  }
 
   var checked = List<Id>(), sweep = Sweep(edit @links, defined)
   while sweep.next(@links) is some(id) {
     invariant sweep.fits(@links) and @is_like(old self)
+    invariant every other: Id { sweep.is_waiting(other) or @is_state_right(other) }
 
+    spec before = self
     :quantity(quantity) = entry_at(@entries, id).definition else continue
     names = @links.inputs(id).map(input => @states.items[input])
     state = waste.state_of(quantity.formula, names) catch fault {
@@ -211,7 +220,12 @@ fn Tables.check_waste(edit self, defined: [Id]) -> List<Id> {
 
     if quantity.is_order and state == :raw { fail @refusal(:waste_missing, id) }
     checked.push(id)
+    prove names == @states_named_by(id) and not @links.inputs_of(id).has(id)
     if @states.set(id, state) { sweep.add_users(edit @links, id) }
+    prove @states_named_by(id) == names and @is_state_right(id)
+    prove every other: Id { sweep.is_waiting(other) or @is_state_right(other) } by {
+      state_stays_right(before, self, other)
+    }
   }
 
   checked
@@ -219,7 +233,7 @@ fn Tables.check_waste(edit self, defined: [Id]) -> List<Id> {
 
 // Step 12. Returns the name of each entry as it's evaluated.
 fn Tables.evaluate(edit self, due: [Id]) -> List<Text> {
-  claim @is_like(old self)
+  claim @is_like(old self) and @states == old @states
 
   var evaluated = List<Text>(), sweep = Sweep(edit @links, due)
   while sweep.next(@links) is some(id) {

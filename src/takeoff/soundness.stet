@@ -9,6 +9,23 @@ spec fn Tables.is_sound(self) -> Bool {
     and (every id: Id { (@links.name_of(id) is none) == (@entry(id) is none) })
     and @lists_its_orders()
     and @has_no_cycle()
+    and (every id: Id { @is_state_right(id) })
+}
+
+// Whether a quantity meets R6 and R7 given the states of its names, and has the state that R6
+// gives.
+spec fn Tables.is_state_right(self, id: Id) -> Bool {
+  some(:quantity(quantity)) = @entry(id)?.definition else return true
+  names = @states_named_by(id)
+  is_wasted = @states.items.get(id) == :wasted
+  waste.meets_r6(quantity.formula, names)
+    and is_wasted == waste.is_wasted(quantity.formula, names)
+    and waste.most_wastes(quantity.formula, names) == (if is_wasted { 1 } else { 0 })
+    and (is_wasted or not quantity.is_order)
+}
+
+spec fn Tables.states_named_by(self, id: Id) -> [State] {
+  @links.inputs_of(id).map(input => @states.items.get(input) else :raw)
 }
 
 // Each list has an item for each id.
@@ -173,4 +190,21 @@ proof fn new_cycles_are_patched(before: Tables, after: Tables, patches: [Patch],
   }
 
   claim any patch in patches { after.entry(patch.id) is not none and path.has(patch.id) }
+}
+
+// An entry's state stays right while nothing that it depends on changes.
+proof fn state_stays_right(before: Tables, after: Tables, id: Id) {
+  spec inputs = after.links.inputs_of(id)
+  spec is_alike = after.entry(id) == before.entry(id)
+    and inputs == before.links.inputs_of(id)
+    and after.states.items.get(id) == before.states.items.get(id)
+    and every input in inputs {
+      after.states.items.get(input) == before.states.items.get(input)
+    }
+
+  claim if is_alike and before.is_state_right(id) { after.is_state_right(id) }
+
+  if is_alike {
+    prove after.states_named_by(id) == before.states_named_by(id)
+  }
 }
