@@ -340,7 +340,7 @@ fn reduce_long(numerator: Nat, denominator: Nat) -> Fraction {
 }
 
 // What the spec says a formula is worth, where it has no fault.
-spec fn worth(formula: Formula, names: [read Value]) -> Ratio {
+pub spec fn worth(formula: Formula, names: [read Value]) -> Ratio {
   match formula {
     :literal(literal) => literal.value.value()
     :name(slot) => if names.get(slot) is some(:amount(amount)) {

@@ -15,6 +15,7 @@ import ./waste { State }
 
 pub const max_line_bytes = 65_536
 const max_entries = 100_000
+const no_amount = Fraction(0)
 
 pub type Graph { tables: Tables }
   claim @tables.is_sound()

@@ -97,7 +97,7 @@ fn Tables.id_for(edit self, name: Str) -> Id {
     // Nothing reads this state or value, since an entry is worked out before any that names it.
     @entries.push(none)
     @states.push(:raw)
-    @values.push(:amount(Fraction(0)))
+    @values.push(:amount(no_amount))
   }
 
   id
@@ -137,7 +137,10 @@ fn Tables.release_unused_ids(edit self, patches: [Patch]) {
 
 // `replaced` has what each edited entry was before the change.
 fn Tables.work_out(edit self, replaced: [Patch]) -> List<Text> {
-  proved require every id: Id { is_patched(replaced, id) or @is_state_right(id) }
+  proved require every id: Id {
+    is_patched(replaced, id) or (@is_state_right(id) and @is_value_right(id))
+  }
+
   proved require every path: List<Id> {
     if @links.is_cycle(path) {
       any patch in replaced { @entry(patch.id) is not none and path.has(patch.id) }
@@ -146,7 +149,7 @@ fn Tables.work_out(edit self, replaced: [Patch]) -> List<Text> {
 
   claim @is_like(old self)
   claim if succeeds {
-    @has_no_cycle() and every id: Id { @is_state_right(id) }
+    @has_no_cycle() and every id: Id { @is_state_right(id) and @is_value_right(id) }
   }
 
   var defined = List<Id>(), new_dimensions = Set<Id>()
@@ -175,10 +178,14 @@ fn Tables.work_out(edit self, replaced: [Patch]) -> List<Text> {
 // Step 10. Returns the entries that it checked.
 fn Tables.check_units(edit self, defined: [Id], new_dimensions: Set<Id>) -> List<Id> {
   claim @is_like(old self) and @states == old @states and @values == old @values
+  claim if succeeds {
+    every id in defined { result.has(id) }
+  }
 
   var checked = List<Id>(), sweep = Sweep(edit @links, defined)
   while sweep.next(@links) is some(id) {
     invariant sweep.fits(@links) and @is_like(old self)
+    invariant every other in defined { sweep.is_waiting(other) or checked.has(other) }
 
     names = @links.inputs(id).map(input => entry_at(@entries, input).definition.dimension())
     if not meets_r3(entry_at(@entries, id).definition, names) { fail @refusal(:unit, id) }
@@ -233,12 +240,18 @@ fn Tables.check_waste(edit self, defined: [Id]) -> List<Id> {
 
 // Step 12. Returns the name of each entry as it's evaluated.
 fn Tables.evaluate(edit self, due: [Id]) -> List<Text> {
+  proved require every id: Id { due.has(id) or @is_value_right(id) }
   claim @is_like(old self) and @states == old @states
+  claim if succeeds {
+    every id: Id { @is_value_right(id) }
+  }
 
   var evaluated = List<Text>(), sweep = Sweep(edit @links, due)
   while sweep.next(@links) is some(id) {
     invariant sweep.fits(@links) and @is_like(old self)
+    invariant every other: Id { sweep.is_waiting(other) or @is_value_right(other) }
 
+    spec before = self
     evaluated.push(@links.name(id))
     value = value_of(
       entry_at(@entries, id).definition,
@@ -248,18 +261,30 @@ fn Tables.evaluate(edit self, due: [Id]) -> List<Text> {
       fail @refusal(value_word(fault), id)
     }
 
+    prove not @links.inputs_of(id).has(id)
     if @values.set(id, value) { sweep.add_users(edit @links, id) }
+    prove @values_named_by(id) == before.values_named_by(id) and @is_value_right(id)
+    prove every other: Id { sweep.is_waiting(other) or @is_value_right(other) } by {
+      value_stays_right(before, self, other)
+    }
   }
 
   evaluated
 }
 
 fn value_of(entry: Definition, inputs: [Id], values: [Value]) -> Value {
+  claim if succeeds { is_value_of(result, entry, values_at(inputs, values)) }
+
   match entry {
     :rule(mode, threshold) => :rule(Rule { mode, threshold: threshold.value })
     :quantity(quantity) => {
       var names = List<read Value>()
-      for input in inputs { names.push(values[input]) }
+      for done, input in inputs {
+        invariant names == values_at(inputs[..done], values)
+
+        names.push(values[input])
+      }
+
       :amount(evaluation.quantity_value(quantity.formula, names))
     }
   }

@@ -9,7 +9,7 @@ spec fn Tables.is_sound(self) -> Bool {
     and (every id: Id { (@links.name_of(id) is none) == (@entry(id) is none) })
     and @lists_its_orders()
     and @has_no_cycle()
-    and (every id: Id { @is_state_right(id) })
+    and (every id: Id { @is_state_right(id) and @is_value_right(id) })
 }
 
 // Whether a quantity meets R6 and R7 given the states of its names, and has the state that R6
@@ -26,6 +26,31 @@ spec fn Tables.is_state_right(self, id: Id) -> Bool {
 
 spec fn Tables.states_named_by(self, id: Id) -> [State] {
   @links.inputs_of(id).map(input => @states.items.get(input) else :raw)
+}
+
+// Whether an entry's value is what its definition gives, from the values of its names.
+spec fn Tables.is_value_right(self, id: Id) -> Bool {
+  entry = @entry(id) else return true
+  @values.items.get(id) is some(value)
+    and is_value_of(value, entry.definition, @values_named_by(id))
+}
+
+spec fn is_value_of(value: Value, definition: Definition, names: [Value]) -> Bool {
+  match definition {
+    :rule(mode, threshold) =>
+      value is :rule(rule) and rule.mode == mode and rule.threshold == threshold.value
+    :quantity(quantity) => value is :amount(amount)
+      and amount.value().above >= 0
+      and amount.value().equals(evaluation.worth(quantity.formula, names))
+  }
+}
+
+spec fn Tables.values_named_by(self, id: Id) -> [Value] {
+  values_at(@links.inputs_of(id), @values.items)
+}
+
+spec fn values_at(ids: [Id], values: [Value]) -> [Value] {
+  ids.map(id => values.get(id) else :amount(no_amount))
 }
 
 // Each list has an item for each id.
@@ -206,5 +231,21 @@ proof fn state_stays_right(before: Tables, after: Tables, id: Id) {
 
   if is_alike {
     prove after.states_named_by(id) == before.states_named_by(id)
+  }
+}
+
+proof fn value_stays_right(before: Tables, after: Tables, id: Id) {
+  spec inputs = after.links.inputs_of(id)
+  spec is_alike = after.entry(id) == before.entry(id)
+    and inputs == before.links.inputs_of(id)
+    and after.values.items.get(id) == before.values.items.get(id)
+    and every input in inputs {
+      after.values.items.get(input) == before.values.items.get(input)
+    }
+
+  claim if is_alike and before.is_value_right(id) { after.is_value_right(id) }
+
+  if is_alike {
+    prove after.values_named_by(id) == before.values_named_by(id)
   }
 }
