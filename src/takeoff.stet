@@ -79,7 +79,14 @@ pub fn Graph.get(self, name: Str, unit: Str? = none) -> Reading fails Refusal us
 pub fn Graph.orders(self) -> List<Reading> uses nothing {
   claim result.size == @tables.order_lines.size and every line in result { line.state == :wasted }
 
-  var readings = @tables.order_lines.map((id, unit) => @tables.reading(id, unit))
+  var readings = List<Reading>()
+  for id, unit in @tables.order_lines {
+    invariant readings.size + _rest.size() == @tables.order_lines.size
+    invariant every line in readings { line.state == :wasted }
+
+    readings.push(@tables.reading(id, unit))
+  }
+
   readings.sort_by(line => line.name[..])
   readings
 }
