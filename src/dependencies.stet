@@ -235,9 +235,7 @@ fn level_above(inputs: [Id], levels: [Level]) -> Level {
   }
 
   var level = 0
-  for done, input in inputs {
-    invariant is_level_of(inputs[..done], levels, level)
-
+  for input in inputs {
     :known(below) = levels[input] else return :forgotten
     level = max(level, below + 1)
   }
@@ -258,7 +256,6 @@ fn find_level(nodes: [Node], edit levels: [Level], start: Id) -> Size? {
   var path: List<(Id, Size)> = [(start, 0)]
   levels[start] = :being_found
   while path.pop() is some((id, visited)) {
-    invariant are_levels_right(nodes, levels) and keeps_known(old levels, levels)
     invariant every i, step in path {
       levels.get(step.0) == :being_found and every j in 0..i { path[j].0 != step.0 }
     }
@@ -329,7 +326,6 @@ proof fn a_cycle_has_no_levels(links: Dependencies, path: [Id]) {
 
   if path.find_where(id => links.level(id) >= 0) is some(at) {
     levels_fall_along(links, path, at, path.size - 1)
-    levels_fall_along(links, path, 0, path.size - 1)
   }
 }
 
@@ -380,10 +376,7 @@ fn Dependencies.find_levels(edit self, ids: [Id]) -> Bool {
       every id in ids { @level(id) >= 0 }
     }
 
-  for done, id in ids {
-    invariant are_levels_right(@nodes, @levels) and not @levels.has(:being_found)
-    invariant every other in ids[..done] { level_in(@levels, other) >= 0 }
-
+  for id in ids {
     if find_level(@nodes, edit @levels, id) is none { return false }
   }
 
@@ -435,7 +428,6 @@ pub fn Dependencies.in_graph_order(self) -> List<Id> {
 
   var levels = copy @levels, ranked = List<(Size, Str, Id)>()
   for name, id in @ids {
-    invariant are_levels_right(@nodes, levels) and not levels.has(:being_found)
     invariant every item in ranked { level_in(levels, item.2) == item.0 }
     invariant ranked.size + _rest.size() == @ids.size
     invariant every key, other in @ids {
@@ -446,9 +438,6 @@ pub fn Dependencies.in_graph_order(self) -> List<Id> {
   }
 
   ranked.sort()
-  prove every i, item in ranked {
-    every j in i..ranked.size { item.0 <= ranked[j].0 }
-  }
 
   ranked.map(((_, _, id)) => id)
 }

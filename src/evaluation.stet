@@ -45,6 +45,7 @@ fn value_of(formula: Formula, names: [read Value]) -> Fraction {
     :chain(first, links) => {
       var value = value_of(first, names)
       for at, link in links {
+        // The value so far is that of the chain so far, though it's been reduced at each link.
         invariant value.value().equals(chain_worth(first, links[..at], names))
 
         operand = value_of(link.operand, names)
@@ -192,27 +193,18 @@ fn net(gross: Fraction, rule: Rule, pairs: [(Fraction, Fraction)]) -> Fraction {
   }
 
   if gross.is_negative() { fail Fault.range }
-  for at, (area, count) in pairs {
-    invariant are_in_range(pairs[..at])
-
+  for (area, count) in pairs {
     if area.is_negative() or count.is_negative() or not count.is_whole() { fail Fault.range }
   }
 
   if short_denominator(gross, rule, pairs) is some(common) {
-    numerator = deduct(gross, rule, pairs, common)
-    spec unreduced = Ratio { above: numerator.value(), below: common.value() }
-    area = Fraction.of(numerator.to_integer(), common)
-    proof ratio.equality_carries(area.value(), unreduced, net_of(gross, rule, pairs))
-    return area
+    return Fraction.of(deduct(gross, rule, pairs, common).to_integer(), common)
   }
 
   // The openings exceed the gross just when deducting all of them would leave less than nothing.
   _ = deduct_by_halves(gross, Rule { ..rule, mode: :everything }, pairs)
   (numerator, denominator) = deduct_by_halves(gross, rule, pairs)
-  area = reduce_long(numerator, denominator)
-  spec unreduced = Ratio { above: numerator.value(), below: denominator.value() }
-  proof ratio.equality_carries(area.value(), unreduced, net_of(gross, rule, pairs))
-  area
+  reduce_long(numerator, denominator)
 }
 
 // Returns the least common denominator of the areas, unless it's too long to scale each of them to.

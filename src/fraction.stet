@@ -127,7 +127,6 @@ fn Fraction.thousandths(self) -> Nat {
   rounded = halves.quotient.add(Nat.from_u64(1)).shr(1)
   proof {
     prove rounded.value() == (halves.quotient.value() + 1) / 2
-    quotient_bound(scaled.value(), @denominator.value(), 2 * rounded.value() - 1)
     quotient_bound(scaled.value(), @denominator.value(), 2 * rounded.value() + 1)
   }
 

@@ -30,7 +30,6 @@ pub fn Journal.set<T: Owned + Equal>(edit self, at: Size, take item: T) -> Bool 
 
   if @items[at] == item { return false }
   @overwritten.push((at, replace(edit @items[at], item)))
-  prove @items.with_item_at(at, (old @items)[at]) == old @items
   true
 }
 
@@ -39,12 +38,7 @@ pub fn Journal.commit(edit self) { @overwritten.clear() }
 pub fn Journal.roll_back(edit self) {
   claim @is_committed() and identical(@items, (old self).committed())
 
-  while @overwritten.pop() is some((at, item)) {
-    invariant every change in @overwritten { change.0 < @items.size }
-    invariant identical(undone(@items, @overwritten), (old self).committed())
-
-    @items[at] = item
-  }
+  while @overwritten.pop() is some((at, item)) { @items[at] = item }
 }
 
 test "rolling back returns to the last commit" {

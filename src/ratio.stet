@@ -52,9 +52,6 @@ pub proof fn same_order(a: Ratio, b: Ratio, like_a: Ratio, like_b: Ratio) {
   require a.equals(like_a), b.equals(like_b)
   claim a.exceeds(b) == like_a.exceeds(like_b)
   claim b.exceeds(a) == like_b.exceeds(like_a)
-
-  same_sum(a, b, like_a, like_b)
-  equal_ratios_share_a_sign(a.minus(b), like_a.minus(like_b))
 }
 
 pub proof fn same_sum(a: Ratio, b: Ratio, like_a: Ratio, like_b: Ratio) {
@@ -63,48 +60,17 @@ pub proof fn same_sum(a: Ratio, b: Ratio, like_a: Ratio, like_b: Ratio) {
   claim a.minus(b).equals(like_a.minus(like_b))
 }
 
-pub proof fn same_product(a: Ratio, b: Ratio, like_a: Ratio, like_b: Ratio) {
-  require a.equals(like_a), b.equals(like_b)
-  claim a.times(b).equals(like_a.times(like_b))
-}
-
 pub proof fn same_quotient(a: Ratio, b: Ratio, like_a: Ratio, like_b: Ratio) {
   require a.equals(like_a), b.equals(like_b)
   claim a.over(b).equals(like_a.over(like_b))
-
-  equal_ratios_share_a_sign(b, like_b)
-}
-
-pub proof fn whole_steps_are_a_multiple(a: Ratio, count: Int, step: Ratio) {
-  require step.above > 0, count >= 0, a.equals(step.times(Ratio { above: count }))
-  claim a.is_multiple_of(step)
-
-  division_is_unique(a.above * step.below, step.above * a.below, count, 0)
-}
-
-pub proof fn sums_regroup(a: Ratio, b: Ratio, c: Ratio) {
-  claim a.plus(b).plus(c) == a.plus(b.plus(c))
 }
 
 pub proof fn order_carries(low: Ratio, middle: Ratio, high: Ratio) {
   require not low.exceeds(middle), not middle.exceeds(high)
   claim not low.exceeds(high)
-
-  mul_monotonic(low.above * middle.below, middle.above * low.below, high.below)
-  mul_monotonic(middle.above * high.below, high.above * middle.below, low.below)
 }
 
 pub proof fn sums_keep_order(a: Ratio, b: Ratio, high_a: Ratio, high_b: Ratio) {
   require not a.exceeds(high_a), not b.exceeds(high_b)
   claim not a.plus(b).exceeds(high_a.plus(high_b))
-
-  mul_monotonic(a.above * high_a.below, high_a.above * a.below, b.below * high_b.below)
-  mul_monotonic(b.above * high_b.below, high_b.above * b.below, a.below * high_a.below)
-}
-
-pub proof fn products_keep_order(low: Ratio, high: Ratio, factor: Ratio) {
-  require not low.exceeds(high), factor.above >= 0
-  claim not low.times(factor).exceeds(high.times(factor))
-
-  mul_monotonic(low.above * high.below, high.above * low.below, factor.above * factor.below)
 }

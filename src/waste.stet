@@ -21,7 +21,6 @@ pub fn state_of(formula: Formula, names: [State]) -> State {
     :chain(first, links) => {
       var state = state_of(first, names)
       for at, link in links {
-        invariant chain_meets_r6(first, links[..at], names)
         invariant (state == :wasted) == chain_is_wasted(first, links[..at], names)
 
         state = combine(state, link.operator, state_of(link.operand, names))

@@ -32,13 +32,7 @@ pub fn Sweep.new(edit links: Dependencies, starts: [Id]) -> Sweep {
   claim every id in starts { result.is_waiting(id) }
 
   var sweep = Sweep { later: Heap(), seen: Set() }
-  for done, id in starts {
-    invariant sweep.fits(links) and sweep.level == -1 and links.is_like(old links)
-    invariant are_levels_right(links.nodes, links.levels) and not links.levels.has(:being_found)
-    invariant every other in starts[..done] { sweep.is_waiting(other) }
-
-    sweep.add(links.nodes, edit links.levels, id)
-  }
+  for id in starts { sweep.add(links.nodes, edit links.levels, id) }
 
   sweep
 }

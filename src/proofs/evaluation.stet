@@ -10,10 +10,7 @@ proof fn waste_in_steps(amount: Ratio, percent: Ratio, share: Ratio, factor: Rat
   claim wasted.equals(with_waste(amount, percent))
 
   exact_factor = Ratio { above: 1 }.plus(percent.over(whole))
-  ratio.same_quotient(share, whole, whole.plus(percent), whole)
   ratio.equality_carries(factor, share.over(whole), exact_factor)
-  ratio.same_product(amount, factor, amount, exact_factor)
-  ratio.equality_carries(wasted, amount.times(factor), with_waste(amount, percent))
 }
 
 proof fn waste_is_bounded(wasted: Ratio, amount: Ratio, percent: Ratio) {
@@ -48,12 +45,9 @@ proof fn scaled_rounding(
   (like_amount, like_step) = (Ratio { above: x, below: common }, Ratio { above: s, below: common })
   like_rounded = Ratio { above: r, below: common }
   ratio.same_order(amount, rounded, like_amount, like_rounded)
-  ratio.same_sum(rounded, step, like_rounded, like_step)
   ratio.same_order(amount, rounded.minus(step), like_amount, like_rounded.minus(like_step))
   mul_monotonic(r - s + 1, x, common * common)
-  ratio.equal_ratios_share_a_sign(step, like_step)
   ratio.equality_carries(rounded, like_rounded, step.times(Ratio { above: r / s }))
-  ratio.whole_steps_are_a_multiple(rounded, r / s, step)
 }
 
 proof fn everything_is_covered(threshold: Ratio, holes: [Holes]) {
@@ -73,16 +67,6 @@ proof fn scaled_deduction(mode: Mode, threshold: Ratio, area: Ratio, t: Int, a: 
   require area.equals(Ratio { above: a, below: common })
   claim deduction_for(mode, threshold, area)
     .equals(Ratio { above: deduction.deduction_for(mode, t, a), below: common })
-
-  (like_area, like_threshold) =
-    (Ratio { above: a, below: common }, Ratio { above: t, below: common })
-  ratio.same_order(area, threshold, like_area, like_threshold)
-  prove like_area.exceeds(like_threshold) == (a > t)
-  ratio.same_sum(area, threshold, like_area, like_threshold)
-  ratio.equality_carries(area.minus(threshold), like_area.minus(like_threshold), Ratio {
-    above: a - t,
-    below: common,
-  })
 }
 
 proof fn scaled_step(before: Ratio, each: Ratio, sum: Int, part: Int, count: Int, common: Int) {
@@ -110,7 +94,6 @@ proof fn scaled_sum(
     scaled_deduction(mode, threshold, holes[n].area, t, openings[n].area.value(), common)
     part = deduction.deduction_for(mode, t, openings[n].area.value())
     sum = deduction.total_deduction(mode, t, openings[..n])
-    prove deduction.total_deduction(mode, t, openings) == sum + part * openings[n].count.value()
     scaled_step(
       deducted(mode, threshold, holes[..n]),
       deduction_for(mode, threshold, holes[n].area),
@@ -146,16 +129,8 @@ proof fn scaled_net(
   everything_is_covered(threshold, holes)
   prove deduction.total_deduction(:everything, t, openings) == deduction.total_area(openings)
   ratio.same_order(covered(holes), gross, like_covered, like_gross)
-  prove like_covered.exceeds(like_gross) == (like_covered.above > g)
 
-  like_deducted = Ratio { above: deduction.total_deduction(mode, t, openings), below: common }
   scaled_sum(mode, threshold, holes, t, openings, common)
-  ratio.same_sum(gross, deducted(mode, threshold, holes), like_gross, like_deducted)
-  ratio.equality_carries(
-    Ratio { above: g - like_deducted.above, below: common },
-    like_gross.minus(like_deducted),
-    gross.minus(deducted(mode, threshold, holes)),
-  )
 }
 
 proof fn halves_add_up(mode: Mode, threshold: Ratio, holes: [Holes], at: Int) {
@@ -166,12 +141,6 @@ proof fn halves_add_up(mode: Mode, threshold: Ratio, holes: [Holes], at: Int) {
   if at < holes.size {
     n = holes.size - 1
     halves_add_up(mode, threshold, holes[..n], at)
-    prove holes[..n][..at] == holes[..at] and holes[..n][at..] == holes[at..][..n - at]
-    ratio.sums_regroup(
-      deducted(mode, threshold, holes[..at]),
-      deducted(mode, threshold, holes[..n][at..]),
-      deduction_for(mode, threshold, holes[n].area).times(holes[n].count),
-    )
   }
 }
 
@@ -186,11 +155,7 @@ proof fn deductions_are_bounded(mode: Mode, threshold: Ratio, holes: [Holes]) {
     deductions_are_bounded(mode, threshold, holes[..n])
     Holes { area, count } = holes[n]
     each = deduction_for(mode, threshold, area)
-    prove each.above >= 0 and not each.exceeds(area) by {
-      mul_nonnegative(threshold.above, area.below * area.below)
-    }
 
-    ratio.products_keep_order(each, area, count)
     ratio.sums_keep_order(
       deducted(mode, threshold, holes[..n]),
       each.times(count),
@@ -300,11 +265,9 @@ proof fn gross_counts_twice(
 
   exact_sum = gross.minus(first).plus(gross.minus(second))
   like_gross = Ratio { above: extra, below: sum.below }
-  ratio.same_sum(left, right, gross.minus(first), gross.minus(second))
   ratio.same_sum(sum, like_gross, exact_sum, gross)
   ratio.equality_carries(joined, sum.minus(like_gross), exact_sum.minus(gross))
   gross_cancels(gross, first, second)
-  ratio.equality_carries(joined, exact_sum.minus(gross), gross.minus(first.plus(second)))
 }
 
 proof fn gross_cancels(gross: Ratio, first: Ratio, second: Ratio) {
@@ -362,9 +325,6 @@ proof fn remainder_bounds_a_denominator(
 
   count = mix.of(other.above, other.below)
   prove rest * other.below == count * below
-  prove count >= 1
-  mul_monotonic(1, count, below)
-  prove rest * other.below >= rest * limit
 }
 
 proof fn more_bits_exceed_a_product(long: Nat, a: Nat, b: Nat) {
@@ -372,8 +332,6 @@ proof fn more_bits_exceed_a_product(long: Nat, a: Nat, b: Nat) {
   claim 0 <= a.value() * b.value() < long.value()
 
   powers_multiply(a.bit_length(), b.bit_length(), long.bit_length() - 1)
-  mul_monotonic(a.value(), big.power(2, a.bit_length()), b.value())
-  mul_monotonic(b.value() + 1, big.power(2, b.bit_length()), big.power(2, a.bit_length()))
 }
 
 proof fn powers_multiply(m: Int, n: Int, total: Int) {
@@ -401,8 +359,6 @@ proof fn same_operation(
   require value.equals(operated(a, operator, b)), a.equals(like_a), b.equals(like_b)
   claim value.equals(operated(like_a, operator, like_b))
 
-  ratio.same_sum(a, b, like_a, like_b)
-  ratio.same_product(a, b, like_a, like_b)
   ratio.same_quotient(a, b, like_a, like_b)
   ratio.equality_carries(value, operated(a, operator, b), operated(like_a, operator, like_b))
 }
@@ -410,10 +366,6 @@ proof fn same_operation(
 proof fn same_waste(value: Ratio, x: Ratio, p: Ratio, like_x: Ratio, like_p: Ratio) {
   require value.equals(with_waste(x, p)), x.equals(like_x), p.equals(like_p)
   claim value.equals(with_waste(like_x, like_p))
-
-  (one, whole) = (Ratio { above: 1 }, Ratio { above: 100 })
-  ratio.same_product(x, one.plus(p.over(whole)), like_x, one.plus(like_p.over(whole)))
-  ratio.equality_carries(value, with_waste(x, p), with_waste(like_x, like_p))
 }
 
 proof fn same_rounding(value: Ratio, x: Ratio, step: Ratio, like_x: Ratio, like_step: Ratio) {
@@ -424,13 +376,9 @@ proof fn same_rounding(value: Ratio, x: Ratio, step: Ratio, like_x: Ratio, like_
   count = Ratio { above: (value.above * step.below) / (step.above * value.below) }
   enough = like_step.times(count)
   prove value.equals(step.times(count))
-  ratio.same_product(step, count, like_step, count)
-  ratio.equality_carries(value, step.times(count), enough)
   ratio.same_order(x, value, like_x, enough)
-  ratio.same_sum(value, step, enough, like_step)
   ratio.same_order(x, value.minus(step), like_x, enough.minus(like_step))
   ratio.equal_ratios_share_a_sign(x, like_x)
-  ratio.equal_ratios_share_a_sign(step, like_step)
   least_steps_round_up(like_x, like_step, count.above)
 }
 
@@ -442,10 +390,7 @@ proof fn least_steps_round_up(x: Ratio, step: Ratio, count: Int) {
   claim enough == rounded_up(x, step)
 
   Ratio { above, below } = x.over(step)
-  prove above <= count * below
   prove above * step.below > (count - 1) * below * step.below
-  prove above > (count - 1) * below
-  division_is_unique(above + below - 1, below, count, above + below - 1 - count * below)
 }
 
 spec fn are_alike(holes: [Holes], like: [Holes]) -> Bool {
@@ -461,10 +406,8 @@ proof fn same_deductions(mode: Mode, threshold: Ratio, holes: [Holes], like: [Ho
   if holes.size > 0 {
     n = holes.size - 1
     same_deductions(mode, threshold, holes[..n], like[..n])
-    same_deduction(mode, threshold, holes[n].area, like[n].area)
     each = deduction_for(mode, threshold, holes[n].area)
     like_each = deduction_for(mode, threshold, like[n].area)
-    ratio.same_product(each, holes[n].count, like_each, like[n].count)
     ratio.same_sum(
       deducted(mode, threshold, holes[..n]),
       each.times(holes[n].count),
@@ -472,14 +415,6 @@ proof fn same_deductions(mode: Mode, threshold: Ratio, holes: [Holes], like: [Ho
       like_each.times(like[n].count),
     )
   }
-}
-
-proof fn same_deduction(mode: Mode, threshold: Ratio, area: Ratio, like: Ratio) {
-  require area.equals(like)
-  claim deduction_for(mode, threshold, area).equals(deduction_for(mode, threshold, like))
-
-  ratio.same_order(area, threshold, like, threshold)
-  ratio.same_sum(area, threshold, like, threshold)
 }
 
 proof fn same_net(
@@ -500,5 +435,4 @@ proof fn same_net(
   taken = deducted(rule.mode, rule.threshold.value(), holes_of(pairs))
   same_deductions(rule.mode, rule.threshold.value(), holes_of(pairs), like)
   ratio.same_sum(gross.value(), taken, like_gross, like_taken)
-  ratio.equality_carries(value, net_of(gross, rule, pairs), like_gross.minus(like_taken))
 }

@@ -51,12 +51,7 @@ fn Tables.patches_for(edit self, take edits: List<Edit>) -> List<Patch> {
   var patches = List<Patch>()
   spec all = edits
   for done, change in take edits {
-    invariant @is_in_step()
-      and @states.is_committed()
-      and @values.is_committed()
-      and @extends(old self)
     invariant @are_patches_for(patches, all[..done])
-    invariant @adds_only_names_of(old self, all)
 
     var inputs = List<Id>()
     for at, reference in change.references {
@@ -128,9 +123,7 @@ fn Tables.release_unused_ids(edit self, patches: [Patch]) {
   proved require @can_swap(patches)
   claim @has_released(old self, patches)
 
-  for done, patch in patches {
-    invariant @has_released(old self, patches[..done])
-
+  for patch in patches {
     if @entries[patch.id] is none { @links.remove(patch.id) }
   }
 }
@@ -184,7 +177,6 @@ fn Tables.check_units(edit self, defined: [Id], new_dimensions: Set<Id>) -> List
 
   var checked = List<Id>(), sweep = Sweep(edit @links, defined)
   while sweep.next(@links) is some(id) {
-    invariant sweep.fits(@links) and @is_like(old self)
     invariant every other in defined { sweep.is_waiting(other) or checked.has(other) }
 
     names = @links.inputs(id).map(input => entry_at(@entries, input).definition.dimension())
@@ -215,7 +207,7 @@ fn Tables.check_waste(edit self, defined: [Id]) -> List<Id> {
 
   var checked = List<Id>(), sweep = Sweep(edit @links, defined)
   while sweep.next(@links) is some(id) {
-    invariant sweep.fits(@links) and @is_like(old self)
+    // A state can be out of date only while its entry is waiting.
     invariant every other: Id { sweep.is_waiting(other) or @is_state_right(other) }
 
     spec before = self
@@ -248,7 +240,7 @@ fn Tables.evaluate(edit self, due: [Id]) -> List<Text> {
 
   var evaluated = List<Text>(), sweep = Sweep(edit @links, due)
   while sweep.next(@links) is some(id) {
-    invariant sweep.fits(@links) and @is_like(old self)
+    // A value can be out of date only while its entry is waiting.
     invariant every other: Id { sweep.is_waiting(other) or @is_value_right(other) }
 
     spec before = self

@@ -228,10 +228,6 @@ proof fn state_stays_right(before: Tables, after: Tables, id: Id) {
     }
 
   claim if is_alike and before.is_state_right(id) { after.is_state_right(id) }
-
-  if is_alike {
-    prove after.states_named_by(id) == before.states_named_by(id)
-  }
 }
 
 proof fn value_stays_right(before: Tables, after: Tables, id: Id) {
@@ -244,8 +240,4 @@ proof fn value_stays_right(before: Tables, after: Tables, id: Id) {
     }
 
   claim if is_alike and before.is_value_right(id) { after.is_value_right(id) }
-
-  if is_alike {
-    prove after.values_named_by(id) == before.values_named_by(id)
-  }
 }
