@@ -27,15 +27,40 @@ fn main() {
 ```
 
 ## What's proved
-These hold for numbers and formulas of any size.
-- **Deductions (P1, src/deduction.stet).** Given whole numbers, the deduction refuses exactly when the openings exceed the gross. Otherwise it gives the gross less R5's deductions, which is never above the gross, or below the gross less the openings.
-- **Waste (P2, src/waste.stet).** Given a formula and the state of each name, the check accepts exactly when every operation meets R6. Then no path through the formula holds two wastes, and the answer is wasted exactly when some path holds one.
-- **Rounding up (P3, src/rounding.stet).** Given whole numbers, the result is the least multiple of the step that's enough.
+These hold for numbers, formulas and graphs of any size, and for calls that return. None starts before the parser: each is about the edits and formulas that it gives.
+
+**In one formula**
+- **Values (src/evaluation.stet).** If a formula is given a value, that's exactly what the operators, R4 and R5 make it, in fractions. The fraction arithmetic under it is proved too (src/fraction.stet).
+- **Deductions (P1).** Given arguments in range, `net` refuses for its openings exactly when they exceed the gross. Any value that it gives is the gross less R5's deductions, which is never above the gross, or below the gross less the openings. That includes a `net` whose long denominators are worked out by halves, which gives up early only if the result must overflow. src/deduction.stet proves P1 itself, on whole numbers.
+- **Rounding up (P3).** `up` gives whole steps that are enough, and one step less wouldn't be. It refuses just a negative amount, or a step that isn't positive. src/rounding.stet proves P3 itself, on whole numbers.
+- **The amount of waste.** `waste` never gives less than was measured, or more than twice as much. It refuses just a negative amount, or a percentage outside 0 to 100.
+- **Where waste may go (P2, src/waste.stet).** Given the state of each name, the check accepts exactly when every operation meets R6. Then no path through the formula holds two wastes, and the answer is wasted exactly when some path holds one.
+- **Printing.** A value is rounded to the nearest thousandth, and a half goes up. Writing out those digits is only tested.
+
+**Across the graph,** after any sequence of changes (src/takeoff/soundness.stet)
+- **An order carries waste exactly once.** Each quantity meets R6 given the current states of its names, and has the state that R6 gives it, which is the one that `get` reports. Every order line is wasted.
+- **No value is stale.** Each quantity's value in base units is what its formula is worth, given the current values of its names, and isn't negative. Converting it to the unit that's shown is only tested.
+- **Nothing depends on itself.** And a path that the search for cycles reports is a real cycle, from an edited entry back to it.
+- **A change applies whole or not at all.** An accepted one has each edit in force, linked to the entries that it names, and leaves the other definitions alone. A refused one leaves each entry's name, id, definition, links, state and value as they were.
+- **A level that's known is right (src/dependencies.stet),** and graph order has every entry, with none before one that it names.
+
+## What's checked at run time
+The program panics, rather than give a wrong answer, if one of these is false.
+- A common factor that's cancelled leaves no remainder. The proofs of values rest on this check, since `big`'s `gcd` isn't proved.
+- A name that's evaluated is of the right kind, and a deleted entry is named by nothing. The steps that refuse such changes first are only tested.
 
 ## What's only tested
-- What feeds those three and uses their answers: parsing, units, fractions, scaling them to whole numbers, and splitting a `net` whose denominators are very long. So are which waste fault is reported, passing states from one quantity to the next, and that an order line is wasted.
-- P4 to P7. Random sequences of changes are compared with a model that recalculates the whole graph each time (src/promises.tests).
-- The driver, on the spec's examples and on streams that fail.
-- The limits (test/large.py). A change that reaches 100,000 entries takes a fraction of a second. The slowest line that we know, a `net` of 10,900 areas with unlike 1,000-digit denominators, takes about five.
+- Parsing, units and dimensions (R1 and R3), and the driver.
+- That a valid change is accepted, and which refusal an invalid one gets, including which cycle is reported.
+- That fractions are in lowest terms. Telling a whole count, an unchanged result and an overflow all rest on that, and applying the 1,000-digit limit to each result is only tested too.
+- That a change works out no more than it must, each entry once (P6). So is the order within a level, the text of `get`, `orders` and `dump`, and that a dump rebuilds the graph (P7).
+
+A slow model with its own parser and driver (src/model.tests) checks and recalculates the whole graph for each change. These are compared with it:
+- Random changes to ten names, for P4 to P7 (src/promises.tests). They have every unit, long numbers and damaged text.
+- Random lines through the real driver, which meet every refusal word (src/main.tests). The driver is also tested on the spec's examples, and on streams that fail.
+- Random rewiring of deep graphs of up to 80 names, with an audit of ids, links and levels after each change (src/takeoff.tests).
+- Random `net`s that are worked out by halves, under each rule (src/evaluation.tests).
+
+test/large.py runs the limits. A change that reaches 100,000 entries takes a fraction of a second. The slowest line that we know, a `net` of 10,900 areas with unlike 1,000-digit denominators, takes about five.
 
 The compiler checks that the library touches only memory, and that the driver uses only its arguments and the standard streams.
