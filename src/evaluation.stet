@@ -183,6 +183,8 @@ fn net(gross: Fraction, rule: Rule, pairs: [(Fraction, Fraction)]) -> Fraction {
   claim (fails :range) == not is_in_range
   claim (fails :openings) == (is_in_range and covered(holes).exceeds(gross.value()))
   claim if succeeds { result.value().equals(net_of(gross, rule, pairs)) }
+  claim never fails :div_zero
+  claim if fails :overflow { needs_long_denominator(net_of(gross, rule, pairs)) }
 
   // No rule adds area, or takes away more than the openings do.
   claim if succeeds {
@@ -204,6 +206,8 @@ fn net(gross: Fraction, rule: Rule, pairs: [(Fraction, Fraction)]) -> Fraction {
   // The openings exceed the gross just when deducting all of them would leave less than nothing.
   _ = deduct_by_halves(gross, Rule { ..rule, mode: :everything }, pairs)
   (numerator, denominator) = deduct_by_halves(gross, rule, pairs)
+  spec unreduced = Ratio { above: numerator.value(), below: denominator.value() }
+  proof same_overflow(unreduced, net_of(gross, rule, pairs))
   reduce_long(numerator, denominator)
 }
 
@@ -306,7 +310,7 @@ fn reduce_long(numerator: Nat, denominator: Nat) -> Fraction {
 
   // It gives up only if there's no way to write the value with a denominator that's short enough.
   claim if fails {
-    needs_long_denominator(numerator.value(), denominator.value())
+    needs_long_denominator(Ratio { above: numerator.value(), below: denominator.value() })
   }
 
   var common = numerator, rest = denominator
@@ -426,8 +430,8 @@ spec fn net_of(gross: Fraction, rule: Rule, pairs: [(Fraction, Fraction)]) -> Ra
   gross.value().minus(deducted(rule.mode, rule.threshold.value(), holes_of(pairs)))
 }
 
-spec fn needs_long_denominator(above: Int, below: Int) -> Bool {
+spec fn needs_long_denominator(value: Ratio) -> Bool {
   every other: Ratio {
-    if other.above * below == above * other.below { other.below >= too_long.value() }
+    if other.equals(value) { other.below >= too_long.value() }
   }
 }

@@ -297,13 +297,26 @@ proof fn short_remainder_overflows(numerator: Nat, denominator: Nat, rest: Nat, 
   require rest.value() == mix.of(above, below), rest.value() > 0
   require denominator.bit_length() - rest.bit_length() > too_long.bit_length()
 
-  claim needs_long_denominator(above, below)
+  require below > 0
+
+  claim needs_long_denominator(Ratio { above, below })
 
   more_bits_exceed_a_product(denominator, rest, too_long)
   prove every other: Ratio {
     if other.above * below == above * other.below { other.below >= too_long.value() }
   } by {
     remainder_bounds_a_denominator(above, below, mix, other, too_long.value())
+  }
+}
+
+proof fn same_overflow(value: Ratio, like: Ratio) {
+  require value.equals(like)
+  claim if needs_long_denominator(value) { needs_long_denominator(like) }
+
+  prove every other: Ratio {
+    if other.equals(like) { other.equals(value) }
+  } by {
+    ratio.equality_carries(other, like, value)
   }
 }
 
