@@ -193,7 +193,6 @@ proof fn net_is_bounded(gross: Fraction, rule: Rule, pairs: [(Fraction, Fraction
     covered(holes).above * taken.below,
     whole.below * whole.below,
   )
-  if not covered(holes).exceeds(whole) { ratio.order_carries(taken, covered(holes), whole) }
 }
 
 // If all the openings fit in the gross, so does each half of them.
@@ -265,7 +264,6 @@ proof fn gross_counts_twice(
 
   exact_sum = gross.minus(first).plus(gross.minus(second))
   like_gross = Ratio { above: extra, below: sum.below }
-  ratio.same_sum(sum, like_gross, exact_sum, gross)
   ratio.equality_carries(joined, sum.minus(like_gross), exact_sum.minus(gross))
   gross_cancels(gross, first, second)
 }
@@ -312,12 +310,6 @@ proof fn short_remainder_overflows(numerator: Nat, denominator: Nat, rest: Nat, 
 proof fn same_overflow(value: Ratio, like: Ratio) {
   require value.equals(like)
   claim if needs_long_denominator(value) { needs_long_denominator(like) }
-
-  prove every other: Ratio {
-    if other.equals(like) { other.equals(value) }
-  } by {
-    ratio.equality_carries(other, like, value)
-  }
 }
 
 proof fn remainder_bounds_a_denominator(
@@ -388,7 +380,6 @@ proof fn same_rounding(value: Ratio, x: Ratio, step: Ratio, like_x: Ratio, like_
 
   count = Ratio { above: (value.above * step.below) / (step.above * value.below) }
   enough = like_step.times(count)
-  prove value.equals(step.times(count))
   ratio.same_order(x, value, like_x, enough)
   ratio.same_order(x, value.minus(step), like_x, enough.minus(like_step))
   ratio.equal_ratios_share_a_sign(x, like_x)
