@@ -13,10 +13,10 @@ Build it with `stet build`. It reads one operation a line:
     board 170.500 ft2 wasted
 
 ## The library
-src/takeoff.stet has `Graph()`, `apply`, `get`, `orders` and `dump`. A value is an exact `Fraction` of the unit that it's read in. A call that's refused fails with a `Refusal { word, details }`.
+In your own Stet project, run `stet add DIR acme/takeoff`, where DIR is this folder and `acme` is a scope that you choose. The library has `Graph()`, `apply`, `get`, `orders` and `dump`. A value is an exact `Fraction` of the unit that it's read in. A call that's refused fails with a `Refusal { word, details }`.
 
 ```stet
-import ./takeoff { Graph }
+import acme/takeoff { Graph }
 
 fn main() {
   var graph = Graph()

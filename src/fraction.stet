@@ -6,7 +6,7 @@ import ./ratio { Ratio }
 pub type Fraction { pub readonly numerator: Integer, pub readonly denominator: Nat }
   claim @denominator.value() > 0
 
-pub spec fn Fraction.value(self) -> Ratio {
+internal spec fn Fraction.value(self) -> Ratio {
   Ratio { above: @numerator.value(), below: @denominator.value() }
 }
 
@@ -19,7 +19,8 @@ pub Fraction is Shown {
 }
 
 pub fn Fraction.new(numerator: Int, denominator: u64 = 1) -> Fraction {
-  claim denominator > 0 and result.value().equals(Ratio { above: numerator, below: denominator })
+  require denominator > 0
+  claim result.value().equals(Ratio { above: numerator, below: denominator })
 
   Fraction.of(Integer.from_int(numerator), Nat.from_u64(denominator))
 }
@@ -98,12 +99,12 @@ pub fn Fraction.div(self, divisor: Fraction) -> Fraction {
 
 // Returns the least multiple of `other` that this fraction's denominator divides. Starting from 1,
 // that gives the least common denominator of several fractions.
-pub fn Fraction.common_denominator(self, other: Nat) -> Nat {
+internal fn Fraction.common_denominator(self, other: Nat) -> Nat {
   other.mul(quotient(@denominator, @denominator.gcd(other)))
 }
 
 // Returns the numerator that this fraction has over a multiple of its denominator.
-pub fn Fraction.numerator_over(self, denominator: Nat) -> Nat {
+internal fn Fraction.numerator_over(self, denominator: Nat) -> Nat {
   require not @is_negative()
   claim result.value() * @denominator.value() == @numerator.value() * denominator.value()
 
@@ -112,6 +113,8 @@ pub fn Fraction.numerator_over(self, denominator: Nat) -> Nat {
 
 // Writes the value with exactly three decimals (R2).
 pub fn Fraction.three_decimals(self) -> Text {
+  require not @is_negative()
+
   digits = @thousandths().decimal().pad_start(4, '0')
   "{digits[..digits.size - 3]}.{digits[digits.size - 3..]}"
 }
