@@ -40,6 +40,7 @@ These hold for numbers, formulas and graphs of any size, and for calls that retu
 **Across the graph,** after any sequence of changes (src/takeoff/soundness.stet)
 - **An order carries waste exactly once.** Each quantity meets R6 given the current states of its names, and has the state that R6 gives it, which is the one that `get` reports. Every order line is wasted.
 - **No value is stale.** Each quantity's value in base units is what its formula is worth, given the current values of its names, and isn't negative. Converting it to the unit that's shown is only tested.
+- **Openings never exceed their wall,** under any rule. And no formula in the graph divides by 0, or gives a call a negative argument, a percentage above 100 or a count that isn't whole.
 - **Nothing depends on itself.** And a path that the search for cycles reports is a real cycle, from an edited entry back to it.
 - **A change applies whole or not at all.** An accepted one has each edit in force, linked to the entries that it names, and leaves the other definitions alone. A refused one leaves each entry's name, id, definition, links, state and value as they were.
 - **A level that's known is right (src/dependencies.stet),** and graph order has every entry, with none before one that it names.

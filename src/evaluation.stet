@@ -28,6 +28,8 @@ pub fn quantity_value(formula: Formula, names: [read Value]) -> Fraction {
     result.value().equals(worth(formula, names)) and result.value().above >= 0
   }
 
+  claim if succeeds { is_allowed(formula, names) }
+
   value = value_of(formula, names)
   if value.is_negative() { fail Fault.range }
   value
@@ -35,6 +37,7 @@ pub fn quantity_value(formula: Formula, names: [read Value]) -> Fraction {
 
 fn value_of(formula: Formula, names: [read Value]) -> Fraction {
   claim if succeeds { result.value().equals(worth(formula, names)) }
+  claim if succeeds { is_allowed(formula, names) }
 
   match formula {
     :literal(literal) => literal.value
@@ -47,6 +50,7 @@ fn value_of(formula: Formula, names: [read Value]) -> Fraction {
       for at, link in links {
         // The value so far is that of the chain so far, though it's been reduced at each link.
         invariant value.value().equals(chain_worth(first, links[..at], names))
+        invariant are_links_allowed(links[..at], names)
 
         operand = value_of(link.operand, names)
         spec left = value.value()
@@ -96,6 +100,10 @@ fn value_of(formula: Formula, names: [read Value]) -> Fraction {
           and openings[i].1.value().equals(worth(pairs[i].count, names))
       }
 
+      prove every pair in pairs {
+        is_allowed(pair.area, names) and is_allowed(pair.count, names)
+      }
+
       value = net(gross_area, rule, openings)
       proof same_net(
         value.value(),
@@ -105,6 +113,7 @@ fn value_of(formula: Formula, names: [read Value]) -> Fraction {
         worth(gross, names),
         holes_worth(pairs, names),
       )
+      proof same_fit(gross_area, openings, worth(gross, names), holes_worth(pairs, names))
       within_limit(value)
     }
   }
@@ -333,6 +342,43 @@ fn reduce_long(numerator: Nat, denominator: Nat) -> Fraction {
 
   above = fraction.quotient(numerator, common)
   Fraction.of(above.to_integer(), fraction.quotient(denominator, common))
+}
+
+// Whether no part of a formula divides by 0, has an argument out of range (R4, R5, R8), or has
+// openings that exceed its gross.
+pub spec fn is_allowed(formula: Formula, names: [read Value]) -> Bool {
+  match formula {
+    :literal(_) | :name(_) => true
+    :chain(first, links) => is_allowed(first, names) and are_links_allowed(links, names)
+    :waste(amount, percent) => is_argument(amount, names)
+      and is_argument(percent, names)
+      and not worth(percent, names).exceeds(Ratio { above: 100 })
+    :up(amount, step) =>
+      is_argument(amount, names) and is_argument(step, names) and worth(step, names).above != 0
+    :net(gross, _, pairs) => is_allowed(gross, names)
+      and (every pair in pairs {
+        is_allowed(pair.area, names) and is_allowed(pair.count, names)
+      })
+      and fit_in(holes_worth(pairs, names), worth(gross, names))
+  }
+}
+
+spec fn is_argument(formula: Formula, names: [read Value]) -> Bool {
+  is_allowed(formula, names) and worth(formula, names).above >= 0
+}
+
+spec fn are_links_allowed(links: [Link], names: [read Value]) -> Bool {
+  every link in links {
+    is_allowed(link.operand, names)
+      and (link.operator != :divide or worth(link.operand, names).above != 0)
+  }
+}
+
+// Whether nothing is negative, each count is whole, and the openings don't exceed the gross.
+spec fn fit_in(holes: [Holes], gross: Ratio) -> Bool {
+  gross.above >= 0 and not covered(holes).exceeds(gross) and every each in holes {
+    each.area.above >= 0 and each.count.above >= 0 and each.count.is_multiple_of(Ratio { above: 1 })
+  }
 }
 
 // What the spec says a formula is worth, where it has no fault.

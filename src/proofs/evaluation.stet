@@ -440,3 +440,40 @@ proof fn same_net(
   same_deductions(rule.mode, rule.threshold.value(), holes_of(pairs), like)
   ratio.same_sum(gross.value(), taken, like_gross, like_taken)
 }
+
+proof fn same_count(count: Ratio, like: Ratio) {
+  require count.equals(like), count.below == 1
+  claim like.is_multiple_of(Ratio { above: 1 })
+
+  prove like.above == count.above * like.below
+}
+
+proof fn same_fit(
+  gross: Fraction,
+  pairs: [(Fraction, Fraction)],
+  like_gross: Ratio,
+  like: [Holes],
+) {
+  spec holes = holes_of(pairs)
+
+  require gross.value().equals(like_gross), are_alike(holes, like)
+  require gross.value().above >= 0, are_in_range(pairs), not covered(holes).exceeds(gross.value())
+
+  claim fit_in(like, like_gross)
+
+  zero = Ratio { above: 0 }
+  same_deductions(:everything, zero, holes, like)
+  everything_is_covered(zero, holes)
+  everything_is_covered(zero, like)
+  ratio.same_order(covered(holes), gross.value(), covered(like), like_gross)
+  ratio.equal_ratios_share_a_sign(gross.value(), like_gross)
+  prove every i in 0..like.size {
+    like[i].area.above >= 0
+      and like[i].count.above >= 0
+      and like[i].count.is_multiple_of(Ratio { above: 1 })
+  } by {
+    ratio.equal_ratios_share_a_sign(holes[i].area, like[i].area)
+    ratio.equal_ratios_share_a_sign(holes[i].count, like[i].count)
+    same_count(holes[i].count, like[i].count)
+  }
+}

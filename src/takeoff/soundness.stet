@@ -28,7 +28,7 @@ spec fn Tables.states_named_by(self, id: Id) -> [State] {
   @links.inputs_of(id).map(input => @states.items.get(input) else :raw)
 }
 
-// Whether an entry's value is what its definition gives, from the values of its names.
+// Whether an entry's definition is allowed, and gives its value, from the values of its names.
 spec fn Tables.is_value_right(self, id: Id) -> Bool {
   entry = @entry(id) else return true
   @values.items.get(id) is some(value)
@@ -42,6 +42,7 @@ spec fn is_value_of(value: Value, definition: Definition, names: [Value]) -> Boo
     :quantity(quantity) => value is :amount(amount)
       and amount.value().above >= 0
       and amount.value().equals(evaluation.worth(quantity.formula, names))
+      and evaluation.is_allowed(quantity.formula, names)
   }
 }
 
