@@ -444,8 +444,6 @@ proof fn same_net(
 proof fn same_count(count: Ratio, like: Ratio) {
   require count.equals(like), count.below == 1
   claim like.is_multiple_of(Ratio { above: 1 })
-
-  prove like.above == count.above * like.below
 }
 
 proof fn same_fit(
@@ -464,7 +462,7 @@ proof fn same_fit(
   zero = Ratio { above: 0 }
   same_deductions(:everything, zero, holes, like)
   everything_is_covered(zero, holes)
-  everything_is_covered(zero, like)
+  everything_is_covered(zero, like)  // So both cover the same area.
   ratio.same_order(covered(holes), gross.value(), covered(like), like_gross)
   ratio.equal_ratios_share_a_sign(gross.value(), like_gross)
   prove every i in 0..like.size {
@@ -473,7 +471,6 @@ proof fn same_fit(
       and like[i].count.is_multiple_of(Ratio { above: 1 })
   } by {
     ratio.equal_ratios_share_a_sign(holes[i].area, like[i].area)
-    ratio.equal_ratios_share_a_sign(holes[i].count, like[i].count)
     same_count(holes[i].count, like[i].count)
   }
 }
