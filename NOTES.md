@@ -4,6 +4,7 @@
 - **Does `dump` keep a tab inside an edit?** Tabs "count as spaces", and an edit is dumped "as written". It keeps them, and drops only the spaces and tabs at either end.
 - **Is a CR dropped from a last line that has no LF?** Only a CR before an LF is dropped, so this one stays in the line, which is then malformed unless it's a comment.
 - **Do steps 10 to 12 each cover the whole graph before the next begins?** They do. So a unit fault in a late entry is reported ahead of a waste fault in an early one.
+- **How fast must a change be?** The spec sets no time, so the two slow cases in README.md are accepted. Reshaping a chain could often be quicker if levels were found only to order an answer. A slow `net` could be refused, if the 1,000-digit limit also applied to the sums inside it.
 
 ## Rules that must always hold
 1. What I order carries waste exactly once: never twice, and never not at all.

@@ -62,6 +62,11 @@ A slow model with its own parser and driver (src/model.tests) checks and recalcu
 - Random rewiring of deep graphs of up to 80 names, with an audit of ids, links and levels after each change (src/takeoff.tests).
 - Random `net`s that are worked out by halves, under each rule (src/evaluation.tests).
 
-test/large.py runs the limits. A change that reaches 100,000 entries takes a fraction of a second. The slowest line that we know, a `net` of 10,900 areas with unlike 1,000-digit denominators, takes about five.
+test/package.sh adds the library to a new project, and tests/outside.tests makes each call from outside the package.
 
 The compiler checks that the library touches only memory, and that the driver uses only its arguments and the standard streams.
+
+## Speed
+test/large.py runs the limits. A change that reaches 100,000 entries takes a fraction of a second. Two kinds of input are known to be slow:
+- **Reshaping a long chain.** After a change moves an entry's level, a later one may have to walk the chain to find its own, though it works out only one or two entries. That's a few milliseconds each time, so putting a subtotal into each link of a 50,000-entry chain, in random order, takes about two minutes.
+- **A `net` of thousands of areas with unlike 1,000-digit denominators.** A full line of 16,000 can take half a minute, each time that it's worked out.
