@@ -29,7 +29,7 @@ fn main() {
 ## What's proved
 These hold for numbers, formulas and graphs of any size, and for calls that return. None starts before the parser: each is about the edits and formulas that it gives.
 
-**In one formula**
+**In one formula.** Besides the refusals below, any result may be refused for having over 1,000 digits.
 - **Values (src/evaluation.stet).** If a formula is given a value, that's exactly what the operators, R4 and R5 make it, in fractions. The fraction arithmetic under it is proved too (src/fraction.stet).
 - **Deductions (P1).** Given arguments in range, `net` refuses for its openings exactly when they exceed the gross. Any value that it gives is the gross less R5's deductions, which is never above the gross, or below the gross less the openings. That includes a `net` whose long denominators are worked out by halves, which gives up early only if the result must overflow. src/deduction.stet proves P1 itself, on whole numbers.
 - **Rounding up (P3).** `up` gives whole steps that are enough, and one step less wouldn't be. It refuses just a negative amount, or a step that isn't positive. src/rounding.stet proves P3 itself, on whole numbers.
@@ -39,11 +39,11 @@ These hold for numbers, formulas and graphs of any size, and for calls that retu
 
 **Across the graph,** after any sequence of changes (src/takeoff/soundness.stet)
 - **An order carries waste exactly once.** Each quantity meets R6 given the current states of its names, and has the state that R6 gives it, which is the one that `get` reports. Every order line is wasted.
-- **No value is stale.** Each quantity's value in base units is what its formula is worth, given the current values of its names, and isn't negative. Converting it to the unit that's shown is only tested.
+- **No value is stale.** Each quantity's value in base units is what its formula is worth, given the current values of its names, and isn't negative. That `get` and `orders` read out that value, in the right unit, is only tested.
 - **Openings never exceed their wall,** under any rule. And no formula in the graph divides by 0, or gives a call a negative argument, a percentage above 100 or a count that isn't whole.
 - **Nothing depends on itself.** And a path that the search for cycles reports is a real cycle, from an edited entry back to it.
 - **A change applies whole or not at all.** An accepted one has each edit in force, linked to the entries that it names, and leaves the other definitions alone. A refused one leaves each entry's name, id, definition, links, state and value as they were.
-- **A level that's known is right (src/dependencies.stet),** and graph order has every entry, with none before one that it names.
+- **Graph order has every entry, and none before one that it names (src/dependencies.stet).** Each level that it's sorted by is the one that R10 gives.
 
 ## What's checked at run time
 The program panics, rather than give a wrong answer, if one of these is false.
@@ -53,8 +53,9 @@ The program panics, rather than give a wrong answer, if one of these is false.
 ## What's only tested
 - Parsing, units and dimensions (R1 and R3), and the driver.
 - That a valid change is accepted, and which refusal an invalid one gets, including which cycle is reported.
+- That a change is refused for a wrong unit, a name of the wrong kind, or too many entries.
 - That fractions are in lowest terms. Telling a whole count, an unchanged result and an overflow all rest on that, and applying the 1,000-digit limit to each result is only tested too.
-- That a change works out no more than it must, each entry once (P6). So is the order within a level, the text of `get`, `orders` and `dump`, and that a dump rebuilds the graph (P7).
+- That a change works out no more than it must, each entry once (P6). So is the order within a level, that `orders` lists each order line once, the text of `get`, `orders` and `dump`, and that a dump rebuilds the graph (P7).
 
 A slow model with its own parser and driver (src/model.tests) checks and recalculates the whole graph for each change. These are compared with it:
 - Random changes to ten names, for P4 to P7 (src/promises.tests). They have every unit, long numbers and damaged text.
