@@ -43,7 +43,7 @@ These hold for numbers, formulas and graphs of any size, and for calls that retu
 - **Openings never exceed their wall,** under any rule. And no formula in the graph divides by 0, or gives a call a negative argument, a percentage above 100 or a count that isn't whole.
 - **Nothing depends on itself.** And a path that the search for cycles reports is a real cycle, from an edited entry back to it.
 - **A change applies whole or not at all.** An accepted one has each edit in force, linked to the entries that it names, and leaves the other definitions alone. A refused one leaves each entry's name, id, definition, links, state and value as they were.
-- **Graph order has every entry, and none before one that it names (src/dependencies.stet).** Each level that it's sorted by is the one that R10 gives.
+- **Graph order has every entry, and none before one that it names (src/dependencies.stet).**
 
 ## What's checked at run time
 The program panics, rather than give a wrong answer, if one of these is false.
@@ -55,7 +55,7 @@ The program panics, rather than give a wrong answer, if one of these is false.
 - That a valid change is accepted, and which refusal an invalid one gets, including which cycle is reported.
 - That a change is refused for a wrong unit, a name of the wrong kind, or too many entries.
 - That fractions are in lowest terms. Telling a whole count, an unchanged result and an overflow all rest on that, and applying the 1,000-digit limit to each result is only tested too.
-- That a change works out no more than it must, each entry once (P6). So is the order within a level, that `orders` lists each order line once, the text of `get`, `orders` and `dump`, and that a dump rebuilds the graph (P7).
+- That a change works out no more than it must, each entry once (P6). So is that graph order goes by level and then name, that `orders` lists each order line once, the text of `get`, `orders` and `dump`, and that a dump rebuilds the graph (P7).
 
 A slow model with its own parser and driver (src/model.tests) checks and recalculates the whole graph for each change. These are compared with it:
 - Random changes to ten names, for P4 to P7 (src/promises.tests). They have every unit, long numbers and damaged text.
