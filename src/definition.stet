@@ -2,21 +2,33 @@
 import ./deduction { Mode }
 import ./formula { Formula, Literal }
 import ./units { Dimension, Unit }
+import ./waste { State }
 
-pub type Kind = quantity | rule
+pub type Kind = quantity | rule | group
 
 pub data Quantity { unit: Unit, formula: Formula, is_order: Bool }
 
 // A rule whose mode has no threshold is given an area of 0.
-pub type Definition = quantity(Quantity) | rule(mode: Mode, threshold: Literal)
+pub type Definition =
+  | quantity(Quantity)
+  | rule(mode: Mode, threshold: Literal)
+  | group(unit: Unit, state: State)
 
 pub fn Definition.kind(self) -> Kind {
-  if self is :quantity(_) { :quantity } else { :rule }
+  match self {
+    :quantity(_) => :quantity
+    :rule(_, _) => :rule
+    :group(_, _) => :group
+  }
 }
 
 // The declared dimension. A rule's is that of its threshold, which has to be an area.
 pub fn Definition.dimension(self) -> Dimension {
-  if self is :quantity(quantity) { quantity.unit.dimension() } else { units.area }
+  match self {
+    :quantity(quantity) => quantity.unit.dimension()
+    :rule(_, _) => units.area
+    :group(unit, _) => unit.dimension()
+  }
 }
 
 // `source` is the defining edit as it was written.

@@ -19,7 +19,7 @@ pub type Fault = div_zero | range | openings | overflow
 pub data Rule { mode: Mode, threshold: Fraction } where not threshold.is_negative()
 
 // What a name stands for.
-pub type Value = amount(Fraction) | rule(Rule)
+pub type Value = amount(Fraction) | rule(Rule) | group
 
 // Returns the value of a quantity with this formula, or fails with the first fault. `names` has
 // the value of each name, whose kinds have been checked.

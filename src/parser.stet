@@ -5,6 +5,7 @@ import ./formula { Formula, Link, Literal, Operator, Pair, Slot }
 import ./fraction { Fraction }
 import ./refusal { Refusal }
 import ./units { Symbol, Unit }
+import ./waste { State }
 
 const max_name_size = 64
 const max_digits = 15
@@ -180,6 +181,13 @@ fn Parser.rule(edit self) -> Definition {
   }
 }
 
+// Reads what follows the name in `group`.
+fn Parser.group(edit self) -> Definition {
+  @input.skip_while(spaces)
+  unit = @unit()
+  :group(unit, State.from_name(@name()) else fail malformed)
+}
+
 fn Parser.one_edit(edit self) -> Edit {
   start = @input.offset()
   verb = @name()
@@ -188,6 +196,7 @@ fn Parser.one_edit(edit self) -> Edit {
     "set" => @quantity(is_order: false)
     "order" => @quantity(is_order: true)
     "rule" => @rule()
+    "group" => @group()
     "del" => return Edit { name, entry: none, references: [] }
     else => fail malformed
   }

@@ -128,6 +128,13 @@ test "malformed changes" {
     "rule r over (1[m2])",
     "rule r over 1[m2] * 2",
     "set a rod = 1; del",
+    "group g",
+    "group g m",
+    "group g raw",
+    "group g mraw",
+    "group g m dry",
+    "group g m raw raw",
+    "group g m = 1",
   )
   expect parse_change(text) fails Refusal { word: :syntax, details: [] }
 }

@@ -1,8 +1,8 @@
-// The library: a graph of named quantities and deduction rules. Every call that's refused fails
-// with a Refusal, and leaves the graph as it was.
+// The library: a graph of named quantities, deduction rules and groups. Every call that's refused
+// fails with a Refusal, and leaves the graph as it was.
 part takeoff/names, takeoff/change, takeoff/soundness
 
-import ./definition { Definition, Edit, Entry, Kind, Reference }
+import ./definition { Definition, Edit, Entry, Kind, Quantity, Reference }
 import ./dependencies { Dependencies, Id, Sweep }
 import ./dimensions
 import ./evaluation { Rule, Value }

@@ -67,6 +67,19 @@ test "names are judged on the graph that would result" {
   expect answer_after(setup, "rule a all; set b m2 = net(r, a); set r m2 = 1[m2]") == "a r b"
 }
 
+test "a group is an entry of its own kind, at level 0" {
+  var graph = graph_of("set b m = a; set a m = 1[m]")
+  expect graph.answer("group z  kg/m3 wasted; group group m raw") == "group z"
+  expect graph.dump()
+    == ["set a m = 1[m]", "group group m raw", "group z  kg/m3 wasted", "set b m = a"]
+  expect graph.get("z") fails Refusal { word: :kind, details: ["z"] }
+  expect graph.answer(each("set c m = z", "set c m2 = net(1[m2], z)")) == "kind z"
+  expect graph.answer("group a m raw") == "kind a"
+  expect graph.answer("group y rod raw") == "bad-unit rod"
+  expect graph.answer("del z; set group m = b") == "group"
+  expect graph.dump() == ["set a m = 1[m]", "set b m = a", "set group m = b"]
+}
+
 test "an earlier step wins over an earlier entry" {
   expect Graph().answer("set a ea = 1 / 0; order b ea = a; set c m = b") == "unit c"
   expect Graph().answer("set a ea = 1 / 0; order b ea = a") == "waste-missing b"

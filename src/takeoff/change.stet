@@ -195,10 +195,11 @@ fn meets_r3(entry: Definition, names: [Dimension]) -> Bool {
   match entry {
     :quantity(quantity) => dimensions.has_dimension(quantity.formula, entry.dimension(), names)
     :rule(_, threshold) => threshold.dimension == units.area
+    :group(_, _) => true
   }
 }
 
-// Step 11. Returns the quantities that it checked.
+// Step 11. Returns the entries that it checked.
 fn Tables.check_waste(edit self, defined: [Id]) -> List<Id> {
   proved require every id: Id { defined.has(id) or @is_state_right(id) }
   claim @is_like(old self) and @values == old @values
@@ -212,13 +213,13 @@ fn Tables.check_waste(edit self, defined: [Id]) -> List<Id> {
     invariant every other: Id { sweep.is_waiting(other) or @is_state_right(other) }
 
     spec before = self
-    :quantity(quantity) = entry_at(@entries, id).definition else continue
     names = @links.inputs(id).map(input => @states.items[input])
-    state = waste.state_of(quantity.formula, names) catch fault {
-      fail @refusal(waste_word(fault), id)
+    state = match entry_at(@entries, id).definition {
+      :quantity(quantity) => @quantity_state(id, quantity, names)
+      :rule(_, _) => continue
+      :group(_, declared) => declared
     }
 
-    if quantity.is_order and state == :raw { fail @refusal(:waste_missing, id) }
     checked.push(id)
     prove names == @states_named_by(id) and not @links.inputs_of(id).has(id)
     if @states.set(id, state) { sweep.add_users(edit @links, id) }
@@ -229,6 +230,15 @@ fn Tables.check_waste(edit self, defined: [Id]) -> List<Id> {
   }
 
   checked
+}
+
+fn Tables.quantity_state(self, id: Id, quantity: Quantity, names: [State]) -> State {
+  state = waste.state_of(quantity.formula, names) catch fault {
+    fail @refusal(waste_word(fault), id)
+  }
+
+  if quantity.is_order and state == :raw { fail @refusal(:waste_missing, id) }
+  state
 }
 
 // Step 12. Returns the name of each entry as it's evaluated.
@@ -270,6 +280,7 @@ fn value_of(entry: Definition, inputs: [Id], values: [Value]) -> Value {
 
   match entry {
     :rule(mode, threshold) => :rule(Rule { mode, threshold: threshold.value })
+    :group(_, _) => :group
     :quantity(quantity) => {
       var names = List<read Value>()
       for done, input in inputs {

@@ -13,8 +13,9 @@ spec fn Tables.is_sound(self) -> Bool {
 }
 
 // Whether a quantity meets R6 and R7 given the states of its names, and has the state that R6
-// gives.
+// gives. A group has the state that it declares.
 spec fn Tables.is_state_right(self, id: Id) -> Bool {
+  if @entry(id)?.definition is some(:group(_, state)) { return @states.items.get(id) == state }
   some(:quantity(quantity)) = @entry(id)?.definition else return true
   names = @states_named_by(id)
   is_wasted = @states.items.get(id) == :wasted
@@ -39,6 +40,7 @@ spec fn is_value_of(value: Value, definition: Definition, names: [Value]) -> Boo
   match definition {
     :rule(mode, threshold) =>
       value is :rule(rule) and rule.mode == mode and rule.threshold == threshold.value
+    :group(_, _) => value is :group
     :quantity(quantity) => value is :amount(amount)
       and amount.value().above >= 0
       and amount.value().equals(evaluation.worth(quantity.formula, names))
