@@ -1,31 +1,37 @@
 // Which entries name which, and the graph order that follows (R10). Nothing here recurses, since
 // a chain may be 100,000 entries long.
-part dependencies/sweep
+part dependencies/levels, dependencies/sweep
 
 import graph
+import ./ranking { Rank, Ranking }
 
 // The id of a removed name is given to a later one.
 pub type Id = Size
 
-// `inputs` are the entries that this one names, and `users` are those that name it.
-type Node { name: Text, inputs: List<Id> = [], users: Set<Id> = Set() }
+// `inputs` are the entries that a definition mentions. `sums` are those of them that it sums, so it
+// also names their members, and `groups` are those that it's a member of. There's no link from a
+// sum to each member, since a group may have very many of both.
+pub data Links { inputs: List<Id> = [], sums: List<Id> = [], groups: List<Id> = [] }
 
-// One edit can shift the level of every entry after it without changing any result. So levels are
-// forgotten then, and found again only when they're needed.
-type Level = known(Size) | forgotten | being_found
+pub spec fn Links.is_well_formed(self) -> Bool {
+  (every group in @sums { @inputs.has(group) }) and every group in @groups { @inputs.has(group) }
+}
+
+// `users` are the entries that mention this one, and `summers` are those of them that sum it.
+type Node { name: Text, links: Links = Links {}, users: Set<Id> = Set(), summers: Set<Id> = Set() }
 
 pub type Dependencies {
   ids: Map<Text, Id>,
   nodes: List<Node> = [],
-  levels: List<Level> = [],
+  levels: Levels,
   free_ids: List<Id> = [],
 }
   claim are_linked(@nodes)
-  claim are_levels_right(@nodes, @levels) and not @levels.has(:being_found)
+  claim @levels.are_right(@nodes) and not @levels.items.has(:being_found)
   // No two names share an id, and an id that isn't in use has no links.
   claim every name, id in @ids { id < @nodes.size and @nodes[id].name == name }
   claim every id, node in @nodes {
-    @ids.get(node.name) == id or (node.inputs.is_empty() and node.users.is_empty())
+    @ids.get(node.name) == id or (node.links.inputs.is_empty() and node.users.is_empty())
   }
   claim every i, id in @free_ids {
     id < @nodes.size and @ids.get(@nodes[id].name) != id and every j in 0..i { @free_ids[j] != id }
@@ -34,32 +40,11 @@ pub type Dependencies {
 // Each link is recorded at both of its ends.
 spec fn are_linked(nodes: [Node]) -> Bool {
   every id, node in nodes {
-    (every input in node.inputs { input < nodes.size and nodes[input].users.has(id) })
-      and every user in node.users { user < nodes.size and nodes[user].inputs.has(id) }
-  }
-}
-
-// A known level is always right, and its inputs' levels are known too.
-spec fn are_levels_right(nodes: [Node], levels: [Level]) -> Bool {
-  levels.size == nodes.size and every id, node in nodes {
-    if levels[id] is :known(level) { is_level_of(node.inputs, levels, level) }
-  }
-}
-
-// R10: a level is above that of each input, and is 0 or just above one of them.
-spec fn is_level_of(inputs: [Id], levels: [Level], level: Int) -> Bool {
-  (every input in inputs { 0 <= level_in(levels, input) < level })
-    and (level == 0 or any input in inputs { level_in(levels, input) == level - 1 })
-}
-
-// This is -1 if the level isn't known.
-spec fn level_in(levels: [Level], id: Int) -> Int {
-  if levels.get(id) is some(:known(level)) { level } else { -1 }
-}
-
-spec fn keeps_known(before: [Level], after: [Level]) -> Bool {
-  before.size == after.size and every id, level in before {
-    if level is :known(_) { after[id] == level }
+    node.links.is_well_formed()
+      and (every input in node.links.inputs { input < nodes.size and nodes[input].users.has(id) })
+      and (every user in node.users { user < nodes.size and nodes[user].links.inputs.has(id) })
+      and (every group in node.links.sums { group < nodes.size and nodes[group].summers.has(id) })
+      and every summer in node.summers { summer < nodes.size and nodes[summer].links.sums.has(id) }
   }
 }
 
@@ -70,8 +55,19 @@ pub spec fn Dependencies.is_like(self, other: Dependencies) -> Bool {
 
 pub spec fn Dependencies.id_count(self) -> Int { @nodes.size }
 
-pub spec fn Dependencies.inputs_of(self, id: Int) -> [Id] {
-  if 0 <= id < @nodes.size { @nodes[id].inputs } else { [] }
+pub spec fn Dependencies.links_of(self, id: Int) -> Links {
+  if 0 <= id < @nodes.size { @nodes[id].links } else { Links {} }
+}
+
+pub spec fn Dependencies.inputs_of(self, id: Int) -> [Id] { @links_of(id).inputs }
+
+pub spec fn Dependencies.is_member(self, id: Int, group: Id) -> Bool {
+  @links_of(id).groups.has(group)
+}
+
+// Whether one entry mentions another, or sums a group that the other is in (R13).
+pub spec fn Dependencies.names(self, id: Int, other: Id) -> Bool {
+  @inputs_of(id).has(other) or any group in @links_of(id).sums { @is_member(other, group) }
 }
 
 // This is none for an id that isn't in use.
@@ -79,9 +75,11 @@ pub spec fn Dependencies.name_of(self, id: Id) -> Text? {
   if id < @nodes.size and @ids.get(@nodes[id].name) == id { @nodes[id].name } else { none }
 }
 
-pub spec fn Dependencies.level(self, id: Int) -> Int { level_in(@levels, id) }
+pub spec fn Dependencies.level(self, id: Int) -> Int { @levels.rank(id) }
 
-pub fn Dependencies.new() -> Dependencies { Dependencies { ids: Map() } }
+pub fn Dependencies.new() -> Dependencies {
+  Dependencies { ids: Map(), levels: Levels { rankings: Map() } }
+}
 
 pub fn Dependencies.count(self) -> Size { @ids.size }
 
@@ -96,25 +94,35 @@ pub fn Dependencies.find(self, name: Str) -> Id? {
 
 pub fn Dependencies.name(self, id: Id) -> Str { @nodes[id].name }
 
-pub fn Dependencies.inputs(self, id: Id) -> [Id] { @nodes[id].inputs }
+pub fn Dependencies.inputs(self, id: Id) -> [Id] { @nodes[id].links.inputs }
 
 pub fn Dependencies.users(self, id: Id) -> read Set<Id> { @nodes[id].users }
+
+pub fn Dependencies.groups(self, id: Id) -> [Id] { @nodes[id].links.groups }
+
+pub fn Dependencies.members(self, group: Id) -> List<Id> {
+  (@levels.rankings.get(group) else return []).ranks.keys()
+}
+
+pub fn Dependencies.sums(self, id: Id) -> [Id] { @nodes[id].links.sums }
+
+pub fn Dependencies.summers(self, group: Id) -> read Set<Id> { @nodes[group].summers }
 
 // Adds a new name, with no inputs.
 pub fn Dependencies.add(edit self, name: Str) -> Id {
   proved require @find(name) is none
   claim (old self).name_of(result) is none and @name_of(result) is some(added) and added == name
   claim every id: Id { id == result or @name_of(id) == (old self).name_of(id) }
-  claim every id: Id { @inputs_of(id) == (old self).inputs_of(id) }
+  claim every id: Id { @links_of(id) == (old self).links_of(id) }
   claim result <= (old self).id_count() and @id_count() == max((old self).id_count(), result + 1)
 
   id = @free_ids.pop() else @nodes.size
   if id < @nodes.size {
     @nodes[id] = Node { name }
-    @levels[id] = :known(0)
+    @levels.items[id] = :known(0)
   } else {
     @nodes.push(Node { name })
-    @levels.push(:known(0))
+    @levels.items.push(:known(0))
   }
 
   @ids[name] = id
@@ -128,180 +136,91 @@ pub fn Dependencies.remove(edit self, id: Id) {
     @name_of(other) == if other == id { none } else { (old self).name_of(other) }
   }
 
-  claim every other: Id { @inputs_of(other) == (old self).inputs_of(other) }
+  claim every other: Id { @links_of(other) == (old self).links_of(other) }
   claim @id_count() == (old self).id_count()
 
   @ids.swap_remove(@nodes[id].name)
   @free_ids.push(id)
 }
 
-// Replaces an entry's inputs, and returns those that it had. This may make a cycle.
-pub fn Dependencies.relink(edit self, id: Id, take inputs: List<Id>) -> List<Id> {
-  proved require @name_of(id) is not none, every input in inputs { @name_of(input) is not none }
-  claim result == (old self).inputs_of(id) and @inputs_of(id) == inputs
+// Replaces an entry's links, and returns those that it had. This may make a cycle.
+pub fn Dependencies.relink(edit self, id: Id, take links: Links) -> Links {
+  proved require @name_of(id) is not none, links.is_well_formed()
+  proved require every input in links.inputs { @name_of(input) is not none }
+  claim result == (old self).links_of(id) and @links_of(id) == links
   claim every other: Id {
-    other == id or @inputs_of(other) == (old self).inputs_of(other)
+    other == id or @links_of(other) == (old self).links_of(other)
   }
 
   claim every other: Id { @name_of(other) == (old self).name_of(other) }
   claim @id_count() == (old self).id_count()
 
-  if inputs == @nodes[id].inputs { return inputs }
-  if level_above(inputs, @levels) != @levels[id] { forget_levels_from(@nodes, edit @levels, id) }
-
-  move_links(edit @nodes, id, inputs)
+  if links == @nodes[id].links { return links }
+  previous = move_links(edit @nodes, id, links)
+  @levels.follow_links(@nodes, id, previous.groups)
+  previous
 }
 
-fn move_links(edit nodes: [Node], id: Id, take inputs: List<Id>) -> List<Id> {
-  proved require are_linked(nodes), id < nodes.size, every input in inputs { input < nodes.size }
-  claim are_linked(nodes) and result == (old nodes)[id].inputs
+fn move_links(edit nodes: [Node], id: Id, take links: Links) -> Links {
+  proved require are_linked(nodes), id < nodes.size, links.is_well_formed()
+  proved require every input in links.inputs { input < nodes.size }
+  claim are_linked(nodes) and result == (old nodes)[id].links
   claim every at, node in nodes {
     node.name == (old nodes)[at].name
-      and node.inputs == if at == id { inputs } else { (old nodes)[at].inputs }
+      and node.links == if at == id { links } else { (old nodes)[at].links }
   }
 
-  previous = replace(edit nodes[id].inputs, [])
+  previous = replace(edit nodes[id].links, Links {})
   spec before = nodes
-  for done, input in previous {
-    invariant every at, node in nodes {
-      node.name == before[at].name and node.inputs == before[at].inputs
+  for done, input in previous.inputs {
+    invariant differ_at_one_user(nodes, before, id)
+    invariant every at in previous.inputs[..done] {
+      not nodes[at].users.has(id) and not nodes[at].summers.has(id)
     }
 
     invariant every at, node in nodes {
-      every user: Id {
-        node.users.has(user)
-          == (before[at].users.has(user) and not (user == id and previous[..done].has(at)))
-      }
+      previous.inputs.has(at) or not (node.users.has(id) or node.summers.has(id))
     }
 
     nodes[input].users.swap_remove(id)
+    nodes[input].summers.swap_remove(id)
   }
 
-  for done, input in inputs {
+  for done, input in links.inputs {
+    invariant differ_at_one_user(nodes, before, id)
     invariant every at, node in nodes {
-      node.name == before[at].name and node.inputs == before[at].inputs
-    }
-
-    invariant every at, node in nodes {
-      every user: Id {
-        node.users.has(user)
-          == if user == id { inputs[..done].has(at) } else { before[at].users.has(user) }
-      }
+      node.users.has(id) == links.inputs[..done].has(at) and not node.summers.has(id)
     }
 
     nodes[input].users.add(id)
   }
 
-  nodes[id].inputs = inputs
+  for done, group in links.sums {
+    invariant differ_at_one_user(nodes, before, id)
+    invariant every at, node in nodes {
+      node.users.has(id) == links.inputs.has(at)
+        and node.summers.has(id) == links.sums[..done].has(at)
+    }
+
+    nodes[group].summers.add(id)
+  }
+
+  nodes[id].links = links
   previous
 }
 
-fn forget_levels_from(nodes: [Node], edit levels: [Level], start: Id) {
-  proved require are_linked(nodes), are_levels_right(nodes, levels), start < nodes.size
-  claim are_levels_right(nodes, levels) and levels[start] is not :known(_)
-  claim every id, level in levels { level == (old levels)[id] or level == :forgotten }
-
-  var stack: List<Id> = [start]
-  while stack.pop() is some(id) {
-    invariant every at, level in levels { level == (old levels)[at] or level == :forgotten }
-    invariant levels[start] is not :known(_) or stack.has(start)
-    invariant every at, node in nodes {
-      levels[at] is not :known(_)
-        or stack.has(at)
-        or every input in node.inputs { levels[input] is :known(_) }
-    }
-
-    if levels[id] is not :known(_) { continue }
-    levels[id] = :forgotten
-    spec waiting = stack
-    users = nodes[id].users
-    for user in users {
-      invariant every other in waiting { stack.has(other) }
-      invariant every other in users {
-        _rest.has(other) or levels[other] is not :known(_) or stack.has(other)
+// Whether the two differ only in where `id` is recorded as a user or a summer.
+spec fn differ_at_one_user(nodes: [Node], before: [Node], id: Id) -> Bool {
+  nodes.size == before.size and every at, node in nodes {
+    node.name == before[at].name
+      and node.links == before[at].links
+      and (every user: Id {
+        user == id or node.users.has(user) == before[at].users.has(user)
+      })
+      and every user: Id {
+        user == id or node.summers.has(user) == before[at].summers.has(user)
       }
-
-      if levels[user] is :known(_) { stack.push(user) }
-    }
   }
-}
-
-// Returns the level of an entry with these inputs, if theirs are all known.
-fn level_above(inputs: [Id], levels: [Level]) -> Level {
-  claim if result is :known(level) {
-    is_level_of(inputs, levels, level)
-  } else {
-    result == :forgotten
-  }
-
-  var level = 0
-  for input in inputs {
-    :known(below) = levels[input] else return :forgotten
-    level = max(level, below + 1)
-  }
-
-  :known(level)
-}
-
-// Returns an entry's level, or none if it's on a cycle or depends on one.
-fn find_level(nodes: [Node], edit levels: [Level], start: Id) -> Size? {
-  proved require are_levels_right(nodes, levels), not levels.has(:being_found)
-  claim are_levels_right(nodes, levels) and not levels.has(:being_found)
-  claim keeps_known(old levels, levels)
-  claim if result is some(level) { level_in(levels, start) == level }
-
-  if levels[start] is :known(level) { return level }
-
-  // Each item is an entry, and how many of its inputs have been visited.
-  var path: List<(Id, Size)> = [(start, 0)]
-  levels[start] = :being_found
-  while path.pop() is some((id, visited)) {
-    invariant every i, step in path {
-      levels.get(step.0) == :being_found and every j in 0..i { path[j].0 != step.0 }
-    }
-
-    invariant every at, level in levels {
-      level != :being_found or any step in path { step.0 == at }
-    }
-
-    inputs = nodes[id].inputs
-    if visited == inputs.size {
-      levels[id] = level_above(inputs, levels)
-      continue
-    }
-
-    path.push((id, visited + 1))
-    input = inputs[visited]
-    match levels[input] {
-      :known(_) => {}
-      :forgotten => {
-        levels[input] = :being_found
-        path.push((input, 0))
-      }
-      :being_found => {
-        spec before = levels
-        for done, (unfinished, _) in path {
-          invariant every at, level in levels {
-            level == if any step in path[..done] { step.0 == at } { :forgotten } else { before[at] }
-          }
-
-          levels[unfinished] = :forgotten
-        }
-
-        return none
-      }
-    }
-  }
-
-  if levels[start] is :known(level) { level } else { panic("the search ends by setting it") }
-}
-
-fn level_without_cycles(nodes: [Node], edit levels: [Level], id: Id) -> Size {
-  proved require are_levels_right(nodes, levels), not levels.has(:being_found)
-  claim are_levels_right(nodes, levels) and not levels.has(:being_found)
-  claim keeps_known(old levels, levels) and level_in(levels, id) == result
-
-  find_level(nodes, edit levels, id) else panic("cycles are refused before order is asked for")
 }
 
 // Whether each entry on a path names the next, and it ends where it began.
@@ -310,7 +229,7 @@ pub spec fn Dependencies.is_cycle(self, path: [Id]) -> Bool {
 }
 
 spec fn Dependencies.is_path(self, path: [Id]) -> Bool {
-  every i in 1..path.size { @inputs_of(path[i - 1]).has(path[i]) }
+  every i in 1..path.size { @names(path[i - 1], path[i]) }
 }
 
 proof fn levels_fall_along(links: Dependencies, path: [Id], first: Int, last: Int) {
@@ -356,15 +275,16 @@ pub fn Dependencies.find_cycle(edit self, edited: [Id]) -> List<Id>? {
 
   // Only entries with no known level can be on a cycle. They're numbered by their place in this
   // set.
-  suspects = graph.reachable(edited, id => @suspect_inputs(id))
+  suspects = graph.reachable(edited.map(id => Suspect.entry(id)), from => @suspects_after(from))
   among_suspects = graph.Graph.filled_by(suspects.size, (edges, at) => {
-    for input in @suspect_inputs(suspects.key_at(at)) {
-      edges.add(suspects.position(input) else panic("a suspect's inputs were reached"))
+    for next in @suspects_after(suspects.key_at(at)) {
+      edges.add(suspects.position(next) else panic("a suspect's inputs were reached"))
     }
   })
 
   cycles = among_suspects.cycles()
-  on_cycles = edited.filter(id => suspects.position(id) is some(at) and cycles[at] is not none)
+  on_cycles =
+    edited.filter(id => suspects.position(:entry(id)) is some(at) and cycles[at] is not none)
   start = on_cycles.min_by(id => @name(id)) else panic("a cycle passes through an edited entry")
   @shortest_cycle(start)
 }
@@ -377,27 +297,64 @@ fn Dependencies.find_levels(edit self, ids: [Id]) -> Bool {
     }
 
   for id in ids {
-    if find_level(@nodes, edit @levels, id) is none { return false }
+    if @levels.find(@nodes, id) is none { return false }
   }
 
   true
 }
 
+// All the sums of a group lead to its members through one suspect, so that they're listed once.
+type Suspect = entry(Id) | members_of(Id)
+
+fn Dependencies.suspects_after(self, suspect: Suspect) -> List<Suspect> {
+  match suspect {
+    :entry(id) => @suspect_inputs(id).map(input => Suspect.entry(input))
+      + @sums(id).map(group => Suspect.members_of(group))
+    :members_of(group) => @suspect_members(group).map(member => Suspect.entry(member))
+  }
+}
+
 fn Dependencies.suspect_inputs(self, id: Id) -> List<Id> {
-  @inputs(id).filter(input => @levels[input] is :forgotten)
+  @inputs(id).filter(input => @levels.items[input] is :forgotten)
+}
+
+fn Dependencies.suspect_members(self, group: Id) -> List<Id> {
+  claim every id in result { @is_member(id, group) }
+
+  (@levels.rankings.get(group) else return []).all_unknown()
+}
+
+// Returns the suspects that an entry names, but not the members of groups that were listed before.
+fn Dependencies.new_suspects(self, id: Id, edit listed_groups: Set<Id>) -> List<Id> {
+  claim every other in result { @names(id, other) }
+
+  var named = @suspect_inputs(id)
+  for group in @sums(id) {
+    invariant every other in named { @names(id, other) }
+
+    if listed_groups.add(group) { named.append(@suspect_members(group)) }
+  }
+
+  named
+}
+
+fn Dependencies.is_named_by(self, id: Id, user: Id) -> Bool {
+  claim if result { @names(user, id) }
+
+  @inputs(user).has(id) or @sums(user).any(group => @levels.rank_in(group, id) is not none)
 }
 
 // A breadth-first search that tries inputs by name reaches each entry by its least shortest path.
 fn Dependencies.shortest_cycle(self, start: Id) -> List<Id> {
   claim @is_cycle(result) and result[0] == start
 
-  var named_by = Map.of_pairs([(start, start)]), done = 0
-  while not @inputs(named_by.key_at(done)).has(start) {
-    invariant every input, user in named_by { input == start or @inputs_of(user).has(input) }
+  var named_by = Map.of_pairs([(start, start)]), done = 0, listed_groups = Set<Id>()
+  while not @is_named_by(start, named_by.key_at(done)) {
+    invariant every input, user in named_by { input == start or @names(user, input) }
 
     id = named_by.key_at(done)
-    for input in @suspect_inputs(id).sorted_by(other => @name(other)) {
-      invariant every other, user in named_by { other == start or @inputs_of(user).has(other) }
+    for input in @new_suspects(id, edit listed_groups).sorted_by(other => @name(other)) {
+      invariant every other, user in named_by { other == start or @names(user, other) }
 
       _ = named_by.get_or_insert(input, id)
     }
@@ -407,8 +364,8 @@ fn Dependencies.shortest_cycle(self, start: Id) -> List<Id> {
 
   var path: List<Id> = [start], id = named_by.key_at(done)
   while id != start {
-    invariant path.size > 0 and path[0] == start and @inputs_of(id).has(path[path.size - 1])
-    invariant every i in 1..path.size { @inputs_of(path[i]).has(path[i - 1]) }
+    invariant path.size > 0 and path[0] == start and @names(id, path[path.size - 1])
+    invariant every i in 1..path.size { @names(path[i], path[i - 1]) }
 
     path.push(id)
     id = named_by[id]
@@ -423,18 +380,18 @@ pub fn Dependencies.in_graph_order(self) -> List<Id> {
 
   // No entry is listed before one that it names.
   claim every i, id in result {
-    every j in i..result.size { not @inputs_of(id).has(result[j]) }
+    every j in i..result.size { not @names(id, result[j]) }
   }
 
   var levels = copy @levels, ranked = List<(Size, Str, Id)>()
   for name, id in @ids {
-    invariant every item in ranked { level_in(levels, item.2) == item.0 }
+    invariant every item in ranked { levels.rank(item.2) == item.0 }
     invariant ranked.size + _rest.size() == @ids.size
     invariant every key, other in @ids {
       _rest.has(key) or any item in ranked { item.2 == other }
     }
 
-    ranked.push((level_without_cycles(@nodes, edit levels, id), name, id))
+    ranked.push((levels.find_without_cycles(@nodes, id), name, id))
   }
 
   ranked.sort()

@@ -3,13 +3,18 @@
 fn Dependencies.audit(self) {
   expect (@ids.values() + @free_ids).sorted() == List.filled_by(@nodes.size, id => id)
   expect @ids.all((name, id) => @nodes[id].name == name)
-  expect @free_ids.all(id => @nodes[id].inputs.is_empty() and @nodes[id].users.is_empty())
+  expect @free_ids.all(id => @nodes[id].links == Links {} and @nodes[id].users.is_empty())
   for id, node in @nodes {
-    expect node.inputs.all(input => @nodes[input].users.has(id))
-    expect node.users.all(user => @nodes[user].inputs.has(id))
-    if @levels[id] is :forgotten { continue }
-    below = node.inputs.filter_map(input => if @levels[input] is :known(n) { n } else { none })
-    expect below.size == node.inputs.size and @levels[id] == :known((below.max() else -1) + 1)
+    expect node.links.inputs.all(input => @nodes[input].users.has(id))
+    expect node.users.all(user => @inputs(user).has(id))
+    expect node.links.sums.all(group => @summers(group).has(id))
+    expect node.summers.all(summer => @sums(summer).has(id))
+    expect node.links.groups.all(group => @levels.rank_in(group, id) == @levels.items[id].rank())
+    expect @members(id).all(member => @groups(member).has(id))
+    if @levels.items[id] is :forgotten { continue }
+    named = node.links.inputs + node.links.sums.flat_map(group => @members(group))
+    below = named.filter_map(other => if @levels.items[other] is :known(n) { n } else { none })
+    expect below.size == named.size and @levels.items[id] == :known((below.max() else -1) + 1)
   }
 }
 
@@ -22,11 +27,16 @@ fn Dependencies.letters(edit self, names: Str) -> List<Id> {
   ids
 }
 
-// In a text such as "abc d", a names b and c, and d names nothing.
+// In a text such as "abc d", a names b and c, and d names nothing. In "ab+g>h", a also sums g, and
+// is a member of h.
 fn Dependencies.link(edit self, text: Str) {
   for word in text.words() {
-    ids = @letters(word)
-    _ = @relink(ids[0], copy ids[1..])
+    (formula, into) = word.cut('>')
+    (names, summed) = formula.cut('+')
+    ids = @letters(names)
+    (sums, groups) = (@letters(summed else ""), @letters(into else ""))
+    _ = @relink(ids[0], Links { inputs: ids[1..] + sums + groups, sums, groups })
+    @audit()
   }
 }
 
@@ -72,7 +82,7 @@ test "a sweep goes in graph order, once each, and stops where nothing changed" {
 // Returns the cycle that's reported when the second links are made after the first.
 fn cycle_after(before: Str, change: Str) -> Text? {
   var links = linked(before)
-  _ = links.find_cycle(links.letters(before.replace(" ", "")))  // This makes every level known.
+  _ = links.find_cycle(links.ids.values())  // This makes every level known.
   links.link(change)
   edited = links.letters(change.words().map(word => word[..1]).join(""))
   (try links.find_cycle(edited)).map(id => links.name(id)).join("")
@@ -99,4 +109,39 @@ test "undoing a cycle restores the order" {
   expect links.find_cycle(links.letters("c")) is not none
   links.link("c")
   expect links.order() == "cba"
+}
+
+test "a sum comes after its highest member, whichever that now is" {
+  var links = linked("s+g x yx zy")
+  for (change, order) in [
+    ("a>g", "gxaysz"),
+    ("bz>g", "gxayzbs"),
+    ("bx>g", "gxabysz"),
+    ("a b", "abgxsyz"),
+  ] {
+    links.link(change)
+    _ = links.find_cycle(links.ids.values())  // This makes every level known.
+    expect links.order() == order
+  }
+}
+
+test "a sweep goes from a member to each sum of its groups, and not to the other members" {
+  var links = linked("ax>gh bx>g c>g s+g t+gh u+i"), visited = ""
+  starts = links.letters("x")
+  var sweep = Sweep(edit links, starts)
+  while sweep.next(links) is some(id) {
+    visited.add(links.name(id))
+    sweep.add_users(edit links, id)
+  }
+
+  expect visited == "xabst"
+}
+
+test "a cycle goes straight from a sum to a member" {
+  expect cycle_after("", "t+g>g") == "tt"
+  expect cycle_after("s+g a>g", "b>g") is none
+  expect cycle_after("s+g a>g", "g as>g") == "asa"
+  expect cycle_after("xy yz zt", "tx+g bt>g at>g") == "ata"
+  expect cycle_after("bt>g ct", "tc+g") == "tbt"
+  expect cycle_after("ct>g bt", "tb+g") == "tbt"
 }

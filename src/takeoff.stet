@@ -3,7 +3,7 @@
 part takeoff/names, takeoff/change, takeoff/soundness
 
 import ./definition { Definition, Edit, Entry, Kind, Quantity, Reference }
-import ./dependencies { Dependencies, Id, Sweep }
+import ./dependencies { Dependencies, Id, Links, Sweep }
 import ./dimensions
 import ./evaluation { Rule, Value }
 import ./fraction { Fraction }

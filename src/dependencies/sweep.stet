@@ -6,19 +6,25 @@ type Waiting { level: Size, id: Id }
 fn is_lower(a: Waiting, b: Waiting) -> Bool { a.level < b.level }
 
 // `turn` has the rest of the level that's being visited, with the next one last, and `later` has
-// the higher levels. No entry is added twice.
-pub type Sweep { level: Int = -1, turn: List<Id> = [], later: Heap<Waiting>, seen: Set<Id> }
+// the higher levels. No entry is added twice, and nor are the summers of a group.
+pub type Sweep {
+  level: Int = -1,
+  turn: List<Id> = [],
+  later: Heap<Waiting>,
+  seen: Set<Id>,
+  seen_groups: Set<Id>,
+}
 
 pub spec fn Sweep.is_waiting(self, id: Int) -> Bool {
   (any other in @turn { other == id }) or any other in @later.items() { other.id == id }
 }
 
 // Each entry that was added is still waiting in its right place, or its level has had its turn.
-spec fn Sweep.fits_levels(self, levels: [Level]) -> Bool {
+spec fn Sweep.fits_levels(self, levels: Levels) -> Bool {
   is_heap(@later.items(), is_lower)
-    and (every next in @later.items() { level_in(levels, next.id) == next.level > @level })
-    and (every id in @turn { level_in(levels, id) == @level >= 0 })
-    and every id in @seen { @is_waiting(id) or 0 <= level_in(levels, id) <= @level }
+    and (every next in @later.items() { levels.rank(next.id) == next.level > @level })
+    and (every id in @turn { levels.rank(id) == @level >= 0 })
+    and every id in @seen { @is_waiting(id) or 0 <= levels.rank(id) <= @level }
 }
 
 pub spec fn Sweep.fits(self, links: Dependencies) -> Bool { @fits_levels(links.levels) }
@@ -31,7 +37,7 @@ pub fn Sweep.new(edit links: Dependencies, starts: [Id]) -> Sweep {
   claim result.fits(links) and links.is_like(old links)
   claim every id in starts { result.is_waiting(id) }
 
-  var sweep = Sweep { later: Heap(), seen: Set() }
+  var sweep = Sweep { later: Heap(), seen: Set(), seen_groups: Set() }
   for id in starts { sweep.add(links.nodes, edit links.levels, id) }
 
   sweep
@@ -60,41 +66,39 @@ pub fn Sweep.next(edit self, links: Dependencies) -> Id? {
   @turn.pop()
 }
 
-// Adds the users of the entry that `next` has just given. Their levels are above its own, so
+// Adds all that name the entry that `next` has just given. Their levels are above its own, so
 // nothing joins a level once its turn has come.
 pub fn Sweep.add_users(edit self, edit links: Dependencies, id: Id) {
   proved require @fits(links), @is_at(links, id)
   claim @fits(links) and links.is_like(old links)
   claim every other: Id {
-    if (old self).is_waiting(other) or links.inputs_of(other).has(id) { @is_waiting(other) }
+    if (old self).is_waiting(other) or links.names(other, id) { @is_waiting(other) }
   }
 
-  users = links.nodes[id].users
-  for user in users {
-    invariant @fits(links) and @is_at(links, id) and links.is_like(old links)
-    invariant are_levels_right(links.nodes, links.levels) and not links.levels.has(:being_found)
-    invariant every other: Id {
-      if (old self).is_waiting(other) { @is_waiting(other) }
+  @add_all(links.nodes, edit links.levels, links.nodes[id].users)
+  for group in links.nodes[id].links.groups {
+    if @seen_groups.add(group) {
+      @add_all(links.nodes, edit links.levels, links.nodes[group].summers)
     }
-
-    invariant every other in users { _rest.has(other) or @is_waiting(other) }
-
-    @add(links.nodes, edit links.levels, user)
   }
 }
 
-fn Sweep.add(edit self, nodes: [Node], edit levels: [Level], id: Id) {
-  proved require are_levels_right(nodes, levels), not levels.has(:being_found), @fits_levels(levels)
+fn Sweep.add_all(edit self, nodes: [Node], edit levels: Levels, ids: Set<Id>) {
+  for id in ids { @add(nodes, edit levels, id) }
+}
+
+fn Sweep.add(edit self, nodes: [Node], edit levels: Levels, id: Id) {
+  proved require levels.are_right(nodes), not levels.items.has(:being_found), @fits_levels(levels)
   proved require @level == -1
-    or (id < nodes.size and any input in nodes[id].inputs { level_in(levels, input) == @level })
-  claim are_levels_right(nodes, levels) and not levels.has(:being_found)
-  claim keeps_known(old levels, levels) and @fits_levels(levels) and @level == old @level
+    or (id < nodes.size and any input in nodes[id].links.inputs { levels.rank(input) == @level })
+  claim levels.are_right(nodes) and not levels.items.has(:being_found)
+  claim levels.keeps_known(old levels) and @fits_levels(levels) and @level == old @level
   claim @is_waiting(id) and every other: Id {
     if (old self).is_waiting(other) { @is_waiting(other) }
   }
 
   if not @seen.add(id) { return }
-  @later.push(Waiting { level: level_without_cycles(nodes, edit levels, id), id }, is_lower)
+  @later.push(Waiting { level: levels.find_without_cycles(nodes, id), id }, is_lower)
 }
 
 fn Sweep.begin_level(edit self, links: Dependencies) {

@@ -111,7 +111,7 @@ fn Tables.swap_in(edit self, edit patches: [Patch]) {
     invariant every i in done..patches.size { patches[i] == planned[i] }
 
     swap(edit @entries[patch.id], edit patch.entry)
-    patch.inputs = @links.relink(patch.id, replace(edit patch.inputs, []))
+    patch.inputs = @links.relink(patch.id, Links { inputs: replace(edit patch.inputs, []) }).inputs
     if @entries[patch.id]?.definition is some(:quantity(quantity)) and quantity.is_order {
       @order_lines[patch.id] = quantity.unit
     } else {
