@@ -34,11 +34,17 @@ pub fn Definition.dimension(self) -> Dimension {
 // `source` is the defining edit as it was written.
 pub data Entry { definition: Definition, source: Text }
 
-// A name in a formula, and the kind of entry that's needed where it stands.
-pub data Reference { name: Str, kind: Kind }
+// What a name is used as, and the kind of entry that's needed there.
+pub table Role | kind: Kind {
+  quantity     | :quantity
+  rule         | :rule
+  into         | :group
+}
+
+pub data Reference { name: Str, role: Role }
 
 pub data Edit {
   name: Str,
   entry: Entry?,                // This is none for `del`.
-  references: List<Reference>,  // The formula's, in the order of their slots.
+  references: List<Reference>,  // The formula's, by slot, and then the groups after `into`.
 } where entry is not none or references.is_empty()

@@ -20,7 +20,8 @@ const malformed = Refusal { word: :syntax }
 type Parser {
   input: scan.Scanner,
   references: Set<Reference>,  // Those of the current formula, in the order of their slots.
-  bad_symbol: Str? = none,     // The leftmost. It's reported only if the whole line is well formed.
+  groups: List<Reference> = [],  // Those after the current `into`, with any repeats.
+  bad_symbol: Str? = none,  // The leftmost. It's reported only if the whole line is well formed.
 }
 
 fn Parser.new(text: Str) -> Parser { Parser { input: scan.new(text), references: Set() } }
@@ -132,7 +133,7 @@ fn Parser.operand(edit self, depth: Size) -> Formula {
 
   if @input.peek_byte() is some('0'..='9') { return :literal(@literal()) }
   name = @name()
-  if not @eat("(") { return :name(@slot(Reference { name, kind: :quantity })) }
+  if not @eat("(") { return :name(@slot(Reference { name, role: :quantity })) }
   call = @call(name, depth + 1)
   @need(")")
   call
@@ -147,7 +148,7 @@ fn Parser.call(edit self, function: Str, depth: Size) -> Formula {
     "up" => :up(first, @formula(depth))
     "net" => {
       rule = @name()
-      slot = @slot(Reference { name: rule, kind: :rule })
+      slot = @slot(Reference { name: rule, role: :rule })
       var pairs = List<Pair>()
       while @eat(",") {
         area = @formula(depth)
@@ -165,8 +166,20 @@ fn Parser.call(edit self, function: Str, depth: Size) -> Formula {
 fn Parser.quantity(edit self, is_order: Bool) -> Definition {
   @input.skip_while(spaces)
   unit = @unit()
-  @need("=")
+  if not @eat("=") { @into_groups() }
   :quantity(Quantity { unit, formula: @formula(0), is_order })
+}
+
+// Reads `into`, its groups and the `=` after them.
+fn Parser.into_groups(edit self) {
+  if @name() != "into" { fail malformed }
+  loop {
+    name = @name()
+    @groups.push(Reference { name, role: :into })
+    if not @eat(",") { break }
+  }
+
+  @need("=")
 }
 
 // Reads what follows the name in `rule`.
@@ -202,7 +215,9 @@ fn Parser.one_edit(edit self) -> Edit {
   }
 
   entry = Entry { definition, source: @input.text_since(start).trim_chars(spaces) }
-  Edit { name, entry, references: replace(edit @references, Set()).into_list() }
+  var references = replace(edit @references, Set()).into_list()
+  references.append(replace(edit @groups, []))
+  Edit { name, entry, references }
 }
 
 pub fn parse_change(text: Str) -> List<Edit> {

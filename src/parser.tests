@@ -96,7 +96,7 @@ test "each edit keeps its own text and names" {
   expect edits.map(one => one.name) == ["set", "del", "o", "r"]
   expect edits.filter_map(one => one.entry?.source)
     == ["set  set m=b+\ta*b", "order o kg/m3 = net(a, b)", "rule r over 1[m2]"]
-  expect edits.map(one => one.references.map(used => "{used.kind.name} {used.name}").join(", "))
+  expect edits.map(one => one.references.map(used => "{used.role.name} {used.name}").join(", "))
     == ["quantity b, quantity a", "", "quantity a, rule b", ""]
 }
 
@@ -128,6 +128,18 @@ test "malformed changes" {
     "rule r over (1[m2])",
     "rule r over 1[m2] * 2",
     "set a rod = 1; del",
+    "set a m into = 1",
+    "set a m into g",
+    "set a m into g, = 1",
+    "set a m into g h = 1",
+    "set a m into (g) = 1",
+    "set a m intog = 1",
+    "set a minto g = 1",
+    "set a into g = 1",
+    "set a m onto g = 1",
+    "set a m into g into h = 1",
+    "rule r all into g",
+    "group g m raw into h",
     "group g",
     "group g m",
     "group g raw",

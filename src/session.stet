@@ -34,7 +34,7 @@ fn Session.perform(edit self, line: [u8]) {
   text = trimmed.utf8() else fail Refusal { word: :syntax }
 
   verb = text[..text.find_in(spaces) else text.size]
-  if verb is "get" | "orders" | "dump" { return @query(text) }
+  if verb is "get" | "orders" | "members" | "dump" { return @query(text) }
   names = @graph.apply(text)
   @output.add("ok")
   for name in names { @output.add(" {name}") }
@@ -45,16 +45,20 @@ fn Session.query(edit self, text: Str) {
   match text.split_in(spaces).filter(word => not word.is_empty()) {
     ["get", name] => @print(@graph.get(name))
     ["get", name, unit] => @print(@graph.get(name, unit))
-    ["orders"] => {
-      for reading in @graph.orders() { @print(reading) }
-      @output.add("end\n")
-    }
+    ["orders"] => @print_all(@graph.orders())
+    ["members", group] => @print_all(@graph.members(group))
+    ["members", group, unit] => @print_all(@graph.members(group, unit))
     ["dump"] => {
       for source in @graph.dump() { @output.add("{source}\n") }
       @output.add("end\n")
     }
     else => fail Refusal { word: :syntax }
   }
+}
+
+fn Session.print_all(edit self, readings: [Reading]) {
+  for reading in readings { @print(reading) }
+  @output.add("end\n")
 }
 
 fn Session.print(edit self, reading: Reading) {

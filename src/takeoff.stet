@@ -2,7 +2,7 @@
 // fails with a Refusal, and leaves the graph as it was.
 part takeoff/names, takeoff/change, takeoff/soundness
 
-import ./definition { Definition, Edit, Entry, Kind, Quantity, Reference }
+import ./definition { Definition, Edit, Entry, Kind, Quantity, Reference, Role }
 import ./dependencies { Dependencies, Id, Links, Sweep }
 import ./dimensions
 import ./evaluation { Rule, Value }
@@ -64,15 +64,17 @@ pub fn Graph.get(self, name: Str, unit: Str? = none) -> Reading fails Refusal us
     @tables.links.find(name) is some(id) and @tables.states.items.get(id) == result.state
   }
 
-  parser.check_name(name)
-  asked: Unit? = if unit is some(text) { parser.parse_unit(text) } else { none }
-  id = @tables.links.find(name) else fail Refusal.about(:unknown, name)
-  :quantity(quantity) =
-    entry_at(@tables.entries, id).definition else fail Refusal.about(:kind, name)
-
-  shown = asked else quantity.unit
-  if shown.dimension() != quantity.unit.dimension() { fail Refusal.about(:unit, name) }
+  (id, shown) = @tables.look_up(name, :quantity, unit)
   @tables.reading(id, shown)
+}
+
+// Reads each member of a group, by name, in the unit that's asked for, or else in the group's.
+pub fn Graph.members(self, group: Str, unit: Str? = none) -> List<Reading> fails Refusal
+    uses nothing {
+  (id, shown) = @tables.look_up(group, :group, unit)
+  var readings = @tables.links.members(id).map(member => @tables.reading(member, shown))
+  readings.sort_by(line => line.name[..])
+  readings
 }
 
 // Reads each order line in its declared unit, by name.
@@ -94,6 +96,22 @@ pub fn Graph.orders(self) -> List<Reading> uses nothing {
 // Returns each entry's defining edit, in graph order.
 pub fn Graph.dump(self) -> List<Text> uses nothing {
   @tables.links.in_graph_order().map(id => entry_at(@tables.entries, id).source)
+}
+
+// Returns the entry that a query is about, and the unit to answer in.
+fn Tables.look_up(self, name: Str, kind: Kind, unit: Str?) -> (Id, Unit) {
+  parser.check_name(name)
+  asked: Unit? = if unit is some(text) { parser.parse_unit(text) } else { none }
+  id = @links.find(name) else fail Refusal.about(:unknown, name)
+  declared = match (kind, entry_at(@entries, id).definition) {
+    (:quantity, :quantity(quantity)) => quantity.unit
+    (:group, :group(group_unit, _)) => group_unit
+    else => fail Refusal.about(:kind, name)
+  }
+
+  shown = asked else declared
+  if shown.dimension() != declared.dimension() { fail Refusal.about(:unit, name) }
+  (id, shown)
 }
 
 fn Tables.reading(self, id: Id, unit: Unit) -> Reading {

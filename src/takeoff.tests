@@ -80,6 +80,46 @@ test "a group is an entry of its own kind, at level 0" {
   expect graph.dump() == ["set a m = 1[m]", "set b m = a", "set group m = b"]
 }
 
+fn Graph.member_names(self, group: Str) -> Text { @members(group).map(line => line.name).join(" ") }
+
+test "the latest definition alone decides a quantity's groups" {
+  var graph = graph_of("group g m raw; group h ft raw; set b m into g,h=1[m]; set a m into g = b")
+  expect graph.member_names("g") == "a b" and graph.member_names("h") == "b"
+  expect graph.answer("set b m into h = 1[m]") == "b" and graph.member_names("g") == "a"
+  expect graph.answer("del a; set b m into g = 1[m] / 0") == "div-zero b"
+  expect graph.member_names("g") == "a" and graph.member_names("h") == "b"
+  expect graph.answer("del a; rule b all") == "b"
+  expect graph.members(each("g", "h")).is_empty()
+}
+
+test "a member names its groups, and has their dimension and state" {
+  setup = "group g m raw; group w m wasted; set a m into g = 1[m]; rule r all"
+  expect answer_after(setup, "set b m into w, g, w, g = 1[m]; del r; del r") == "repeat g"
+  expect answer_after(setup, "set b m into x, x = 1[m]; del r; del r") == "repeat r"
+  expect answer_after(setup, "set b m into g, x = 1[m]") == "unknown x"
+  expect answer_after(setup, "del g") == "in-use g"
+  expect answer_after(setup, "del g; del a") == ""
+  expect answer_after(setup, "set b m into r, a = 1[m]") == "kind a"
+  expect answer_after(setup, "set g m = 1[m]") == "kind g"
+  expect answer_after(setup, each("group g kg raw", "set a kg into w = 1[kg]")) == "unit a"
+  expect answer_after(setup, each("group g m wasted", "order a m into w = 1[m]")) == "waste-mixed a"
+  expect answer_after(setup, "order a m into g = 1[m]") == "waste-missing a"
+  expect answer_after(setup, "set a m into g = waste(waste(1[m], 1), 1)") == "waste-twice a"
+  expect answer_after(setup, "group g ft raw") == "g"
+}
+
+test "members are read in the group's unit or the one asked for, and refused as a get is" {
+  graph = graph_of("group g cm raw; set a m into g = 2[m] / 3")
+  expect graph.members("g")
+    == [Reading { name: "a", value: Fraction(200, 3), unit: "cm", state: :raw }]
+  expect graph.members("g", "mm") == [graph.get("a", "mm")]
+  expect graph.members("G", "rod") fails Refusal { word: :syntax, details: [] }
+  expect graph.members("x", "rod") fails Refusal { word: :bad_unit, details: ["rod"] }
+  expect graph.members("x") fails Refusal { word: :unknown, details: ["x"] }
+  expect graph.members("a", "kg") fails Refusal { word: :kind, details: ["a"] }
+  expect graph.members("g", "kg") fails Refusal { word: :unit, details: ["g"] }
+}
+
 test "an earlier step wins over an earlier entry" {
   expect Graph().answer("set a ea = 1 / 0; order b ea = a; set c m = b") == "unit c"
   expect Graph().answer("set a ea = 1 / 0; order b ea = a") == "waste-missing b"

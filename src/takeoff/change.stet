@@ -4,7 +4,7 @@
 part of takeoff
 
 // All that an edit sets for one id. Swapping it into the graph leaves the one that undoes it.
-type Patch { id: Id, entry: Entry?, inputs: List<Id> }
+type Patch { id: Id, entry: Entry?, links: Links }
 
 fn Tables.apply_edits(edit self, take edits: List<Edit>) -> List<Text> {
   proved require @is_sound(), @can_take(edits)
@@ -72,10 +72,21 @@ fn Tables.patches_for(edit self, take edits: List<Edit>) -> List<Patch> {
       inputs.push(@id_for(reference.name))
     }
 
-    patches.push(Patch { id: @id_for(change.name), entry: change.entry, inputs })
+    links = links_for(inputs, change.references)
+    patches.push(Patch { id: @id_for(change.name), entry: change.entry, links })
   }
 
   patches
+}
+
+// `inputs` has the id of each reference.
+fn links_for(take inputs: List<Id>, references: [Reference]) -> Links {
+  var groups = List<Id>()
+  for at, reference in references {
+    if reference.role == :into { groups.push(inputs[at]) }
+  }
+
+  Links { inputs, groups }
 }
 
 // Returns a name's id, and makes one if the name is new.
@@ -111,7 +122,7 @@ fn Tables.swap_in(edit self, edit patches: [Patch]) {
     invariant every i in done..patches.size { patches[i] == planned[i] }
 
     swap(edit @entries[patch.id], edit patch.entry)
-    patch.inputs = @links.relink(patch.id, Links { inputs: replace(edit patch.inputs, []) }).inputs
+    patch.links = @links.relink(patch.id, replace(edit patch.links, Links {}))
     if @entries[patch.id]?.definition is some(:quantity(quantity)) and quantity.is_order {
       @order_lines[patch.id] = quantity.unit
     } else {
@@ -180,14 +191,20 @@ fn Tables.check_units(edit self, defined: [Id], new_dimensions: Set<Id>) -> List
   while sweep.next(@links) is some(id) {
     invariant every other in defined { sweep.is_waiting(other) or checked.has(other) }
 
-    names = @links.inputs(id).map(input => entry_at(@entries, input).definition.dimension())
-    if not meets_r3(entry_at(@entries, id).definition, names) { fail @refusal(:unit, id) }
+    names = @links.inputs(id).map(input => @dimension(input))
+    fits_groups = @links.groups(id).all(group => @dimension(group) == @dimension(id))
+    if not (meets_r3(entry_at(@entries, id).definition, names) and fits_groups) {
+      fail @refusal(:unit, id)
+    }
+
     checked.push(id)
     if new_dimensions.has(id) { sweep.add_users(edit @links, id) }
   }
 
   checked
 }
+
+fn Tables.dimension(self, id: Id) -> Dimension { entry_at(@entries, id).definition.dimension() }
 
 fn Tables.refusal(self, word: Word, id: Id) -> Refusal { Refusal.about(word, @links.name(id)) }
 
@@ -235,6 +252,10 @@ fn Tables.check_waste(edit self, defined: [Id]) -> List<Id> {
 fn Tables.quantity_state(self, id: Id, quantity: Quantity, names: [State]) -> State {
   state = waste.state_of(quantity.formula, names) catch fault {
     fail @refusal(waste_word(fault), id)
+  }
+
+  if @links.groups(id).any(group => @states.items[group] != state) {
+    fail @refusal(:waste_mixed, id)
   }
 
   if quantity.is_order and state == :raw { fail @refusal(:waste_missing, id) }

@@ -4,7 +4,7 @@ part of takeoff
 // What a change does to each name that it edits.
 type Fate = defined(Kind) | deleted
 
-// No name is edited twice, and each name in a formula exists or is edited.
+// No name is edited twice, and each name that's used exists or is edited.
 spec fn Tables.can_take(self, edits: [Edit]) -> Bool {
   are_distinct(edits) and every change in edits { @knows_names(change.references, edits) }
 }
@@ -40,6 +40,7 @@ fn Tables.check_names(self, edits: [Edit]) {
     }
 
     if fates.put(change.name, fate) is not none { faults.note(:repeat, change.name) }
+    faults.note_repeated_groups(change.references)
   }
 
   for done, change in edits {
@@ -60,7 +61,7 @@ fn Tables.check_names(self, edits: [Edit]) {
   if faults.first is some(refusal) { fail refusal }
 }
 
-// Says what's wrong with deleting or replacing an entry, given the formulas that stay as they are.
+// Says what's wrong with deleting or replacing an entry, given the entries that stay as they are.
 fn Tables.fault_in_edit(self, change: Edit, fates: Map<Str, Fate>) -> Word? {
   id = @links.find(change.name) else return if change.entry is none { :unknown } else { none }
   word: Word = match fates[change.name] {
@@ -71,7 +72,7 @@ fn Tables.fault_in_edit(self, change: Edit, fates: Map<Str, Fate>) -> Word? {
   if @links.users(id).all(user => fates.has(@links.name(user))) { none } else { word }
 }
 
-// Says what's wrong with a name in one of the change's own formulas.
+// Says what's wrong with a name that one of the change's own edits uses.
 fn Tables.fault_in_reference(self, reference: Reference, fates: Map<Str, Fate>) -> Word? {
   kind = match fates.get(reference.name) {
     some(:defined(new_kind)) => new_kind
@@ -79,7 +80,7 @@ fn Tables.fault_in_reference(self, reference: Reference, fates: Map<Str, Fate>) 
     none => @kind_of(@links.find(reference.name) else return :unknown)
   }
 
-  if kind == reference.kind { none } else { :kind }
+  if kind == reference.role.kind { none } else { :kind }
 }
 
 fn Tables.kind_of(self, id: Id) -> Kind { entry_at(@entries, id).definition.kind() }
@@ -90,6 +91,13 @@ type NameFaults { first: Refusal? = none }
 fn NameFaults.note(edit self, word: Word, name: Str) {
   if @first is some(kept) and (Int(kept.word), kept.details[0][..]) <= (Int(word), name) { return }
   @first = Refusal.about(word, name)
+}
+
+fn NameFaults.note_repeated_groups(edit self, references: [Reference]) {
+  var listed = Set<Str>()
+  for reference in references {
+    if reference.role == :into and not listed.add(reference.name) { @note(:repeat, reference.name) }
+  }
 }
 
 fn Tables.check_count(self, edits: [Edit], limit: Size) {

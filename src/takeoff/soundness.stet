@@ -13,7 +13,7 @@ spec fn Tables.is_sound(self) -> Bool {
 }
 
 // Whether a quantity meets R6 and R7 given the states of its names, and has the state that R6
-// gives. A group has the state that it declares.
+// gives, which is also that of each of its groups. A group has the state that it declares.
 spec fn Tables.is_state_right(self, id: Id) -> Bool {
   if @entry(id)?.definition is some(:group(_, state)) { return @states.items.get(id) == state }
   some(:quantity(quantity)) = @entry(id)?.definition else return true
@@ -23,6 +23,9 @@ spec fn Tables.is_state_right(self, id: Id) -> Bool {
     and is_wasted == waste.is_wasted(quantity.formula, names)
     and waste.most_wastes(quantity.formula, names) == (if is_wasted { 1 } else { 0 })
     and (is_wasted or not quantity.is_order)
+    and every group in @links.links_of(id).groups {
+      @states.items.get(group) == @states.items.get(id)
+    }
 }
 
 spec fn Tables.states_named_by(self, id: Id) -> [State] {
@@ -96,7 +99,7 @@ spec fn Tables.has_applied(self, edits: [Edit], before: Tables) -> Bool {
   (every change in edits {
     match @links.find(change.name) {
       some(id) =>
-        @entry(id) == change.entry and @are_ids_for(@links.inputs_of(id), change.references)
+        @entry(id) == change.entry and @are_links_for(@links.links_of(id), change.references)
       none => change.entry is none
     }
   })
@@ -106,7 +109,7 @@ spec fn Tables.has_applied(self, edits: [Edit], before: Tables) -> Bool {
       })
         or (@links.name_of(id) == before.links.name_of(id)
           and @entry(id) == before.entry(id)
-          and @links.inputs_of(id) == before.links.inputs_of(id))
+          and @links.links_of(id) == before.links.links_of(id))
     }
 }
 
@@ -116,7 +119,7 @@ spec fn Tables.extends(self, before: Tables) -> Bool {
     and before.values.items.is_prefix_of(@values.items)
     and every id: Id {
       @entry(id) == before.entry(id)
-        and @links.inputs_of(id) == before.links.inputs_of(id)
+        and @links.links_of(id) == before.links.links_of(id)
         and @order_lines.get(id) == before.order_lines.get(id)
         and (before.links.name_of(id) is none or @links.name_of(id) == before.links.name_of(id))
     }
@@ -141,7 +144,8 @@ spec fn is_patched(patches: [Patch], id: Id) -> Bool {
 spec fn Tables.can_swap(self, patches: [Patch]) -> Bool {
   every i, patch in patches {
     @links.name_of(patch.id) is not none
-      and (every input in patch.inputs { @links.name_of(input) is not none })
+      and patch.links.is_well_formed()
+      and (every input in patch.links.inputs { @links.name_of(input) is not none })
       and every j in 0..i { patches[j].id != patch.id }
   }
 }
@@ -154,11 +158,28 @@ spec fn Tables.are_ids_for(self, ids: [Id], references: [Reference]) -> Bool {
   ids.size == references.size and every slot, id in ids { @has_name(id, references[slot].name) }
 }
 
+spec fn Tables.are_links_for(self, links: Links, references: [Reference]) -> Bool {
+  @are_ids_for(links.inputs, references) and has_roles(links, references)
+}
+
+// Whether the groups are just the inputs that come after `into`.
+spec fn has_roles(links: Links, references: [Reference]) -> Bool {
+  links.groups == ids_in_role(links.inputs, references, :into)
+}
+
+spec fn ids_in_role(ids: [Id], references: [Reference], role: Role) -> [Id] {
+  claim every id in result { ids.has(id) }
+
+  (some(id), some(reference)) = (ids.last(), references.last()) else return []
+  before = ids_in_role(ids[..ids.size - 1], references[..references.size - 1], role)
+  if reference.role == role { before + [id] } else { before }
+}
+
 spec fn Tables.are_patches_for(self, patches: [Patch], edits: [Edit]) -> Bool {
   patches.size == edits.size and every i, patch in patches {
     @has_name(patch.id, edits[i].name)
       and patch.entry == edits[i].entry
-      and @are_ids_for(patch.inputs, edits[i].references)
+      and @are_links_for(patch.links, edits[i].references)
   }
 }
 
@@ -177,16 +198,15 @@ spec fn Tables.has_swapped(self, before: Tables, patches: [Patch], planned: [Pat
     and @values == before.values
     and (every i, patch in planned {
       @entry(patch.id) == patch.entry
-        and @links.inputs_of(patch.id) == patch.inputs
+        and @links.links_of(patch.id) == patch.links
         and patches[i].id == patch.id
         and patches[i].entry == before.entry(patch.id)
-        and patches[i].inputs == before.links.inputs_of(patch.id)
+        and patches[i].links == before.links.links_of(patch.id)
     })
     and every id: Id {
       @links.name_of(id) == before.links.name_of(id)
         and (is_patched(planned, id)
-          or (@entry(id) == before.entry(id)
-            and @links.inputs_of(id) == before.links.inputs_of(id)))
+          or (@entry(id) == before.entry(id) and @links.links_of(id) == before.links.links_of(id)))
     }
 }
 
@@ -196,21 +216,21 @@ spec fn Tables.has_released(self, before: Tables, patches: [Patch]) -> Bool {
     and @links.id_count() == before.links.id_count()
     and every id: Id {
       is_released = is_patched(patches, id) and @entry(id) is none
-      @links.inputs_of(id) == before.links.inputs_of(id)
+      @links.links_of(id) == before.links.links_of(id)
         and @links.name_of(id) == if is_released { none } else { before.links.name_of(id) }
     }
 }
 
 proof fn same_links_have_no_cycle(before: Tables, after: Tables) {
   require before.has_no_cycle(),
-    every id: Id { after.links.inputs_of(id) == before.links.inputs_of(id) }
+    every id: Id { after.links.links_of(id) == before.links.links_of(id) }
   claim after.has_no_cycle()
 }
 
 proof fn new_cycles_are_patched(before: Tables, after: Tables, patches: [Patch], path: List<Id>) {
   require not before.links.is_cycle(path), after.links.is_cycle(path)
   require every id: Id {
-    is_patched(patches, id) or after.links.inputs_of(id) == before.links.inputs_of(id)
+    is_patched(patches, id) or after.links.links_of(id) == before.links.links_of(id)
   }
 
   require every patch in patches {
@@ -224,7 +244,7 @@ proof fn new_cycles_are_patched(before: Tables, after: Tables, patches: [Patch],
 proof fn state_stays_right(before: Tables, after: Tables, id: Id) {
   spec inputs = after.links.inputs_of(id)
   spec is_alike = after.entry(id) == before.entry(id)
-    and inputs == before.links.inputs_of(id)
+    and after.links.links_of(id) == before.links.links_of(id)
     and after.states.items.get(id) == before.states.items.get(id)
     and every input in inputs {
       after.states.items.get(input) == before.states.items.get(input)
