@@ -10,7 +10,7 @@ import ./rounding
 
 const max_digits = 1000
 const too_long = Nat.from_u64(10).pow(max_digits)
-const max_common_bits = 1 << 14
+pub const max_common_bits = 1 << 14
 const hundred = Fraction(100)
 
 pub type Fault = div_zero | range | openings | overflow
@@ -18,8 +18,8 @@ pub type Fault = div_zero | range | openings | overflow
 // The threshold is in base units. It's 0 in a mode that has none.
 pub data Rule { mode: Mode, threshold: Fraction } where not threshold.is_negative()
 
-// What a name stands for.
-pub type Value = amount(Fraction) | rule(Rule) | group
+// What a name stands for. In a sum, a group stands for its total, which is an amount or `too_long`.
+pub type Value = amount(Fraction) | rule(Rule) | group | too_long
 
 // Returns the value of a quantity with this formula, or fails with the first fault. `names` has
 // the value of each name, whose kinds have been checked.
@@ -310,7 +310,7 @@ fn deduct_by_halves(gross: Fraction, rule: Rule, pairs: [(Fraction, Fraction)]) 
 // Puts a fraction in lowest terms by Euclid's algorithm, which takes minutes on millions of digits.
 // But the common factor is no greater than any remainder, so this can stop as soon as one is so
 // much shorter than the denominator that the result must overflow.
-fn reduce_long(numerator: Nat, denominator: Nat) -> Fraction {
+pub fn reduce_long(numerator: Nat, denominator: Nat) -> Fraction {
   proved require denominator.value() > 0
   claim if fails { fails :overflow }
   claim if succeeds {
@@ -476,7 +476,7 @@ spec fn net_of(gross: Fraction, rule: Rule, pairs: [(Fraction, Fraction)]) -> Ra
   gross.value().minus(deducted(rule.mode, rule.threshold.value(), holes_of(pairs)))
 }
 
-spec fn needs_long_denominator(value: Ratio) -> Bool {
+pub spec fn needs_long_denominator(value: Ratio) -> Bool {
   every other: Ratio {
     if other.equals(value) { other.below >= too_long.value() }
   }
