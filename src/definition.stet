@@ -38,6 +38,7 @@ pub data Entry { definition: Definition, source: Text }
 pub table Role | kind: Kind {
   quantity     | :quantity
   rule         | :rule
+  sum          | :group
   into         | :group
 }
 

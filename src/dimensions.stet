@@ -6,7 +6,7 @@ import ./units { Dimension }
 pub fn dimension_of(formula: Formula, names: [Dimension]) -> Dimension? {
   match formula {
     :literal(literal) => literal.dimension
-    :name(slot) => names[slot]
+    :name(slot) | :sum(slot) => names[slot]
     :chain(first, links) => {
       var left = try dimension_of(first, names)
       for link in links {

@@ -116,6 +116,11 @@ fn value_of(formula: Formula, names: [read Value]) -> Fraction {
       proof same_fit(gross_area, openings, worth(gross, names), holes_worth(pairs, names))
       within_limit(value)
     }
+    :sum(slot) => match names[slot] {
+      :amount(total) => within_limit(total)
+      :too_long => fail Fault.overflow
+      :rule(_) | :group => panic("a summed group stands for its total")
+    }
   }
 }
 
@@ -349,6 +354,7 @@ pub fn reduce_long(numerator: Nat, denominator: Nat) -> Fraction {
 pub spec fn is_allowed(formula: Formula, names: [read Value]) -> Bool {
   match formula {
     :literal(_) | :name(_) => true
+    :sum(slot) => names.get(slot) is some(:amount(_))
     :chain(first, links) => is_allowed(first, names) and are_links_allowed(links, names)
     :waste(amount, percent) => is_argument(amount, names)
       and is_argument(percent, names)
@@ -385,7 +391,7 @@ spec fn fit_in(holes: [Holes], gross: Ratio) -> Bool {
 pub spec fn worth(formula: Formula, names: [read Value]) -> Ratio {
   match formula {
     :literal(literal) => literal.value.value()
-    :name(slot) => if names.get(slot) is some(:amount(amount)) {
+    :name(slot) | :sum(slot) => if names.get(slot) is some(:amount(amount)) {
       amount.value()
     } else {
       Ratio { above: 0 }

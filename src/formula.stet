@@ -20,6 +20,7 @@ pub type Formula =
   | waste(amount: Formula, percent: Formula)
   | up(amount: Formula, step: Formula)
   | net(gross: Formula, rule: Slot, pairs: List<Pair>)
+  | sum(group: Slot)
 
 pub data Link { operator: Operator, operand: Formula }
 

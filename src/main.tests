@@ -218,6 +218,193 @@ test "faults in values" with scenarios {
     """)
 }
 
+test "an order follows the rooms in its group" with scenarios {
+  check("""
+    > group walls m2 raw
+    ok walls
+    > order board ea = up(waste(sum(walls), 10) / 2.88[m2], 1)
+    ok board
+    > get board
+    board 0.000 ea wasted
+    > rule r over 0.5[m2]
+    ok r
+    > set hall m2 into walls = 30[m2]
+    ok hall board
+    > set bed m2 into walls = net(44[m2], r, 2[m2], 1)
+    ok bed board
+    > orders
+    board 28.000 ea wasted
+    end
+    > set bath ft2 into walls = 21[m2]
+    ok bath board
+    > orders
+    board 36.000 ea wasted
+    end
+    > members walls
+    bath 21.000 m2 raw
+    bed 42.000 m2 raw
+    hall 30.000 m2 raw
+    end
+    > rule r none
+    ok r bed board
+    > del hall
+    ok board
+    > orders
+    board 25.000 ea wasted
+    end
+    > members walls cm2
+    bath 210000.000 cm2 raw
+    bed 440000.000 cm2 raw
+    end
+    """)
+}
+
+test "a sum is worked out when its group gains or loses a member" with scenarios {
+  check("""
+    > group g m raw; group h m raw; set sg m = sum(g); set sh m = sum(h); set both m = sg + sh
+    ok g h sg sh both
+    > set a m into g = 2[m]
+    ok a sg both
+    > set a cm into g = 200[cm]
+    ok a
+    > set z m into g = 0[m]
+    ok z sg
+    > set a m into h = 2[m]
+    ok a sg sh both
+    > set a m into h,g=2[m]
+    ok a sg both
+    > get both
+    both 4.000 m raw
+    > set a m into g , h = 2[m]
+    ok a
+    > group g ft raw
+    ok g
+    > members g
+    a 6.562 ft raw
+    z 0.000 ft raw
+    end
+    > del z; set y m into g = 0[m]
+    ok y sg
+    > set a m = 2[m]
+    ok a sh sg both
+    > get both
+    both 0.000 m raw
+    > rule y all
+    ok y sg
+    > members g
+    end
+    """)
+}
+
+test "waste is carried exactly once through a group" with scenarios {
+  check("""
+    > group tile m2 wasted; order all m2 = sum(tile)
+    ok tile all
+    > order bath m2 into tile = waste(10[m2], 15); set hall m2 into tile = waste(20[m2], 5)
+    ok bath hall all
+    > orders
+    all 32.500 m2 wasted
+    bath 11.500 m2 wasted
+    end
+    > set porch m2 into tile = 4[m2]
+    error waste-mixed porch
+    > order porch m2 into tile = 4[m2]
+    error waste-mixed porch
+    > set porch m into tile = 4[m]
+    error unit porch
+    > set more m2 = waste(sum(tile), 5)
+    error waste-twice more
+    > group tile m2 raw
+    error waste-mixed bath
+    > group tile m3 wasted
+    error unit bath
+    > group tile m2 raw; set bath m2 into tile = 10[m2]; set hall m2 into tile = 20[m2]
+    error waste-missing all
+    > get all
+    all 32.500 m2 wasted
+    > group tile m2 raw; set bath m2 into tile = 10[m2]; set hall m2 into tile = 20[m2]; order all m2 = waste(sum(tile), 10)
+    ok tile bath hall all
+    > orders
+    all 33.000 m2 wasted
+    end
+    """)
+}
+
+test "cycles and names, with groups" with scenarios {
+  check("""
+    > group walls m2 raw; set a m2 into walls = 5[m2]; set total m2 = sum(walls); set spare m2 = total / 10
+    ok walls a total spare
+    > set t m2 into walls = sum(walls)
+    error cycle t t
+    > set spare m2 into walls = total / 10
+    error cycle spare total spare
+    > set a m2 into walls = spare
+    error cycle a spare total a
+    > set b m2 into walls, walls = 1[m2]
+    error repeat walls
+    > set b m2 into wals = 1[m2]
+    error unknown wals
+    > set b m2 into a = 1[m2]
+    error kind a
+    > set b m2 = sum(a)
+    error kind a
+    > set b m2 = walls
+    error kind walls
+    > set b m2 = net(9[m2], walls)
+    error kind walls
+    > rule walls all
+    error kind walls
+    > get walls
+    error kind walls
+    > del walls; del total; del spare
+    error in-use walls
+    > del walls; del a
+    error in-use walls
+    > members walls
+    a 5.000 m2 raw
+    end
+    > set a m2 = spare; set b m2 into walls = 30[m2]
+    ok b total spare a
+    > get a
+    a 3.000 m2 raw
+    """)
+}
+
+test "a subtotal is a member of another group, and a dump has them in order" with scenarios {
+  check("""
+    > set whole m2 = sum(house); set up1 m2 into house = sum(upstairs); set bed m2 into upstairs = len * 2.5[m]; set len m = 8[m]; set hall m2  into house= 7[m2] / 3; group upstairs m2 raw; group house  ft2 raw; set none m2 = sum(shed); group shed m2 raw
+    ok house len shed upstairs bed hall none up1 whole
+    > get whole
+    whole 22.333 m2 raw
+    > dump
+    group house  ft2 raw
+    set len m = 8[m]
+    group shed m2 raw
+    group upstairs m2 raw
+    set bed m2 into upstairs = len * 2.5[m]
+    set hall m2  into house= 7[m2] / 3
+    set none m2 = sum(shed)
+    set up1 m2 into house = sum(upstairs)
+    set whole m2 = sum(house)
+    end
+    > set len m = 10[m]
+    ok len bed up1 whole
+    > set bed m2 into shed = len * 2.5[m]; del upstairs; del up1
+    ok bed none whole
+    > get whole
+    whole 2.333 m2 raw
+    > dump
+    group house  ft2 raw
+    set len m = 10[m]
+    group shed m2 raw
+    set bed m2 into shed = len * 2.5[m]
+    set hall m2  into house= 7[m2] / 3
+    set none m2 = sum(shed)
+    set whole m2 = sum(house)
+    end
+    """)
+}
+
 test "comments, blank lines and line ends" with scenarios {
   input =
     "# exact thirds\n\norders\ndump\nset a m = 2[m] / 3\r\nset b m = up(a * 3, 1[m])\nget a\nget b"

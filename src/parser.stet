@@ -141,6 +141,12 @@ fn Parser.operand(edit self, depth: Size) -> Formula {
 
 // Reads what's between a call's parentheses.
 fn Parser.call(edit self, function: Str, depth: Size) -> Formula {
+  if function == "sum" {
+    if depth > max_nesting { fail malformed }
+    group = @name()
+    return :sum(@slot(Reference { name: group, role: :sum }))
+  }
+
   first = @formula(depth)
   @need(",")
   match function {

@@ -21,6 +21,7 @@ test "* and / bind tighter, and a name keeps its slot" {
 test "a function's name is only special before a parenthesis" {
   expect parse_formula("waste (waste, up)") == :waste(:name(0), :name(1))
   expect parse_formula("up(net,1)") == :up(:name(0), number(1))
+  expect parse_formula("up(sum, sum ( sum ))") == :up(:name(0), :sum(1))
   expect parse_formula("net(g, r)") == :net(:name(0), 1, [])
   expect parse_formula("net(g, r, g, 2)")
     == :net(:name(0), 1, [Pair { area: :name(0), count: number(2) }])
@@ -66,6 +67,11 @@ test "malformed formulas" {
     "net(g, r + s)",
     "net(g, r, a)",
     "net(g, r,)",
+    "sum()",
+    "sum(1)",
+    "sum((g))",
+    "sum(g + h)",
+    "sum(g, h)",
   )
   expect parse_formula(text) fails Refusal { word: :syntax, details: [] }
 }
@@ -88,6 +94,10 @@ test "names, symbols, digits and nesting stop at their limits" {
   deepest = "{"up((".repeat(50)}1{"), 1)".repeat(50)}"
   _ = parse_formula("{deepest} + {deepest}")
   expect parse_formula("({deepest})") fails Refusal { word: :syntax, .. }
+
+  deepest_sum = "{"(".repeat(99)}sum(g){")".repeat(99)}"
+  _ = parse_formula(deepest_sum)
+  expect parse_formula("({deepest_sum})") fails Refusal { word: :syntax, .. }
 }
 
 test "each edit keeps its own text and names" {

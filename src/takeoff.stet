@@ -10,6 +10,7 @@ import ./fraction { Fraction }
 import ./journal { Journal }
 import ./parser
 import ./refusal { Refusal, Word }
+import ./totals { Share, Totals }
 import ./units { Dimension, Unit }
 import ./waste { State }
 
@@ -27,6 +28,7 @@ type Tables {
   entries: List<Entry?> = [],
   states: Journal<State>,
   values: Journal<Value>,
+  totals: Totals,
   order_lines: Map<Id, Unit>,  // Each one's declared unit, so that listing them needs no search.
 }
 
@@ -39,6 +41,7 @@ pub fn Graph.new() -> Graph {
       links: Dependencies(),
       states: Journal.new(),
       values: Journal.new(),
+      totals: Totals(),
       order_lines: Map(),
     },
   }

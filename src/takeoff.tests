@@ -120,6 +120,26 @@ test "members are read in the group's unit or the one asked for, and refused as 
   expect graph.members("g", "kg") fails Refusal { word: :unit, details: ["g"] }
 }
 
+test "a sum is worked out when its members change, though the total doesn't" {
+  setup =
+    "group g m raw; set a m into g = 1[m]; set b m into g = 2[m]; set s m = sum(g); set t m = s"
+  expect answer_after(setup, "set a m into g = 2[m]; set b m into g = 1[m]") == "a b s"
+  expect answer_after(setup, "del a; set c m into g = 1[m]") == "c s"
+  expect answer_after(setup, "set a m = t") == "s t a"
+}
+
+test "the digit limit applies to a sum's result, in its place in the formula" {
+  tiny = List.filled_by(8, i => "set t{i} ea into g = 1 / (long + {i})").join("; ")
+  rests = List.filled_by(8, i => "set r{i} ea into g = 1 - t{i}").join("; ")
+  var graph = graph_of("group g ea raw; set long ea = 1{" * 10".repeat(990)}; {tiny}")
+  expect graph.answer("set s ea = sum(g) * 0 + 1 / 0") == "overflow s"
+  expect graph.answer("set s ea = 1 / 0 + sum(g)") == "div-zero s"
+  _ = graph.apply("set s ea = sum(g); {rests}")
+  expect graph.get("s").value == Fraction(8)
+  expect graph.answer("del r1; del r2") == "overflow s"
+  expect graph.answer("del r1; del t1") == "s" and graph.get("s").value == Fraction(7)
+}
+
 test "an earlier step wins over an earlier entry" {
   expect Graph().answer("set a ea = 1 / 0; order b ea = a; set c m = b") == "unit c"
   expect Graph().answer("set a ea = 1 / 0; order b ea = a") == "waste-missing b"

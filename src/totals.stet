@@ -14,6 +14,8 @@ pub data Share { groups: List<Id>, amount: Fraction }
 // digits, which is too slow to keep up. It's then `too_long` until `find` adds them up afresh.
 pub type Totals { shares: Journal<Share?>, sums: Journal<Value> }
 
+pub spec fn Totals.kept_total(self, group: Id) -> Value { @sums.items.get(group) else :too_long }
+
 pub fn Totals.new() -> Totals { Totals { shares: Journal.new(), sums: Journal.new() } }
 
 pub fn Totals.add_id(edit self) {
@@ -29,12 +31,14 @@ pub fn Totals.set_share(edit self, id: Id, take share: Share?) -> List<Id> {
   if share == previous { return [] }
 
   (old_groups, new_groups) = (groups_of(previous), groups_of(share))
+  (old_amount, new_amount) = (previous?.amount else zero, share?.amount else zero)
   var changed = List<Id>()
   for group in old_groups.union(new_groups) {
-    lost = if old_groups.has(group) { previous?.amount } else { none }
-    gained = if new_groups.has(group) { share?.amount } else { none }
-    if lost == gained { continue }
-    _ = @sums.set(group, adjusted(@sums.items[group], lost else zero, gained else zero))
+    (was_member, is_member) = (old_groups.has(group), new_groups.has(group))
+    if was_member and is_member and old_amount == new_amount { continue }
+    lost = if was_member { old_amount } else { zero }
+    gained = if is_member { new_amount } else { zero }
+    _ = @sums.set(group, adjusted(@sums.items[group], lost, gained))
     changed.push(group)
   }
 

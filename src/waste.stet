@@ -17,7 +17,7 @@ pub fn state_of(formula: Formula, names: [State]) -> State {
 
   match formula {
     :literal(_) => :raw
-    :name(slot) => names[slot]
+    :name(slot) | :sum(slot) => names[slot]
     :chain(first, links) => {
       var state = state_of(first, names)
       for at, link in links {
@@ -68,7 +68,7 @@ fn combine(left: State, operator: Operator, right: State) -> State {
 pub spec fn is_wasted(formula: Formula, names: [State]) -> Bool {
   match formula {
     :literal(_) | :net(_, _, _) => false
-    :name(slot) => names.get(slot) is some(:wasted)
+    :name(slot) | :sum(slot) => names.get(slot) is some(:wasted)
     :chain(first, links) => chain_is_wasted(first, links, names)
     :waste(_, _) => true
     :up(amount, _) => is_wasted(amount, names)
@@ -84,7 +84,7 @@ spec fn chain_is_wasted(first: Formula, links: [Link], names: [State]) -> Bool {
 // Whether every operation in a formula meets R6.
 pub spec fn meets_r6(formula: Formula, names: [State]) -> Bool {
   match formula {
-    :literal(_) | :name(_) => true
+    :literal(_) | :name(_) | :sum(_) => true
     :chain(first, links) => chain_meets_r6(first, links, names)
     :waste(amount, percent) => meets_r6(amount, names)
       and not is_wasted(amount, names)
@@ -123,7 +123,7 @@ spec fn pairs_are_raw(pairs: [Pair], names: [State]) -> Bool {
 pub spec fn most_wastes(formula: Formula, names: [State]) -> Int {
   match formula {
     :literal(_) => 0
-    :name(slot) => if names.get(slot) is some(:wasted) { 1 } else { 0 }
+    :name(slot) | :sum(slot) => if names.get(slot) is some(:wasted) { 1 } else { 0 }
     :chain(first, links) => most_in_chain(first, links, names)
     :waste(amount, percent) => 1 + max(most_wastes(amount, names), most_wastes(percent, names))
     :up(amount, step) => max(most_wastes(amount, names), most_wastes(step, names))

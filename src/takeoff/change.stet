@@ -25,6 +25,7 @@ fn Tables.apply_edits(edit self, take edits: List<Edit>) -> List<Text> {
     @swap_in(edit patches)
     @states.roll_back()
     @values.roll_back()
+    @totals.roll_back()
     prove @extends(old self)
     @release_unused_ids(patches)
     proof same_links_have_no_cycle(old self, self)
@@ -34,6 +35,7 @@ fn Tables.apply_edits(edit self, take edits: List<Edit>) -> List<Text> {
   spec accepted = self
   @states.commit()
   @values.commit()
+  @totals.commit()
   @release_unused_ids(patches)
   proof same_links_have_no_cycle(accepted, self)
   worked_out
@@ -81,12 +83,13 @@ fn Tables.patches_for(edit self, take edits: List<Edit>) -> List<Patch> {
 
 // `inputs` has the id of each reference.
 fn links_for(take inputs: List<Id>, references: [Reference]) -> Links {
-  var groups = List<Id>()
+  var sums = List<Id>(), groups = List<Id>()
   for at, reference in references {
+    if reference.role == :sum { sums.push(inputs[at]) }
     if reference.role == :into { groups.push(inputs[at]) }
   }
 
-  Links { inputs, groups }
+  Links { inputs, sums, groups }
 }
 
 // Returns a name's id, and makes one if the name is new.
@@ -105,6 +108,7 @@ fn Tables.id_for(edit self, name: Str) -> Id {
     @entries.push(none)
     @states.push(:raw)
     @values.push(:amount(no_amount))
+    @totals.add_id()
   }
 
   id
@@ -177,6 +181,7 @@ fn Tables.work_out(edit self, replaced: [Patch]) -> List<Text> {
   // that name a changed dimension or state, which R11 has worked out even if no value changed.
   var due = @check_units(defined, new_dimensions)
   due.append(@check_waste(defined))
+  due.append(@regroup(replaced))
   @evaluate(due)
 }
 
@@ -262,6 +267,27 @@ fn Tables.quantity_state(self, id: Id, quantity: Quantity, names: [State]) -> St
   state
 }
 
+// Moves each edited entry into the totals of its new groups, at the value that it has until it's
+// worked out. Returns the quantities that sum a group which gained or lost a member.
+fn Tables.regroup(edit self, patches: [Patch]) -> List<Id> {
+  var changed = Set<Id>()
+  for patch in patches { changed.extend(@recount(patch.id)) }
+
+  var summers = List<Id>()
+  for group in changed { summers.extend(@links.summers(group).keys()) }
+  summers
+}
+
+// Brings an entry's share of the totals up to date. Returns the groups that this changes.
+fn Tables.recount(edit self, id: Id) -> List<Id> {
+  @totals.set_share(id, share_of(@links.groups(id), @values.items[id]))
+}
+
+fn share_of(groups: [Id], value: Value) -> Share? {
+  if groups.is_empty() { return none }
+  Share { groups, amount: if value is :amount(amount) { amount } else { no_amount } }
+}
+
 // Step 12. Returns the name of each entry as it's evaluated.
 fn Tables.evaluate(edit self, due: [Id]) -> List<Text> {
   proved require every id: Id { due.has(id) or @is_value_right(id) }
@@ -277,16 +303,18 @@ fn Tables.evaluate(edit self, due: [Id]) -> List<Text> {
 
     spec before = self
     evaluated.push(@links.name(id))
-    value = value_of(
-      entry_at(@entries, id).definition,
-      @links.inputs(id),
-      @values.items,
-    ) catch fault {
-      fail @refusal(value_word(fault), id)
-    }
+
+    // A total that's too long is an overflow, but an earlier fault in the formula comes first.
+    has_totals = @find_totals(id)
+    value = @value_of(id) catch fault { fail @refusal(value_word(fault), id) }
+    if not has_totals { panic("a sum with no total overflows") }
 
     prove not @links.inputs_of(id).has(id)
-    if @values.set(id, value) { sweep.add_users(edit @links, id) }
+    if @values.set(id, value) {
+      _ = @recount(id)
+      sweep.add_users(edit @links, id)
+    }
+
     prove @values_named_by(id) == before.values_named_by(id) and @is_value_right(id)
     prove every other: Id { sweep.is_waiting(other) or @is_value_right(other) } by {
       value_stays_right(before, self, other)
@@ -296,18 +324,31 @@ fn Tables.evaluate(edit self, due: [Id]) -> List<Text> {
   evaluated
 }
 
-fn value_of(entry: Definition, inputs: [Id], values: [Value]) -> Value {
-  claim if succeeds { is_value_of(result, entry, values_at(inputs, values)) }
+// Returns whether each group that an entry sums has a total.
+fn Tables.find_totals(edit self, id: Id) -> Bool {
+  var has_all = true
+  for group in @links.sums(id) {
+    if not @totals.find(group) { has_all = false }
+  }
 
-  match entry {
+  has_all
+}
+
+fn Tables.value_of(self, id: Id) -> Value {
+  claim if succeeds {
+    @entry(id) is some(entry) and is_value_of(result, entry.definition, @values_named_by(id))
+  }
+
+  match entry_at(@entries, id).definition {
     :rule(mode, threshold) => :rule(Rule { mode, threshold: threshold.value })
     :group(_, _) => :group
     :quantity(quantity) => {
       var names = List<read Value>()
-      for done, input in inputs {
-        invariant names == values_at(inputs[..done], values)
+      for done, input in @links.inputs(id) {
+        invariant names == @values_named_by(id)[..done]
 
-        names.push(values[input])
+        is_summed = @links.summers(input).has(id)
+        names.push(if is_summed { @totals.total(input) } else { @values.items[input] })
       }
 
       :amount(evaluation.quantity_value(quantity.formula, names))

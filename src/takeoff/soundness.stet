@@ -52,11 +52,16 @@ spec fn is_value_of(value: Value, definition: Definition, names: [Value]) -> Boo
 }
 
 spec fn Tables.values_named_by(self, id: Id) -> [Value] {
-  values_at(@links.inputs_of(id), @values.items)
+  @links.inputs_of(id).map(input => @value_named(id, input))
 }
 
-spec fn values_at(ids: [Id], values: [Value]) -> [Value] {
-  ids.map(id => values.get(id) else :amount(no_amount))
+// A group that's summed stands for its total.
+spec fn Tables.value_named(self, id: Id, input: Id) -> Value {
+  if @links.links_of(id).sums.has(input) {
+    @totals.kept_total(input)
+  } else {
+    @values.items.get(input) else :amount(no_amount)
+  }
 }
 
 // Each list has an item for each id.
@@ -162,9 +167,10 @@ spec fn Tables.are_links_for(self, links: Links, references: [Reference]) -> Boo
   @are_ids_for(links.inputs, references) and has_roles(links, references)
 }
 
-// Whether the groups are just the inputs that come after `into`.
+// Whether the sums and the groups are just the inputs in those roles.
 spec fn has_roles(links: Links, references: [Reference]) -> Bool {
-  links.groups == ids_in_role(links.inputs, references, :into)
+  links.sums == ids_in_role(links.inputs, references, :sum)
+    and links.groups == ids_in_role(links.inputs, references, :into)
 }
 
 spec fn ids_in_role(ids: [Id], references: [Reference], role: Role) -> [Id] {
