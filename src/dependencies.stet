@@ -375,6 +375,22 @@ fn Dependencies.shortest_cycle(self, start: Id) -> List<Id> {
   path.reversed()
 }
 
+// Returns these entries and all that they depend on, directly or through others.
+pub fn Dependencies.reached_from(self, starts: [Id]) -> Set<Id> {
+  var reached = Set.of(starts), listed_groups = Set<Id>(), done = 0
+  while done < reached.size {
+    id = reached.key_at(done)
+    reached.extend(@inputs(id))
+    for group in @sums(id) {
+      if listed_groups.add(group) { reached.extend(@members(group)) }
+    }
+
+    done += 1
+  }
+
+  reached
+}
+
 pub fn Dependencies.in_graph_order(self) -> List<Id> {
   claim result.size == @ids.size and every _, id in @ids { result.has(id) }
 

@@ -405,6 +405,81 @@ test "a subtotal is a member of another group, and a dump has them in order" wit
     """)
 }
 
+test "loose shows what no order depends on" with scenarios {
+  check("""
+    > loose
+    end
+    > group walls m2 raw; group upstairs m2 raw; rule r all; set high m = 2.5[m]
+    ok high r upstairs walls
+    > set bed m2 into walls, upstairs = 16[m] * high; set bath m2 into upstairs = 21[m2]
+    ok bath bed
+    > loose
+    bath 21.000 m2 raw
+    bed 40.000 m2 raw
+    high 2.500 m raw
+    end
+    > order paint l = waste(sum(walls), 5) / 10[m2/l]; set mass kg = paint * 1.5[kg/l]
+    ok paint mass
+    > loose
+    bath 21.000 m2 raw
+    mass 6.300 kg wasted
+    end
+    > set bath m2 into upstairs, walls = 21[m2]; del mass
+    ok bath paint
+    > loose
+    end
+    > set bed m2 = 16[m] * high
+    ok bed paint
+    > loose
+    bed 40.000 m2 raw
+    high 2.500 m raw
+    end
+    > orders
+    paint 2.205 l wasted
+    end
+    """)
+}
+
+test "no word of groups is reserved" with scenarios {
+  check("""
+    > group into in raw; set sum in into into = 3[in]; set group in = sum( into ) + sum
+    ok into sum group
+    > get group
+    group 6.000 in raw
+    > members into mm
+    sum 76.200 mm raw
+    end
+    > members into kg
+    error unit into
+    > members nope rod
+    error bad-unit rod
+    > members nope
+    error unknown nope
+    > members sum
+    error kind sum
+    > members
+    error syntax
+    > loose into
+    error syntax
+    > group g m
+    error syntax
+    > group g m dry
+    error syntax
+    > group g rod raw
+    error bad-unit rod
+    > set x m into = 1[m]
+    error syntax
+    > set x m into into, = 1[m]
+    error syntax
+    > set x m = sum()
+    error syntax
+    > set x m = sum(into, into)
+    error syntax
+    > set x m = sum((into))
+    error syntax
+    """)
+}
+
 test "comments, blank lines and line ends" with scenarios {
   input =
     "# exact thirds\n\norders\ndump\nset a m = 2[m] / 3\r\nset b m = up(a * 3, 1[m])\nget a\nget b"

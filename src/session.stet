@@ -34,7 +34,7 @@ fn Session.perform(edit self, line: [u8]) {
   text = trimmed.utf8() else fail Refusal { word: :syntax }
 
   verb = text[..text.find_in(spaces) else text.size]
-  if verb is "get" | "orders" | "members" | "dump" { return @query(text) }
+  if verb is "get" | "orders" | "members" | "loose" | "dump" { return @query(text) }
   names = @graph.apply(text)
   @output.add("ok")
   for name in names { @output.add(" {name}") }
@@ -48,6 +48,7 @@ fn Session.query(edit self, text: Str) {
     ["orders"] => @print_all(@graph.orders())
     ["members", group] => @print_all(@graph.members(group))
     ["members", group, unit] => @print_all(@graph.members(group, unit))
+    ["loose"] => @print_all(@graph.loose())
     ["dump"] => {
       for source in @graph.dump() { @output.add("{source}\n") }
       @output.add("end\n")

@@ -96,6 +96,20 @@ pub fn Graph.orders(self) -> List<Reading> uses nothing {
   readings
 }
 
+// Reads each quantity that isn't an order line and that no order line depends on, by name.
+pub fn Graph.loose(self) -> List<Reading> uses nothing {
+  ordered = @tables.links.reached_from(@tables.order_lines.keys())
+  var readings = List<Reading>()
+  for id, entry in @tables.entries {
+    if entry?.definition is some(:quantity(quantity)) and not ordered.has(id) {
+      readings.push(@tables.reading(id, quantity.unit))
+    }
+  }
+
+  readings.sort_by(line => line.name[..])
+  readings
+}
+
 // Returns each entry's defining edit, in graph order.
 pub fn Graph.dump(self) -> List<Text> uses nothing {
   @tables.links.in_graph_order().map(id => entry_at(@tables.entries, id).source)

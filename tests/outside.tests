@@ -36,3 +36,13 @@ test "graphs share no state" {
   expect first.orders() == trim_takeoff().orders() and first.dump() == trim_takeoff().dump()
   expect second.dump() == ["set run m = 5[m]"] and Graph().dump().is_empty()
 }
+
+test "a caller can list a group's members, and what's loose" {
+  var graph = trim_takeoff()
+  _ = graph.apply("group runs cm raw; set spare m into runs = 1[m] / 3")
+  expect graph.members("runs")
+    == [Reading { name: "spare", value: Fraction(100, 3), unit: "cm", state: State.raw }]
+  expect graph.loose() == graph.members("runs", "m")
+  _ = graph.apply("order trim m = waste(run + sum(runs), 10)")
+  expect graph.loose().is_empty()
+}
