@@ -84,46 +84,75 @@ pub type Tree =
   | number(Number)
   | name(Text)
   | operation(word: Text, operands: List<Tree>, rule: Text?)
+  | sum(group: Text)
 
 pub type Meaning =
   | quantity(unit: Measure, formula: Tree, is_order: Bool)
   | rule(mode: Text, threshold: Number?)
+  | group(unit: Measure, is_wasted: Bool)
 
 // A deletion has no meaning.
-pub data Step { name: Text, meaning: Meaning?, text: Text }
+pub data Step { name: Text, meaning: Meaning?, text: Text, into: List<Text> = [] }
 
-type Outcome = quantity(Ratio, (Int, Int), Bool) | rule(Text, Ratio)
+type Outcome = quantity(Ratio, (Int, Int), Bool) | rule(Text, Ratio) | group((Int, Int), Bool)
 
 pub data Refused { text: Text }
 
 pub type Model {
   meanings: Map<Text, Meaning>,
   texts: Map<Text, Text>,
+  into: Map<Text, List<Text>>,
   outcomes: Map<Text, Outcome>,
   wasted: Set<Text> = Set(),
 }
 
-pub fn Model.new() -> Model { Model { meanings: Map(), texts: Map(), outcomes: Map() } }
+pub fn Model.new() -> Model {
+  Model { meanings: Map(), texts: Map(), into: Map(), outcomes: Map() }
+}
 
-// Each name in a tree, and whether it stands for a rule.
-fn mentions(tree: Tree) -> List<(Text, Bool)> {
+// Each name in a tree, and the kind of entry that it stands for.
+fn mentions(tree: Tree) -> List<(Text, Text)> {
   match tree {
     :number(_) => []
-    :name(name) => [(name, false)]
+    :name(name) => [(name, "quantity")]
+    :sum(group) => [(group, "group")]
     :operation(_, operands, rule) => {
       var all = operands.flat_map(operand => mentions(operand))
-      if rule is some(name) { all.push((name, true)) }
+      if rule is some(name) { all.push((name, "rule")) }
       all
     }
   }
 }
 
-fn Model.mentions_of(self, name: Str) -> List<(Text, Bool)> {
+fn Model.formula_mentions(self, name: Str) -> List<(Text, Text)> {
   if @meanings[name] is :quantity(_, formula, _) { mentions(formula) } else { [] }
 }
 
+fn Model.mentions_of(self, name: Str) -> List<(Text, Text)> {
+  var all = @formula_mentions(name)
+  for group in @into[name] { all.push((group, "group")) }
+  all
+}
+
+pub fn Model.kind(self, name: Str) -> Text {
+  match @meanings[name] {
+    :quantity(_, _, _) => "quantity"
+    :rule(_, _) => "rule"
+    :group(_, _) => "group"
+  }
+}
+
+pub fn Model.member_names(self, group: Str) -> List<Text> {
+  @meanings.keys().filter(name => @into[name].has(group)).sorted()
+}
+
+fn Model.summed_by(self, name: Str) -> List<Text> {
+  @formula_mentions(name).filter(pair => pair.1 == "group").map(pair => pair.0)
+}
+
 fn Model.named_by(self, name: Str) -> List<Text> {
-  Set.of(@mentions_of(name).map(pair => pair.0)).keys()
+  members = @summed_by(name).flat_map(group => @member_names(group))
+  Set.of(@mentions_of(name).map(pair => pair.0) + members).keys()
 }
 
 // Each name, and those that it names.
@@ -166,11 +195,16 @@ fn refuse_least(word: Str, names: [Text]) {
   if names.sorted().first() is some(name) { fail Refused { text: "{word} {name}" } }
 }
 
+fn repeated(names: [Text]) -> List<Text> {
+  names.filter(name => names.count(other => other == name) > 1)
+}
+
 // Returns the model after a change, and the names that R11 has worked out.
 pub fn Model.after(self, steps: [Step]) -> (Model, List<Text>) {
   var next = Model { ..self, outcomes: Map(), wasted: Set() }
   for step in steps {
     next.texts[step.name] = step.text
+    next.into[step.name] = step.into
     if step.meaning is some(meaning) {
       next.meanings[step.name] = meaning
     } else {
@@ -182,7 +216,7 @@ pub fn Model.after(self, steps: [Step]) -> (Model, List<Text>) {
   deleted = edited.filter(name => not next.meanings.has(name))
   mentioned = next.meanings.keys().flat_map(name => next.mentions_of(name))
   named = mentioned.map(pair => pair.0)
-  refuse_least("repeat", edited.filter(name => edited.count(other => other == name) > 1))
+  refuse_least("repeat", repeated(edited) + steps.flat_map(step => repeated(step.into)))
   refuse_least(
     "unknown",
     (named + deleted).filter(name => not @meanings.has(name) and not next.meanings.has(name)),
@@ -190,9 +224,7 @@ pub fn Model.after(self, steps: [Step]) -> (Model, List<Text>) {
   refuse_least("in-use", deleted.filter(name => named.has(name)))
   refuse_least(
     "kind",
-    mentioned
-      .filter(((name, is_rule)) => is_rule != (next.meanings[name] is :rule(_, _)))
-      .map(pair => pair.0),
+    mentioned.filter(((name, kind)) => kind != next.kind(name)).map(pair => pair.0),
   )
 
   order = next.order()
@@ -215,8 +247,12 @@ pub fn Model.after(self, steps: [Step]) -> (Model, List<Text>) {
   }
 
   changed = order.filter(name => @outcomes.get(name) != next.outcomes.get(name))
-  worked_out =
-    order.filter(name => edited.has(name) or next.named_by(name).any(other => changed.has(other)))
+  worked_out = order.filter(name => {
+    edited.has(name)
+      or next.named_by(name).any(other => changed.has(other))
+      or next.summed_by(name).any(group => next.member_names(group) != @member_names(group))
+  })
+
   (next, worked_out)
 }
 
@@ -226,15 +262,26 @@ fn need(is_met: Bool, word: Str) {
 
 fn Model.check_unit(self, name: Str) {
   match @meanings[name] {
-    :quantity(unit, formula, _) => need(@dimension(formula) == (unit.length, unit.mass), "unit")
+    :quantity(unit, formula, _) => {
+      need(@dimension(formula) == (unit.length, unit.mass), "unit")
+      need(@into[name].all(group => @group(group).0 == (unit.length, unit.mass)), "unit")
+    }
+    :group(_, _) => {}
     :rule(_, threshold) => if threshold is some(number) {
       need(@dimension(:number(number)) == (2, 0), "unit")
     }
   }
 }
 
+// A group's dimension, and whether it's wasted.
+fn Model.group(self, name: Str) -> ((Int, Int), Bool) {
+  :group(unit, is_wasted) = @meanings[name] else panic("not a group")
+  ((unit.length, unit.mass), is_wasted)
+}
+
 fn Model.dimension(self, tree: Tree) -> (Int, Int) {
   match tree {
+    :sum(group) => @group(group).0
     :number(number) => (number.unit.length, number.unit.mass)
     :name(name) => {
       // This name came earlier in graph order, so its formula was found to have this unit.
@@ -260,13 +307,16 @@ fn Model.dimension(self, tree: Tree) -> (Int, Int) {
 
 fn Model.check_waste(edit self, name: Str) {
   :quantity(_, formula, is_order) = @meanings[name] else return
-  if @is_wasted(formula) { @wasted.add(name) } else { need(not is_order, "waste-missing") }
+  is_wasted = @is_wasted(formula)
+  need(@into[name].all(group => @group(group).1 == is_wasted), "waste-mixed")
+  if is_wasted { @wasted.add(name) } else { need(not is_order, "waste-missing") }
 }
 
 fn Model.is_wasted(self, tree: Tree) -> Bool {
   match tree {
     :number(_) => false
     :name(name) => @wasted.has(name)
+    :sum(group) => @group(group).1
     :operation(word, operands, _) => {
       of = operands.map(operand => @is_wasted(operand))
       if word == "waste" { need(not of[0], "waste-twice") }
@@ -285,6 +335,7 @@ fn Model.is_wasted(self, tree: Tree) -> Bool {
 fn Model.outcome(self, name: Str) -> Outcome {
   match @meanings[name] {
     :rule(mode, threshold) => :rule(mode, threshold.map(number => number.value()) else small(0))
+    :group(unit, is_wasted) => :group((unit.length, unit.mass), is_wasted)
     :quantity(_, formula, _) => {
       value = @value(formula)
       need(not value.above.negative, "range")
@@ -296,7 +347,16 @@ fn Model.outcome(self, name: Str) -> Outcome {
 fn Model.value(self, tree: Tree) -> Ratio {
   match tree {
     :number(number) => number.value()
-    :name(name) => if @outcomes[name] is :quantity(value, _, _) { value } else { panic("a rule") }
+    :name(name) => if @outcomes[name] is :quantity(value, _, _) {
+      value
+    } else {
+      panic("no amount")
+    }
+    :sum(group) => {
+      var total = small(0)
+      for member in @member_names(group) { total = total.plus(@value(:name(member))) }
+      within_limit(total)
+    }
     :operation(word, operands, rule) => {
       within_limit(@operate(word, operands.map(operand => @value(operand)), rule))
     }
@@ -381,6 +441,32 @@ pub fn Model.order_names(self) -> List<Text> {
 }
 
 pub fn Model.orders(self) -> List<Text> { @order_names().map(name => @get(name)) }
+
+// Returns the unit that `members` answers in.
+pub fn Model.members_unit(self, group: Str, asked: Measure? = none) -> Measure {
+  meaning = @meanings.get(group) else fail Refused { text: "unknown {group}" }
+  :group(declared, _) = meaning else fail Refused { text: "kind {group}" }
+  unit = asked else declared
+  need((unit.length, unit.mass) == @group(group).0, "unit {group}")
+  unit
+}
+
+// Returns a line for each member, or else the refusal.
+pub fn Model.members(self, group: Str) -> List<Text> {
+  unit = @members_unit(group) catch refused { return [refused.text] }
+  @member_names(group).map(name => @get(name, unit))
+}
+
+pub fn Model.loose_names(self) -> List<Text> {
+  var ordered = Set.of(@order_names())
+  for name in reverse @order() {
+    if ordered.has(name) { ordered.extend(@named_by(name)) }
+  }
+
+  @names().sorted().filter(name => @kind(name) == "quantity" and not ordered.has(name))
+}
+
+pub fn Model.loose(self) -> List<Text> { @loose_names().map(name => @get(name)) }
 
 pub fn Model.dump(self) -> List<Text> { @order().map(name => @texts[name]) }
 

@@ -1,5 +1,5 @@
 // The model's driver: what the spec says is written for some input.
-import ./model { Model, Refused }
+import ./model { Measure, Model, Refused }
 import ./model_reader { name, read_change, read_unit, trimmed, words }
 
 pub data Output { stdout: Text = "", stderr: Text = "", exit_code: Int = 0 }
@@ -29,6 +29,9 @@ fn answer(edit slow: Model, line: Str) -> List<Text> {
     ["get", wanted] => [slow.printed(name(wanted))]
     ["get", wanted, unit] => [slow.printed(name(wanted), read_unit(unit))]
     ["orders"] => slow.order_names().map(each => slow.printed(each)) + ["end"]
+    ["members", group] => members(slow, name(group), none)
+    ["members", group, unit] => members(slow, name(group), read_unit(unit))
+    ["loose"] => slow.loose_names().map(each => slow.printed(each)) + ["end"]
     ["dump"] => slow.dump() + ["end"]
     else => {
       (next, worked_out) = slow.after(read_change(line))
@@ -36,4 +39,9 @@ fn answer(edit slow: Model, line: Str) -> List<Text> {
       ["ok{worked_out.map(each => " {each}").join("")}"]
     }
   }
+}
+
+fn members(slow: Model, group: Str, asked: Measure?) -> List<Text> {
+  unit = slow.members_unit(group, asked)
+  slow.member_names(group).map(each => slow.printed(each, unit)) + ["end"]
 }

@@ -84,6 +84,7 @@ fn Reader.tree(edit self, all: [Text]) -> Tree {
 }
 
 fn Reader.call(edit self, word: Str, inside: [Text]) -> Tree {
+  if word == "sum" { return :sum(name(inside.join(" "))) }
   var operands = List<Tree>(), rule: Text? = none, start = 0
   ends = outer_marks(inside, ",") + [inside.size]
   for at, end in ends {
@@ -108,18 +109,24 @@ fn Reader.call(edit self, word: Str, inside: [Text]) -> Tree {
 
 fn Reader.step(edit self, text: Str) -> Step {
   (before, after) = text.cut('=')
-  head = words(before)
+  var head = words(before), into = List<Text>()
+  if head is ["set" | "order", _, _, "into", ..] {
+    into = head[4..].join(" ").split(',').list().map(group => name(trimmed(group)))
+    head.truncate(3)
+  }
+
   if head.size < 2 or (after is not none) != (head[0] is "set" | "order") { fail malformed }
   meaning: Meaning? = match head {
     ["set" | "order", _, unit] =>
       Meaning.quantity(@unit(unit), @tree(tokens(after else "")), head[0] == "order")
     ["rule", _, "none" | "all"] => Meaning.rule(head[2], none)
     ["rule", _, "over" | "excess", literal] => Meaning.rule(head[2], @number(literal))
+    ["group", _, unit, "raw" | "wasted"] => Meaning.group(@unit(unit), head[3] == "wasted")
     ["del", _] => none
     else => fail malformed
   }
 
-  Step { name: name(head[1]), meaning, text: trimmed(text) }
+  Step { name: name(head[1]), meaning, text: trimmed(text), into }
 }
 
 pub fn read_change(text: Str) -> List<Step> {

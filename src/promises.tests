@@ -16,8 +16,29 @@ fn get(graph: Graph, name: Str, unit: Str? = none) -> Text {
   reading_text(graph.get(name, unit) catch refusal { return refusal.text() })
 }
 
-fn all_answers(graph: Graph) -> List<Text> {
-  graph.dump() + all_names.map(name => get(graph, name)) + graph.orders().map(reading_text)
+fn members(graph: Graph, group: Str) -> List<Text> {
+  (graph.members(group) catch refusal { return [refusal.text()] }).map(reading_text)
+}
+
+fn all_answers(graph: Graph) -> List<List<Text>> {
+  gets = all_names.map(name => get(graph, name))
+  lists: List<List<Text>> = [
+    graph.dump(),
+    gets,
+    graph.orders().map(reading_text),
+    graph.loose().map(reading_text),
+  ]
+  lists + all_names.map(name => members(graph, name))
+}
+
+fn model_answers(slow: Model) -> List<List<Text>> {
+  lists: List<List<Text>> = [
+    slow.dump(),
+    all_names.map(name => slow.get(name)),
+    slow.orders(),
+    slow.loose(),
+  ]
+  lists + all_names.map(name => slow.members(name))
 }
 
 fn apply(edit graph: Graph, change: Str) -> Text {
@@ -46,7 +67,7 @@ fn check_changes(seed: u32, count: Size) -> List<Text> {
 
     // P4. The model has no cycle, and the same dump means the same formulas.
     slow = next
-    expect all_answers(graph) == slow.dump() + all_names.map(name => slow.get(name)) + slow.orders()
+    expect all_answers(graph) == model_answers(slow)
     unit = random_unit(edit rng, rng.below(3))
     for name in all_names { expect get(graph, name, unit.text) == slow.get(name, unit) }
 

@@ -3,10 +3,14 @@
 import random { Rng }
 import ./model { Meaning, Measure, Number, Step, Tree }
 
-pub const all_names: List<Text> = ["a", "a1", "a_", "b", "c", "d", "e", "f", "r", "s"]
+pub const all_names: List<Text> = [
+  "a", "a1", "a_", "b", "c", "d", "e", "f", "g", "h", "i", "r", "s",
+]
 
-// These two are indexed by the power of length.
+// These three are indexed by the power of length.
 const usual_names: List<List<Text>> = [["a", "c", "f", "a1"], ["b", "e"], ["a_", "d"]]
+
+const usual_groups: List<Text> = ["g", "h", "i"]
 
 const usual_units: List<List<Text>> = [
   ["ea", "ea", "ea", "ea", "ea", "ea", "cm/m", "lb/t"],
@@ -17,7 +21,7 @@ const usual_units: List<List<Text>> = [
 const usual_rules: List<Text> = ["r", "s"]
 
 // A formula usually names only what comes earlier here, so that deep graphs can grow.
-const usual_order: List<Text> = ["r", "s", "f", "e", "a", "d", "c", "b", "a_", "a1"]
+const usual_order: List<Text> = ["g", "h", "i", "r", "s", "f", "e", "a", "d", "c", "b", "a_", "a1"]
 
 const usual_digits: List<Text> =
   "0 0.5 1 1.0 01 1.0005 2 2.0 3 10 20 100 100.1".words().map(word => "{word}")
@@ -65,8 +69,13 @@ fn lengthened(edit rng: Rng, take tree: Tree) -> Tree {
   longer
 }
 
+fn random_group_name(edit rng: Rng, power: Size) -> Text {
+  usually(edit rng, usual_groups[power..power + 1], all_names)
+}
+
 fn random_tree(edit rng: Rng, usable: [Text], power: Size, depth: Int) -> Tree {
   if depth == 0 or rng.chance(0.3) {
+    if rng.chance(0.1) { return :sum(random_group_name(edit rng, power)) }
     names = usual_names[power].filter(name => usable.has(name))
     if names.is_empty() or rng.chance(0.4) { return :number(random_number(edit rng, power)) }
     return :name(usually(edit rng, names, all_names))
@@ -96,6 +105,7 @@ fn tree_text(tree: Tree, least_rank: Int = 0) -> Text {
   match tree {
     :number(number) => number_text(number)
     :name(name) => name
+    :sum(group) => "sum({group})"
     :operation(word, operands, rule) => {
       if word.size > 1 {
         var arguments = operands.map(operand => tree_text(operand))
@@ -124,6 +134,12 @@ fn random_rule(edit rng: Rng, name: Str) -> Step {
   }
 }
 
+fn random_group(edit rng: Rng, name: Str, power: Size) -> Step {
+  (unit, is_wasted) = (random_unit(edit rng, power), rng.chance(0.2))
+  text = "group {name} {unit.text} {if is_wasted { "wasted" } else { "raw" }}"
+  Step { name, meaning: Meaning.group(unit, is_wasted), text }
+}
+
 fn random_quantity(edit rng: Rng, name: Str, power: Size, depth: Int) -> Step {
   unit = random_unit(edit rng, power)
   is_order = rng.chance(0.15)
@@ -135,8 +151,13 @@ fn random_quantity(edit rng: Rng, name: Str, power: Size, depth: Int) -> Step {
     formula = :operation("waste", [formula, random_tree(edit rng, usable, 0, 0)], none)
   }
 
-  text = "{if is_order { "order" } else { "set" }} {name} {unit.text} = {tree_text(formula)}"
-  Step { name, meaning: Meaning.quantity(unit, formula, is_order), text }
+  var into = List<Text>()
+  if rng.chance(0.3) { into.push(random_group_name(edit rng, power)) }
+  if rng.chance(0.03) { into.push(pick(edit rng, usual_groups)) }
+  var text = "{if is_order { "order" } else { "set" }} {name} {unit.text}"
+  if not into.is_empty() { text.add(" into {into.join(" , ")}") }
+  text.add(" = {tree_text(formula)}")
+  Step { name, meaning: Meaning.quantity(unit, formula, is_order), text, into }
 }
 
 fn random_step(edit rng: Rng) -> Step {
@@ -150,6 +171,10 @@ fn random_step(edit rng: Rng) -> Step {
   }
 
   power = rng.below(3)
+  if rng.chance(0.15) {
+    return random_group(edit rng, random_group_name(edit rng, power), power)
+  }
+
   name = usually(edit rng, usual_names[power], all_names)
   random_quantity(edit rng, name, power, rng.below(4))
 }
@@ -161,7 +186,7 @@ pub fn random_change(edit rng: Rng) -> List<Step> {
 
 // What damage puts into a line: a character, a few, or a run that's near a limit.
 const scraps: List<Text> = " \t\r;=+-*/(),.[]#_07mxAé".char_list().map(char => "{char}")
-  + ["[rod]", "/ell", ", 1", "up", "del ", "get "]
+  + ["[rod]", "/ell", ", 1", "up", "del ", "get ", "sum", " into "]
   + ["z".repeat(63), "z".repeat(64), "0".repeat(14), "0".repeat(15)]
 
 // Drops, adds or replaces a little of a line. Some of what that gives is still well formed.
@@ -183,12 +208,17 @@ pub fn damaged(edit rng: Rng, line: Str) -> Text {
 
 fn random_operation(edit rng: Rng) -> Text {
   match rng.below(20) {
-    0 => pick(edit rng, ["orders", "dump"])
+    0 => pick(edit rng, ["orders", "dump", "loose"])
     1 => pick(edit rng, ["", "#", "# set a ea = 1"])
     2..=4 => "get {pick(edit rng, all_names)}"
     5..=7 => {
       power = rng.below(3)
       "get {usually(edit rng, usual_names[power], all_names)} {random_unit(edit rng, power).text}"
+    }
+    8 => {
+      power = rng.below(3)
+      unit = if rng.chance(0.5) { " {random_unit(edit rng, power).text}" } else { "" }
+      "members {random_group_name(edit rng, power)}{unit}"
     }
     else => random_change(edit rng).map(step => step.text).join(pick(edit rng, [";", " ; "]))
   }
