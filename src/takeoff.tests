@@ -1,5 +1,5 @@
-import random
-import ./large_graphs { rewiring_change }
+import random { Rng }
+import ./large_graphs { group_names, regrouping_change, rewiring_change }
 import ./model { Model, Refused }
 import ./model_reader { read_change }
 
@@ -186,7 +186,7 @@ test "a dump has the latest edits as written, in graph order" {
 }
 
 // All that's kept for each entry, in graph order. Unlike a dump, this shows ids and links.
-fn Tables.insides(self) -> List<(Id, Text, List<Id>, Entry?, State, Value, Unit?)> {
+fn Tables.insides(self) -> List<(Id, Text, List<List<Id>>, Entry?, State, List<Value>, Unit?)> {
   dependencies.audit(@links)
   expect @entries.count(entry => entry is not none) == @links.count()
   expect @order_lines.all((id, _) => @entries[id] is not none)
@@ -194,20 +194,25 @@ fn Tables.insides(self) -> List<(Id, Text, List<Id>, Entry?, State, Value, Unit?
     (
       id,
       "{@links.name(id)}",
-      copy @links.inputs(id),
+      [copy @links.inputs(id), copy @links.sums(id), copy @links.groups(id)],
       @entries[id],
       @states.items[id],
-      @values.items[id],
+      [@values.items[id], @totals.total(id)],
       @order_lines.get(id),
     )
   })
 }
 
+fn reading_text(reading: Reading) -> Text {
+  Reading { name, value, unit, state } = reading
+  "{name} {value.numerator}/{value.denominator} {unit} {state.name}"
+}
+
 // Returns the answer to each change.
-fn check_rewiring(seed: u32, count: Size) -> List<Text> {
+fn check_rewiring(seed: u32, count: Size, next_change: fn(edit Rng, [Text]) -> Text) -> List<Text> {
   var rng = random.new(seed), graph = Graph(), slow = Model(), answers = List<Text>()
   for _ in 0..count {
-    change = rewiring_change(edit rng, slow.names())
+    change = next_change(edit rng, slow.names())
     before = graph.tables.insides()
     answer = graph.answer(change)
     answers.push(answer)
@@ -220,10 +225,22 @@ fn check_rewiring(seed: u32, count: Size) -> List<Text> {
     slow = next
     expect (change, answer) == (change, worked_out.join(" "))
     expect graph.dump() == slow.dump()
+    expect graph.loose().map(reading_text) == slow.loose()
     for name in slow.names() {
-      Reading { value, unit, state, .. } = graph.get(name)
-      expect "{name} {value.numerator}/{value.denominator} {unit} {state.name}" == slow.get(name)
+      match slow.kind(name) {
+        "quantity" => expect reading_text(graph.get(name)) == slow.get(name)
+        "group" => expect graph.members(name).map(reading_text) == slow.members(name)
+        else => {}
+      }
     }
+  }
+
+  var rebuilt = Graph()
+  for line in graph.dump() { _ = rebuilt.apply(line) }
+  expect (rebuilt.dump(), rebuilt.orders(), rebuilt.loose())
+    == (graph.dump(), graph.orders(), graph.loose())
+  for group in group_names.filter(name => slow.names().has(name)) {
+    expect rebuilt.members(group) == graph.members(group)
   }
 
   // Only a refused change's new names can have needed more ids than there are names.
@@ -233,15 +250,32 @@ fn check_rewiring(seed: u32, count: Size) -> List<Text> {
 
 test "a deep graph agrees with the model, and a refusal puts its ids and links back" (seed: u32) {
   set_time_limit(120s)
-  _ = check_rewiring(seed, 150)
+  _ = check_rewiring(seed, 150, rewiring_change)
 }
 
 test "a long run of rewiring has long cycles, wide changes and refusals at each late step" {
   set_time_limit(120s)
-  answers = check_rewiring(1, 2000)
+  answers = check_rewiring(1, 2000, rewiring_change)
   expect answers.count(answer => answer.starts_with("cycle ") and answer.count(" ") > 8) > 10
   expect answers.count(answer => answer.starts_with("q") and answer.count(" ") > 10) > 10
   for word in ["in-use", "unit", "waste-mixed", "div-zero"] {
+    expect answers.count(answer => answer.starts_with(word)) > 10
+  }
+}
+
+test "nested groups agree with the model, and a refusal puts their members and totals back" (
+  seed: u32,
+) {
+  set_time_limit(120s)
+  _ = check_rewiring(seed, 150, regrouping_change)
+}
+
+test "a long run of regrouping has long cycles, wide changes and refusals at each step" {
+  set_time_limit(120s)
+  answers = check_rewiring(1, 3000, regrouping_change)
+  expect answers.count(answer => answer.starts_with("cycle ") and answer.count(" ") > 3) > 10
+  expect answers.count(answer => answer.starts_with("q") and answer.count(" ") > 6) > 100
+  for word in ["in-use", "kind", "unit", "waste-mixed", "div-zero"] {
     expect answers.count(answer => answer.starts_with(word)) > 10
   }
 }
