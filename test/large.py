@@ -108,5 +108,87 @@ def unlike_openings():
     yield "get w", "w 1.000 m2 raw"
 
 
-for case in [chain, chain_from_its_far_end, hub, long_formulas, long_numbers, unlike_openings]:
+def largest_group():
+    names = [f"room_{i * 7919 % MOST}" for i in range(MOST - 4)]
+    yield "group g m2 raw; group h m2 raw", "ok g h"
+    yield "order s m2 = waste(sum(g), 10); set t m2 = sum(h)", "ok s t"
+    yield from ((f"set {name} m2 into g = 10[m2]", f"ok {name} s") for name in names)
+    yield from ((f"set {name} m2 into g = 20[m2]", f"ok {name} s") for name in names)
+    yield "orders", f"s {22 * len(names)}.000 m2 wasted\nend"
+    yield "members g", "\n".join([f"{name} 20.000 m2 raw" for name in sorted(names)] + ["end"])
+    yield "loose", "t 0.000 m2 raw\nend"
+
+    # None of these may visit every member.
+    for _ in range(10_000):
+        yield "set room_0 m2 into g = s", "error cycle room_0 s room_0"
+        yield "set room_0 m2 into g = 1[m2] / 0", "error div-zero room_0"
+        yield "set room_0 m2 into g = t", "ok room_0 s"
+        yield "set room_0 m2 into g = 20[m2]", "ok room_0 s"
+        yield "group g ft2 raw", "ok g"
+        yield "del g", "error in-use g"
+    yield from ((f"set {name} m2 into h = 20[m2]", f"ok {name} s t") for name in names[:-1])
+    yield f"del {names[-1]}", "ok s"
+    loose = [f"{name} 20.000 m2 raw" for name in sorted(names[:-1])]
+    yield "loose", "\n".join(loose + [f"t {20 * len(loose)}.000 m2 raw", "end"])
+
+
+def members_in_a_chain():
+    """Each line moves the level of the sum."""
+    names = [f"q{i}" for i in range(MOST - 2)]
+    yield "group g ea raw; set s ea = sum(g); set q0 ea into g = 1", "ok g q0 s"
+    for before, name in zip(names, names[1:]):
+        yield f"set {name} ea into g = {before}", f"ok {name} s"
+    yield "set q0 ea into g = 2", ok(names + ["s"])
+    yield "get s", f"s {2 * len(names)}.000 ea raw"
+    yield from ((f"del {name}", "ok s") for name in reversed(names))
+
+
+def many_sums_of_many_members():
+    members, sums = (sorted(f"{letter}{i}" for i in range(MOST // 2 - 2)) for letter in "ms")
+    yield "group g ea raw; set base ea = 1", "ok base g"
+    yield from ((f"set {name} ea into g = base", f"ok {name}") for name in members)
+    yield from ((f"order {name} ea = waste(sum(g), 0)", f"ok {name}") for name in sums)
+    yield "set base ea = 2", ok(["base"] + members + sums)
+    yield "set base ea = s7 + s9", "error cycle base s7 m0 base"
+    yield "get s0", f"s0 {2 * len(members)}.000 ea wasted"
+    yield "loose", "end"
+
+
+def nested_subtotals():
+    count = MOST // 2
+    yield "group g0 ea raw; set q0 ea into g0 = 1", "ok g0 q0"
+    for i in range(1, count):
+        yield f"group g{i} ea raw; set q{i} ea into g{i} = sum(g{i - 1}) + 1", f"ok g{i} q{i}"
+    names = [f"q{i}" for i in range(count)]
+    yield "set q0 ea into g0 = 2", ok(names)
+    yield f"set q0 ea into g0 = sum(g{count - 1})", "error cycle q0 " + " ".join(reversed(names))
+    yield f"get {names[-1]}", f"{names[-1]} {count + 1}.000 ea raw"
+
+
+def unlike_members():
+    """The total is far too long for a sum, until each member has a partner that cancels it."""
+    count = 20_000
+    yield "group g ea raw; set long ea = 1" + "*999999999999989" * 66, "ok g long"
+    yield from ((f"set a{i} ea into g = 1 / (long + {i})", f"ok a{i}") for i in range(count))
+    yield "set s ea = sum(g)", "error overflow s"
+    yield from ((f"set b{i} ea into g = 1 - a{i}", f"ok b{i}") for i in range(count))
+    yield "set s ea = sum(g)", "ok s"
+    yield "get s", f"s {count}.000 ea raw"
+    yield "del b0; del b1", "error overflow s"
+    yield from ((f"del a{i}; del b{i}", "ok s") for i in range(count))
+
+
+for case in [
+    chain,
+    chain_from_its_far_end,
+    hub,
+    long_formulas,
+    long_numbers,
+    unlike_openings,
+    largest_group,
+    members_in_a_chain,
+    many_sums_of_many_members,
+    nested_subtotals,
+    unlike_members,
+]:
     check(case.__name__, case())
