@@ -31,7 +31,7 @@ pub type Dependencies {
   // No two names share an id, and an id that isn't in use has no links.
   claim every name, id in @ids { id < @nodes.size and @nodes[id].name == name }
   claim every id, node in @nodes {
-    @ids.get(node.name) == id or (node.links.inputs.is_empty() and node.users.is_empty())
+    @ids.get(node.name) == id or (node.links == Links {} and node.users.is_empty())
   }
   claim every i, id in @free_ids {
     id < @nodes.size and @ids.get(@nodes[id].name) != id and every j in 0..i { @free_ids[j] != id }
@@ -46,6 +46,17 @@ spec fn are_linked(nodes: [Node]) -> Bool {
       and (every group in node.links.sums { group < nodes.size and nodes[group].summers.has(id) })
       and every summer in node.summers { summer < nodes.size and nodes[summer].links.sums.has(id) }
   }
+}
+
+spec fn groups_of(nodes: [Node], id: Int) -> [Id] {
+  if 0 <= id < nodes.size { nodes[id].links.groups } else { [] }
+}
+
+// Whether one entry mentions another, or sums a group that the other is in (R13).
+spec fn names(nodes: [Node], id: Int, other: Id) -> Bool {
+  0 <= id < nodes.size
+    and (nodes[id].links.inputs.has(other)
+      or any group in nodes[id].links.sums { groups_of(nodes, other).has(group) })
 }
 
 // Whether the two differ only in which levels are known.
@@ -65,10 +76,7 @@ pub spec fn Dependencies.is_member(self, id: Int, group: Id) -> Bool {
   @links_of(id).groups.has(group)
 }
 
-// Whether one entry mentions another, or sums a group that the other is in (R13).
-pub spec fn Dependencies.names(self, id: Int, other: Id) -> Bool {
-  @inputs_of(id).has(other) or any group in @links_of(id).sums { @is_member(other, group) }
-}
+pub spec fn Dependencies.names(self, id: Int, other: Id) -> Bool { names(@nodes, id, other) }
 
 // This is none for an id that isn't in use.
 pub spec fn Dependencies.name_of(self, id: Id) -> Text? {
@@ -101,12 +109,18 @@ pub fn Dependencies.users(self, id: Id) -> read Set<Id> { @nodes[id].users }
 pub fn Dependencies.groups(self, id: Id) -> [Id] { @nodes[id].links.groups }
 
 pub fn Dependencies.members(self, group: Id) -> List<Id> {
+  claim every id: Id { result.has(id) == @is_member(id, group) }
+
   (@levels.rankings.get(group) else return []).ranks.keys()
 }
 
 pub fn Dependencies.sums(self, id: Id) -> [Id] { @nodes[id].links.sums }
 
-pub fn Dependencies.summers(self, group: Id) -> read Set<Id> { @nodes[group].summers }
+pub fn Dependencies.summers(self, group: Id) -> read Set<Id> {
+  claim every id: Id { result.has(id) == @links_of(id).sums.has(group) }
+
+  @nodes[group].summers
+}
 
 // Adds a new name, with no inputs.
 pub fn Dependencies.add(edit self, name: Str) -> Id {
@@ -131,7 +145,7 @@ pub fn Dependencies.add(edit self, name: Str) -> Id {
 
 pub fn Dependencies.remove(edit self, id: Id) {
   proved require @name_of(id) is not none
-  require @inputs(id).is_empty(), @users(id).is_empty()
+  require @nodes[id].links == Links {}, @users(id).is_empty()
   claim every other: Id {
     @name_of(other) == if other == id { none } else { (old self).name_of(other) }
   }
@@ -236,7 +250,17 @@ proof fn levels_fall_along(links: Dependencies, path: [Id], first: Int, last: In
   require links.is_path(path), 0 <= first <= last < path.size, links.level(path[first]) >= 0
   claim 0 <= links.level(path[last]) <= links.level(path[first]) - (last - first)
 
-  if first < last { levels_fall_along(links, path, first, last - 1) }
+  if first < last {
+    levels_fall_along(links, path, first, last - 1)
+    named_is_lower(links.nodes, links.levels, path[last - 1], path[last])
+  }
+}
+
+pub proof fn none_with_a_level_names_itself(links: Dependencies, id: Id) {
+  require links.level(id) >= 0
+  claim not links.names(id, id)
+
+  if links.names(id, id) { named_is_lower(links.nodes, links.levels, id, id) }
 }
 
 proof fn a_cycle_has_no_levels(links: Dependencies, path: [Id]) {
@@ -408,6 +432,14 @@ pub fn Dependencies.in_graph_order(self) -> List<Id> {
     }
 
     ranked.push((levels.find_without_cycles(@nodes, id), name, id))
+  }
+
+  prove every item in ranked {
+    every named: Id {
+      if @names(item.2, named) { levels.rank(named) < item.0 }
+    }
+  } by {
+    named_is_lower(@nodes, levels, item.2, named)
   }
 
   ranked.sort()

@@ -9,6 +9,7 @@ import ./evaluation { Rule, Value }
 import ./fraction { Fraction }
 import ./journal { Journal }
 import ./parser
+import ./ratio { Ratio }
 import ./refusal { Refusal, Word }
 import ./totals { Share, Totals }
 import ./units { Dimension, Unit }
@@ -89,6 +90,7 @@ pub fn Graph.orders(self) -> List<Reading> uses nothing {
     invariant readings.size + _rest.size() == @tables.order_lines.size
     invariant every line in readings { line.state == :wasted }
 
+    prove @tables.is_right(id)
     readings.push(@tables.reading(id, unit))
   }
 

@@ -27,7 +27,15 @@ spec fn Sweep.fits_levels(self, levels: Levels) -> Bool {
     and every id in @seen { @is_waiting(id) or 0 <= levels.rank(id) <= @level }
 }
 
-pub spec fn Sweep.fits(self, links: Dependencies) -> Bool { @fits_levels(links.levels) }
+pub spec fn Sweep.fits(self, links: Dependencies) -> Bool {
+  @fits_levels(links.levels) and @has_seen_summers(links.nodes)
+}
+
+spec fn Sweep.has_seen_summers(self, nodes: [Node]) -> Bool {
+  every id, node in nodes {
+    every group in node.links.sums { @seen.has(id) or not @seen_groups.has(group) }
+  }
+}
 
 pub spec fn Sweep.is_at(self, links: Dependencies, id: Id) -> Bool {
   links.level(id) == @level >= 0
@@ -75,30 +83,81 @@ pub fn Sweep.add_users(edit self, edit links: Dependencies, id: Id) {
     if (old self).is_waiting(other) or links.names(other, id) { @is_waiting(other) }
   }
 
-  @add_all(links.nodes, edit links.levels, links.nodes[id].users)
-  for group in links.nodes[id].links.groups {
-    if @seen_groups.add(group) {
-      @add_all(links.nodes, edit links.levels, links.nodes[group].summers)
+  @add_all(links.nodes, edit links.levels, links.nodes[id].users, id)
+  groups = links.nodes[id].links.groups
+  for done, group in groups {
+    invariant @fits(links) and @is_at(links, id) and links.is_like(old links)
+    invariant links.levels.are_right(links.nodes) and not links.levels.items.has(:being_found)
+    invariant every other: Id {
+      if (old self).is_waiting(other) or links.inputs_of(other).has(id) { @is_waiting(other) }
     }
+
+    invariant every other in groups[..done] { @seen_groups.has(other) }
+
+    if @seen_groups.add(group) {
+      @add_all(links.nodes, edit links.levels, links.nodes[group].summers, id)
+    }
+  }
+
+  prove every other: Id {
+    if links.names(other, id) { @is_waiting(other) }
+  } by {
+    if links.level(other) >= 0 { named_is_lower(links.nodes, links.levels, other, id) }
   }
 }
 
-fn Sweep.add_all(edit self, nodes: [Node], edit levels: Levels, ids: Set<Id>) {
-  for id in ids { @add(nodes, edit levels, id) }
+fn Sweep.add_all(edit self, nodes: [Node], edit levels: Levels, users: Set<Id>, named: Id) {
+  proved require levels.are_right(nodes), not levels.items.has(:being_found), @fits_levels(levels)
+  proved require levels.rank(named) == @level >= 0,
+    every user in users { names(nodes, user, named) }
+  claim levels.are_right(nodes) and not levels.items.has(:being_found)
+  claim levels.keeps_known(old levels) and @fits_levels(levels) and @extends(old self)
+  claim every user in users { @is_waiting(user) and @seen.has(user) }
+
+  for user in users {
+    invariant levels.are_right(nodes) and not levels.items.has(:being_found)
+    invariant levels.keeps_known(old levels) and @fits_levels(levels) and @extends(old self)
+    invariant every other in users {
+      _rest.has(other) or (@is_waiting(other) and @seen.has(other))
+    }
+
+    prove names(nodes, user, named) and levels.rank(named) == @level
+    @add(nodes, edit levels, user)
+  }
+}
+
+// Whether the only change is that more entries have been added.
+spec fn Sweep.extends(self, before: Sweep) -> Bool {
+  @level == before.level
+    and identical(@seen_groups, before.seen_groups)
+    and (every id in before.seen { @seen.has(id) })
+    and every id: Id {
+      if before.is_waiting(id) { @is_waiting(id) }
+    }
 }
 
 fn Sweep.add(edit self, nodes: [Node], edit levels: Levels, id: Id) {
   proved require levels.are_right(nodes), not levels.items.has(:being_found), @fits_levels(levels)
   proved require @level == -1
-    or (id < nodes.size and any input in nodes[id].links.inputs { levels.rank(input) == @level })
+    or any named: Id { names(nodes, id, named) and levels.rank(named) == @level }
   claim levels.are_right(nodes) and not levels.items.has(:being_found)
-  claim levels.keeps_known(old levels) and @fits_levels(levels) and @level == old @level
-  claim @is_waiting(id) and every other: Id {
-    if (old self).is_waiting(other) { @is_waiting(other) }
-  }
+  claim levels.keeps_known(old levels) and @fits_levels(levels) and @extends(old self)
+  claim @is_waiting(id) and @seen.has(id)
 
   if not @seen.add(id) { return }
-  @later.push(Waiting { level: levels.find_without_cycles(nodes, id), id }, is_lower)
+  level = levels.find_without_cycles(nodes, id)
+  prove every named: Id {
+    if names(nodes, id, named) { levels.rank(named) < level }
+  } by {
+    named_is_lower(nodes, levels, id, named)
+  }
+
+  prove every other: Id {
+    (old levels).rank(other) < 0 or levels.rank(other) == (old levels).rank(other)
+  }
+
+  prove level > @level
+  @later.push(Waiting { level, id }, is_lower)
 }
 
 fn Sweep.begin_level(edit self, links: Dependencies) {

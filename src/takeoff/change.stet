@@ -12,7 +12,15 @@ fn Tables.apply_edits(edit self, take edits: List<Edit>) -> List<Text> {
   claim if fails { @is_same_takeoff(old self) } else { @has_applied(edits, old self) }
 
   var patches = @patches_for(edits)
+  spec (prepared, planned) = (self, patches)
+  proof all_stay_right(old self, self)
   @swap_in(edit patches)
+  spec swapped = self
+  prove every id: Id { is_patched(patches, id) == is_patched(planned, id) }
+  prove every id: Id { is_patched(patches, id) or @is_right(id) } by {
+    stays_right(prepared, self, id)
+  }
+
   prove every path: List<Id> {
     if @links.is_cycle(path) {
       any patch in patches { @entry(patch.id) is not none and path.has(patch.id) }
@@ -29,6 +37,7 @@ fn Tables.apply_edits(edit self, take edits: List<Edit>) -> List<Text> {
     prove @extends(old self)
     @release_unused_ids(patches)
     proof same_links_have_no_cycle(old self, self)
+    proof all_stay_right(old self, self)
     fail refusal
   }
 
@@ -38,12 +47,14 @@ fn Tables.apply_edits(edit self, take edits: List<Edit>) -> List<Text> {
   @totals.commit()
   @release_unused_ids(patches)
   proof same_links_have_no_cycle(accepted, self)
+  proof all_stay_right(accepted, self)
+  proof swapped_edits_are_applied(old self, prepared, swapped, self, planned, patches, old edits)
   worked_out
 }
 
 fn Tables.patches_for(edit self, take edits: List<Edit>) -> List<Patch> {
   proved require @is_sound(), @can_take(edits)
-  claim @is_in_step() and @states.is_committed() and @values.is_committed() and @extends(old self)
+  claim @is_in_step() and @is_committed() and @extends(old self)
   claim @can_swap(result) and @are_patches_for(result, edits)
 
   // Each new id is that of a patch, so a refusal will release it.
@@ -58,10 +69,7 @@ fn Tables.patches_for(edit self, take edits: List<Edit>) -> List<Patch> {
 
     var inputs = List<Id>()
     for at, reference in change.references {
-      invariant @is_in_step()
-        and @states.is_committed()
-        and @values.is_committed()
-        and @extends(old self)
+      invariant @is_in_step() and @is_committed() and @extends(old self)
       invariant @are_patches_for(patches, all[..done])
       invariant @adds_only_names_of(old self, all)
       invariant @are_ids_for(inputs, change.references[..at])
@@ -83,8 +91,14 @@ fn Tables.patches_for(edit self, take edits: List<Edit>) -> List<Patch> {
 
 // `inputs` has the id of each reference.
 fn links_for(take inputs: List<Id>, references: [Reference]) -> Links {
+  proved require inputs.size == references.size
+  claim result.inputs == inputs and has_roles(result, references) and result.is_well_formed()
+
   var sums = List<Id>(), groups = List<Id>()
   for at, reference in references {
+    invariant sums == ids_in_role(inputs[..at], references[..at], :sum)
+    invariant groups == ids_in_role(inputs[..at], references[..at], :into)
+
     if reference.role == :sum { sums.push(inputs[at]) }
     if reference.role == :into { groups.push(inputs[at]) }
   }
@@ -94,8 +108,8 @@ fn links_for(take inputs: List<Id>, references: [Reference]) -> Links {
 
 // Returns a name's id, and makes one if the name is new.
 fn Tables.id_for(edit self, name: Str) -> Id {
-  proved require @is_in_step(), @states.is_committed(), @values.is_committed()
-  claim @is_in_step() and @states.is_committed() and @values.is_committed() and @extends(old self)
+  proved require @is_in_step(), @is_committed()
+  claim @is_in_step() and @is_committed() and @extends(old self)
   claim @has_name(result, name)
     and ((old self).links.find(name) is none or (old self).has_name(result, name))
   claim every id: Id {
@@ -146,9 +160,7 @@ fn Tables.release_unused_ids(edit self, patches: [Patch]) {
 
 // `replaced` has what each edited entry was before the change.
 fn Tables.work_out(edit self, replaced: [Patch]) -> List<Text> {
-  proved require every id: Id {
-    is_patched(replaced, id) or (@is_state_right(id) and @is_value_right(id))
-  }
+  proved require every id: Id { is_patched(replaced, id) or @is_right(id) }
 
   proved require every path: List<Id> {
     if @links.is_cycle(path) {
@@ -158,7 +170,7 @@ fn Tables.work_out(edit self, replaced: [Patch]) -> List<Text> {
 
   claim @is_like(old self)
   claim if succeeds {
-    @has_no_cycle() and every id: Id { @is_state_right(id) and @is_value_right(id) }
+    @has_no_cycle() and every id: Id { @is_right(id) }
   }
 
   var defined = List<Id>(), new_dimensions = Set<Id>()
@@ -187,7 +199,10 @@ fn Tables.work_out(edit self, replaced: [Patch]) -> List<Text> {
 
 // Step 10. Returns the entries that it checked.
 fn Tables.check_units(edit self, defined: [Id], new_dimensions: Set<Id>) -> List<Id> {
-  claim @is_like(old self) and @states == old @states and @values == old @values
+  claim @is_like(old self)
+    and @states == old @states
+    and @values == old @values
+    and @totals == old @totals
   claim if succeeds {
     every id in defined { result.has(id) }
   }
@@ -224,7 +239,7 @@ fn meets_r3(entry: Definition, names: [Dimension]) -> Bool {
 // Step 11. Returns the entries that it checked.
 fn Tables.check_waste(edit self, defined: [Id]) -> List<Id> {
   proved require every id: Id { defined.has(id) or @is_state_right(id) }
-  claim @is_like(old self) and @values == old @values
+  claim @is_like(old self) and @values == old @values and @totals == old @totals
   claim if succeeds {
     every id: Id { @is_state_right(id) }
   }
@@ -243,6 +258,7 @@ fn Tables.check_waste(edit self, defined: [Id]) -> List<Id> {
     }
 
     checked.push(id)
+    proof dependencies.none_with_a_level_names_itself(@links, id)
     prove names == @states_named_by(id) and not @links.inputs_of(id).has(id)
     if @states.set(id, state) { sweep.add_users(edit @links, id) }
     prove @states_named_by(id) == names and @is_state_right(id)
@@ -270,16 +286,57 @@ fn Tables.quantity_state(self, id: Id, quantity: Quantity, names: [State]) -> St
 // Moves each edited entry into the totals of its new groups, at the value that it has until it's
 // worked out. Returns the quantities that sum a group which gained or lost a member.
 fn Tables.regroup(edit self, patches: [Patch]) -> List<Id> {
+  proved require every id: Id { is_patched(patches, id) or @is_counted(id) }
+  claim @differs_only_in_totals(old self) and every id: Id { @is_counted(id) }
+  claim every id: Id {
+    if (old self).is_value_right(id) { @is_value_right(id) or result.has(id) }
+  }
+
   var changed = Set<Id>()
-  for patch in patches { changed.extend(@recount(patch.id)) }
+  for done, patch in patches {
+    invariant @differs_only_in_totals(old self)
+    invariant every id: Id { is_patched(patches[done..], id) or @is_counted(id) }
+    invariant every group: Id {
+      changed.has(group) or @totals.kept_total(group) == (old @totals).kept_total(group)
+    }
+
+    changed.extend(@recount(patch.id))
+  }
 
   var summers = List<Id>()
-  for group in changed { summers.extend(@links.summers(group).keys()) }
+  for group in changed {
+    invariant every other in changed {
+      _rest.has(other)
+        or every id: Id { summers.has(id) or not @links.links_of(id).sums.has(other) }
+    }
+
+    summers.extend(@links.summers(group).keys())
+  }
+
+  prove every id: Id {
+    if (old self).is_value_right(id) { @is_value_right(id) or summers.has(id) }
+  } by {
+    value_stays_right(old self, self, id)
+  }
+
   summers
 }
 
 // Brings an entry's share of the totals up to date. Returns the groups that this changes.
 fn Tables.recount(edit self, id: Id) -> List<Id> {
+  claim @differs_only_in_totals(old self) and @is_counted(id)
+  claim every other: Id {
+    other == id or @totals.share(other) == (old @totals).share(other)
+  }
+
+  claim every group: Id {
+    result.has(group) or @totals.kept_total(group) == (old @totals).kept_total(group)
+  }
+
+  claim every group in result {
+    @links.is_member(id, group) or totals.is_in((old @totals).share(id), group)
+  }
+
   @totals.set_share(id, share_of(@links.groups(id), @values.items[id]))
 }
 
@@ -290,18 +347,18 @@ fn share_of(groups: [Id], value: Value) -> Share? {
 
 // Step 12. Returns the name of each entry as it's evaluated.
 fn Tables.evaluate(edit self, due: [Id]) -> List<Text> {
-  proved require every id: Id { due.has(id) or @is_value_right(id) }
+  proved require every id: Id { (due.has(id) or @is_value_right(id)) and @is_counted(id) }
   claim @is_like(old self) and @states == old @states
   claim if succeeds {
-    every id: Id { @is_value_right(id) }
+    every id: Id { @is_value_right(id) and @is_counted(id) }
   }
 
   var evaluated = List<Text>(), sweep = Sweep(edit @links, due)
   while sweep.next(@links) is some(id) {
     // A value can be out of date only while its entry is waiting.
     invariant every other: Id { sweep.is_waiting(other) or @is_value_right(other) }
+    invariant @is_like(old self) and every other: Id { @is_counted(other) }
 
-    spec before = self
     evaluated.push(@links.name(id))
 
     // A total that's too long is an overflow, but an earlier fault in the formula comes first.
@@ -309,25 +366,75 @@ fn Tables.evaluate(edit self, due: [Id]) -> List<Text> {
     value = @value_of(id) catch fault { fail @refusal(value_word(fault), id) }
     if not has_totals { panic("a sum with no total overflows") }
 
-    prove not @links.inputs_of(id).has(id)
-    if @values.set(id, value) {
-      _ = @recount(id)
-      sweep.add_users(edit @links, id)
-    }
-
-    prove @values_named_by(id) == before.values_named_by(id) and @is_value_right(id)
+    proof dependencies.none_with_a_level_names_itself(@links, id)
+    has_changed = @set_value(id, value)
+    spec after = self
+    if has_changed { sweep.add_users(edit @links, id) }
     prove every other: Id { sweep.is_waiting(other) or @is_value_right(other) } by {
-      value_stays_right(before, self, other)
+      value_stays_right(after, self, other)
     }
   }
 
   evaluated
 }
 
+// Sets an entry's value, along with the totals that it's in. Returns whether that changed it.
+fn Tables.set_value(edit self, id: Id, take value: Value) -> Bool {
+  proved require @entry(id) is some(entry)
+    and is_value_of(value, entry.definition, @values_named_by(id))
+  proved require @has_totals(id), not @links.names(id, id), every other: Id { @is_counted(other) }
+  claim identical(self, Tables { ..old self, values: @values, totals: @totals })
+    and @is_like(old self)
+  claim @is_value_right(id) and every other: Id { @is_counted(other) }
+  claim every other: Id {
+    if (old self).is_value_right(other) {
+      @is_value_right(other) or (result and @links.names(other, id))
+    }
+  } by {
+    value_stays_right(old self, self, other)
+  }
+
+  has_changed = @values.set(id, value)
+  if has_changed { _ = @recount(id) }
+  prove (old self).is_counted(id)
+  prove every group: Id {
+    if totals.is_in((old @totals).share(id), group) { @links.is_member(id, group) }
+  }
+
+  prove every group: Id {
+    (has_changed and @links.is_member(id, group))
+      or @totals.kept_total(group) == (old @totals).kept_total(group)
+  }
+
+  prove every input in @links.inputs_of(id) {
+    @value_named(id, input) == (old self).value_named(id, input)
+  }
+
+  prove @values_named_by(id) == (old self).values_named_by(id)
+  has_changed
+}
+
 // Returns whether each group that an entry sums has a total.
 fn Tables.find_totals(edit self, id: Id) -> Bool {
+  claim @differs_only_in_totals(old self) and @totals.shares == old @totals.shares
+  claim if result { @has_totals(id) }
+  claim every other: Id {
+    if (old self).is_value_right(other) { @is_value_right(other) }
+  } by {
+    value_stays_right(old self, self, other)
+  }
+
   var has_all = true
-  for group in @links.sums(id) {
+  for done, group in @links.sums(id) {
+    invariant @differs_only_in_totals(old self) and @totals.shares == old @totals.shares
+    invariant every other: Id {
+      (old @totals).kept_total(other) is not :amount(_)
+        or @totals.kept_total(other) == (old @totals).kept_total(other)
+    }
+
+    invariant not has_all
+      or every other in @links.sums(id)[..done] { @totals.kept_total(other) is :amount(_) }
+
     if not @totals.find(group) { has_all = false }
   }
 

@@ -4,12 +4,21 @@ part of takeoff
 // What holds between changes.
 spec fn Tables.is_sound(self) -> Bool {
   @is_in_step()
-    and @states.is_committed()
-    and @values.is_committed()
+    and @is_committed()
     and (every id: Id { (@links.name_of(id) is none) == (@entry(id) is none) })
     and @lists_its_orders()
     and @has_no_cycle()
-    and (every id: Id { @is_state_right(id) and @is_value_right(id) })
+    and (every id: Id { @is_right(id) })
+}
+
+spec fn Tables.is_right(self, id: Id) -> Bool {
+  opaque
+
+  @is_state_right(id) and @is_value_right(id) and @is_counted(id)
+}
+
+spec fn Tables.is_committed(self) -> Bool {
+  @states.is_committed() and @values.is_committed() and @totals.is_committed()
 }
 
 // Whether a quantity meets R6 and R7 given the states of its names, and has the state that R6
@@ -37,6 +46,68 @@ spec fn Tables.is_value_right(self, id: Id) -> Bool {
   entry = @entry(id) else return true
   @values.items.get(id) is some(value)
     and is_value_of(value, entry.definition, @values_named_by(id))
+    and @has_totals(id)
+}
+
+spec fn Tables.has_totals(self, id: Id) -> Bool {
+  every group in @links.links_of(id).sums { @totals.kept_total(group) is :amount(_) }
+}
+
+// Whether the totals count an entry in just its groups, and at its value.
+spec fn Tables.is_counted(self, id: Id) -> Bool {
+  groups = @links.links_of(id).groups
+  share = @totals.share(id) else return groups.is_empty()
+  share.groups == groups and share.amount == @amount(id)
+}
+
+spec fn Tables.amount(self, id: Int) -> Fraction {
+  if @values.items.get(id) is some(:amount(amount)) { amount } else { no_amount }
+}
+
+// R13: the total of a group's members, among the first `count` ids. This knows nothing of the
+// running totals.
+spec fn Tables.worth_of_members(self, group: Id, count: Int) -> Ratio {
+  if count <= 0 { return Ratio { above: 0 } }
+  others = @worth_of_members(group, count - 1)
+  if @links.is_member(count - 1, group) { others.plus(@amount(count - 1).value()) } else { others }
+}
+
+// What a formula is given for `sum(group)` counts each current member once, and nothing else.
+pub proof fn a_sum_counts_each_member_once(graph: Graph, id: Id, group: Id) {
+  spec tables = graph.tables
+
+  require tables.entry(id) is not none, tables.links.links_of(id).sums.has(group)
+
+  claim tables.value_named(id, group) is :amount(total)
+    and total.value().equals(tables.worth_of_members(group, tables.links.id_count()))
+
+  shares_are_members(tables, group, tables.links.id_count())
+}
+
+// A sum counts as one waste if its group is wasted, and as none if it's raw. That hides nothing,
+// since each member carries just that many.
+pub proof fn a_group_hides_no_waste(graph: Graph, member: Id, group: Id) {
+  spec tables = graph.tables
+
+  require tables.links.is_member(member, group)
+
+  claim if tables.entry(member)?.definition is some(:quantity(quantity)) {
+    waste.most_wastes(quantity.formula, tables.states_named_by(member))
+      == waste.most_wastes(:sum(0), [tables.states.items.get(group) else :raw])
+  }
+
+  prove tables.is_right(member)
+}
+
+proof fn shares_are_members(tables: Tables, group: Id, count: Int) {
+  require 0 <= count <= tables.totals.shares.items.size, every id: Id { tables.is_counted(id) }
+  claim totals.total_of(tables.totals.shares.items[..count], group)
+    == tables.worth_of_members(group, count)
+
+  if count > 0 {
+    shares_are_members(tables, group, count - 1)
+    prove tables.is_counted(count - 1)
+  }
 }
 
 spec fn is_value_of(value: Value, definition: Definition, names: [Value]) -> Bool {
@@ -69,6 +140,7 @@ spec fn Tables.is_in_step(self) -> Bool {
   @entries.size == @links.id_count()
     and @states.items.size == @entries.size
     and @values.items.size == @entries.size
+    and @totals.sums.items.size == @entries.size
 }
 
 spec fn Tables.entry(self, id: Id) -> Entry? {
@@ -122,6 +194,7 @@ spec fn Tables.has_applied(self, edits: [Edit], before: Tables) -> Bool {
 spec fn Tables.extends(self, before: Tables) -> Bool {
   before.states.items.is_prefix_of(@states.items)
     and before.values.items.is_prefix_of(@values.items)
+    and @totals.agrees_with(before.totals)
     and every id: Id {
       @entry(id) == before.entry(id)
         and @links.links_of(id) == before.links.links_of(id)
@@ -130,7 +203,7 @@ spec fn Tables.extends(self, before: Tables) -> Bool {
     }
 }
 
-// Whether the two differ only in their states, their values and which levels are known.
+// Whether the two differ only in their states, values and totals, and in which levels are known.
 spec fn Tables.is_like(self, other: Tables) -> Bool {
   @entries == other.entries
     and identical(@order_lines, other.order_lines)
@@ -139,6 +212,11 @@ spec fn Tables.is_like(self, other: Tables) -> Bool {
     and @values.committed() == other.values.committed()
     and @states.items.size == other.states.items.size
     and @values.items.size == other.values.items.size
+    and @totals.is_like(other.totals)
+}
+
+spec fn Tables.differs_only_in_totals(self, before: Tables) -> Bool {
+  identical(self, Tables { ..before, totals: @totals }) and @totals.is_like(before.totals)
 }
 
 spec fn is_patched(patches: [Patch], id: Id) -> Bool {
@@ -202,6 +280,7 @@ spec fn Tables.has_swapped(self, before: Tables, patches: [Patch], planned: [Pat
   patches.size == planned.size
     and @states == before.states
     and @values == before.values
+    and @totals == before.totals
     and (every i, patch in planned {
       @entry(patch.id) == patch.entry
         and @links.links_of(patch.id) == patch.links
@@ -231,6 +310,12 @@ proof fn same_links_have_no_cycle(before: Tables, after: Tables) {
   require before.has_no_cycle(),
     every id: Id { after.links.links_of(id) == before.links.links_of(id) }
   claim after.has_no_cycle()
+
+  prove every id: Id {
+    every other: Id {
+      after.links.names(id, other) == before.links.names(id, other)
+    }
+  }
 }
 
 proof fn new_cycles_are_patched(before: Tables, after: Tables, patches: [Patch], path: List<Id>) {
@@ -240,7 +325,7 @@ proof fn new_cycles_are_patched(before: Tables, after: Tables, patches: [Patch],
   }
 
   require every patch in patches {
-    after.entry(patch.id) is not none or after.links.inputs_of(patch.id).is_empty()
+    after.entry(patch.id) is not none or after.links.links_of(patch.id) == Links {}
   }
 
   claim any patch in patches { after.entry(patch.id) is not none and path.has(patch.id) }
@@ -262,11 +347,75 @@ proof fn state_stays_right(before: Tables, after: Tables, id: Id) {
 proof fn value_stays_right(before: Tables, after: Tables, id: Id) {
   spec inputs = after.links.inputs_of(id)
   spec is_alike = after.entry(id) == before.entry(id)
-    and inputs == before.links.inputs_of(id)
+    and after.links.links_of(id) == before.links.links_of(id)
+    and (every group in after.links.links_of(id).sums {
+      after.totals.kept_total(group) == before.totals.kept_total(group)
+    })
     and after.values.items.get(id) == before.values.items.get(id)
     and every input in inputs {
       after.values.items.get(input) == before.values.items.get(input)
     }
 
   claim if is_alike and before.is_value_right(id) { after.is_value_right(id) }
+}
+
+proof fn stays_right(before: Tables, after: Tables, id: Id) {
+  require before.is_in_step(), after.totals.agrees_with(before.totals)
+  require before.states.items.is_prefix_of(after.states.items)
+  require before.values.items.is_prefix_of(after.values.items)
+
+  spec is_alike =
+    after.entry(id) == before.entry(id) and after.links.links_of(id) == before.links.links_of(id)
+  claim if is_alike and before.is_right(id) { after.is_right(id) }
+
+  state_stays_right(before, after, id)
+  value_stays_right(before, after, id)
+}
+
+proof fn all_stay_right(before: Tables, after: Tables) {
+  require before.is_in_step(), after.totals.agrees_with(before.totals)
+  require before.states.items.is_prefix_of(after.states.items)
+  require before.values.items.is_prefix_of(after.values.items)
+  require every id: Id {
+    before.is_right(id)
+      and after.entry(id) == before.entry(id)
+      and after.links.links_of(id) == before.links.links_of(id)
+  }
+
+  claim every id: Id { after.is_right(id) } by { stays_right(before, after, id) }
+}
+
+// `prepared` has ids for the new names, and `swapped` has the patches too.
+proof fn swapped_edits_are_applied(
+  before: Tables,
+  prepared: Tables,
+  swapped: Tables,
+  after: Tables,
+  planned: [Patch],
+  patches: [Patch],
+  edits: [Edit],
+) {
+  require before.is_sound(), prepared.extends(before), prepared.are_patches_for(planned, edits)
+  require every id: Id {
+    prepared.links.name_of(id) is none
+      or before.links.name_of(id) is not none
+      or is_patched(planned, id)
+  }
+
+  require swapped.has_swapped(prepared, patches, planned)
+  require every id: Id {
+    is_released = is_patched(patches, id) and swapped.entry(id) is none
+    after.entry(id) == swapped.entry(id)
+      and after.links.links_of(id) == swapped.links.links_of(id)
+      and after.links.name_of(id) == if is_released { none } else { swapped.links.name_of(id) }
+  }
+
+  claim after.has_applied(edits, before)
+
+  prove every id: Id { is_patched(patches, id) == is_patched(planned, id) }
+  prove every id: Id {
+    every input in after.links.inputs_of(id) {
+      after.links.name_of(input) == prepared.links.name_of(input)
+    }
+  }
 }
