@@ -1,7 +1,7 @@
 # Notes
 
 ## Open questions about the spec
-None.
+- **Is a third slow case accepted?** A `sum` of 100,000 members with unlike 1,000-digit denominators takes half a minute to be refused as `overflow`, like the slow `net`. The digit limit applies only to a sum's result, and later members may cancel earlier ones, so they're all added up. It could be refused quickly if the limit also applied inside the sum.
 
 ## Rules that must always hold
 1. What I order carries waste exactly once: never twice, and never not at all. That includes what I order through a group.

@@ -1,6 +1,6 @@
 # Takeoff formula graph
 
-A library that keeps a takeoff: named quantities, linked by formulas, that follow when a measurement changes. It checks units, deducts openings, refuses circular references, and makes sure that an order carries waste exactly once. SPEC.md has the rules, and NOTES.md the choices that it leaves open.
+A library that keeps a takeoff: named quantities, linked by formulas, that follow when a measurement changes. It checks units, deducts openings, totals groups of measurements, refuses circular references, and makes sure that an order carries waste exactly once. SPEC.md has the rules, and NOTES.md the choices that it leaves open.
 
 ## The driver
 Build it with `stet build`. It reads one operation a line:
@@ -12,8 +12,21 @@ Build it with `stet build`. It reads one operation a line:
     ok wall board
     board 170.500 ft2 wasted
 
+To keep a room from being left out of an order, put it `into` a group as you measure it, and order from the group's `sum`. `members` lists a group, and `loose` lists what no order depends on:
+
+    $ printf '%s\n' 'group walls m2 raw' 'order board m2 = waste(sum(walls), 10)' \
+        'set hall m2 into walls = 30[m2]' 'set bath m2 = 21[m2]' 'orders' 'loose' | tmp/main
+    ok walls
+    ok board
+    ok hall board
+    ok bath
+    board 33.000 m2 wasted
+    end
+    bath 21.000 m2 raw
+    end
+
 ## The library
-In your own Stet project, run `stet add DIR acme/takeoff`, where DIR is this folder and `acme` is a scope that you choose. The library has `Graph()`, `apply`, `get`, `orders` and `dump`. A value is an exact `Fraction` of the unit that it's read in. A call that's refused fails with a `Refusal { word, details }`.
+In your own Stet project, run `stet add DIR acme/takeoff`, where DIR is this folder and `acme` is a scope that you choose. The library has `Graph()`, `apply`, `get`, `orders`, `members`, `loose` and `dump`. A value is an exact `Fraction` of the unit that it's read in. A call that's refused fails with a `Refusal { word, details }`.
 
 ```stet
 import acme/takeoff { Graph }
@@ -38,29 +51,33 @@ These hold for numbers, formulas and graphs of any size, and for calls that retu
 - **Printing.** A value is rounded to the nearest thousandth, and a half goes up. Writing out those digits is only tested.
 
 **Across the graph,** after any sequence of changes (src/takeoff/soundness.stet)
-- **An order carries waste exactly once.** Each quantity meets R6 given the current states of its names, and has the state that R6 gives it, which is the one that `get` reports. Every order line is wasted.
+- **An order carries waste exactly once.** Each quantity meets R6 given the current states of its names, and has the state that R6 gives it, which is the one that `get` reports. Every order line is wasted. That holds through a group too: a sum has its group's state, and so has each member.
+- **A sum counts each current member of its group exactly once, and nothing else.** The running total that a formula is given is the exact total of the members' current values (src/totals.stet).
 - **No value is stale.** Each quantity's value in base units is what its formula is worth, given the current values of its names, and isn't negative. That `get` and `orders` read out that value, in the right unit, is only tested.
 - **Openings never exceed their wall,** under any rule. And no formula in the graph divides by 0, or gives a call a negative argument, a percentage above 100 or a count that isn't whole.
-- **Nothing depends on itself.** And a path that the search for cycles reports is a real cycle, from an edited entry back to it.
-- **A change applies whole or not at all.** An accepted one has each edit in force, linked to the entries that it names, and leaves the other definitions alone. A refused one leaves each entry's name, id, definition, links, state and value as they were.
-- **Graph order has every entry, and none before one that it names (src/dependencies.stet).**
+- **Nothing depends on itself,** even through a sum. And a path that the search for cycles reports is a real cycle, from an edited entry back to it.
+- **A change applies whole or not at all.** An accepted one has each edit in force, linked to the entries that it names and in just the groups that it lists, and leaves the other definitions and memberships alone. A refused one leaves each entry's name, id, definition, links, groups, state and value, and each total, as they were.
+- **Graph order has every entry, and none before one that it names (src/dependencies.stet).** So a dump has each member after its groups, and before their sums.
 
 ## What's checked at run time
 The program panics, rather than give a wrong answer, if one of these is false.
 - A common factor that's cancelled leaves no remainder. The proofs of values rest on this check, since `big`'s `gcd` isn't proved.
+- A formula that sums a total which is too long to find is refused.
 - A name that's evaluated is of the right kind, and a deleted entry is named by nothing. The steps that refuse such changes first are only tested.
 
 ## What's only tested
 - Parsing, units and dimensions (R1 and R3), and the driver.
 - That a valid change is accepted, and which refusal an invalid one gets, including which cycle is reported.
-- That a change is refused for a wrong unit, a name of the wrong kind, or too many entries.
+- That a change is refused for a wrong unit (a member's too), a name of the wrong kind, a group that's listed twice, or too many entries.
+- What `members` and `loose` list.
 - That fractions are in lowest terms. Telling a whole count, an unchanged result and an overflow all rest on that, and applying the 1,000-digit limit to each result is only tested too.
-- That a change works out no more than it must, each entry once (P6). So is that graph order goes by level and then name, that `orders` lists each order line once, the text of `get`, `orders` and `dump`, and that a dump rebuilds the graph (P7).
+- That a change works out no more than it must, each entry once (P6). So is that graph order goes by level and then name, that `orders` lists each order line once, the text of `get`, `orders` and `dump`, and that a dump rebuilds the graph, with the same members (P7).
 
 A slow model with its own parser and driver (src/model.tests) checks and recalculates the whole graph for each change. These are compared with it:
-- Random changes to ten names, for P4 to P7 (src/promises.tests). They have every unit, long numbers and damaged text.
+- Random changes to thirteen names, for P4 to P7 (src/promises.tests). They have every unit, groups, long numbers and damaged text.
 - Random lines through the real driver, which meet every refusal word (src/main.tests). The driver is also tested on the spec's examples, and on streams that fail.
 - Random rewiring of deep graphs of up to 80 names, with an audit of ids, links and levels after each change (src/takeoff.tests).
+- Random moves of members among nested groups, with the same audit, and the totals checked after each refusal (src/takeoff.tests).
 - Random `net`s that are worked out by halves, under each rule (src/evaluation.tests).
 
 test/package.sh adds the library to a new project, and tests/outside.tests makes each call from outside the package.
@@ -68,6 +85,7 @@ test/package.sh adds the library to a new project, and tests/outside.tests makes
 The compiler checks that the library touches only memory, and that the driver uses only its arguments and the standard streams.
 
 ## Speed
-test/large.py runs the limits. A change that reaches 100,000 entries takes a fraction of a second. Two kinds of input are known to be slow:
+test/large.py runs the limits. A change that reaches 100,000 entries takes a fraction of a second. A change to one member doesn't visit the others, so adding 100,000 members under a sum and then remeasuring each takes about a second. Three kinds of input are known to be slow:
 - **Reshaping a long chain.** After a change moves an entry's level, a later one may have to walk the chain to find its own, though it works out only one or two entries. That's a few milliseconds each time, so putting a subtotal into each link of a 50,000-entry chain, in random order, takes about two minutes.
 - **A `net` of thousands of areas with unlike 1,000-digit denominators.** A full line of 16,000 can take half a minute, each time that it's worked out.
+- **A `sum` of thousands of members with unlike 1,000-digit denominators.** Their running total is too long to keep, so a sum adds them up afresh. Refusing 100,000 of them as `overflow` takes half a minute, each time that it's tried.

@@ -354,8 +354,6 @@ fn Dependencies.new_suspects(self, id: Id, edit listed_groups: Set<Id>) -> List<
 
   var named = @suspect_inputs(id)
   for group in @sums(id) {
-    invariant every other in named { @names(id, other) }
-
     if listed_groups.add(group) { named.append(@suspect_members(group)) }
   }
 
@@ -378,8 +376,6 @@ fn Dependencies.shortest_cycle(self, start: Id) -> List<Id> {
 
     id = named_by.key_at(done)
     for input in @new_suspects(id, edit listed_groups).sorted_by(other => @name(other)) {
-      invariant every other, user in named_by { other == start or @names(user, other) }
-
       _ = named_by.get_or_insert(input, id)
     }
 
@@ -426,7 +422,6 @@ pub fn Dependencies.in_graph_order(self) -> List<Id> {
   var levels = copy @levels, ranked = List<(Size, Str, Id)>()
   for name, id in @ids {
     invariant every item in ranked { levels.rank(item.2) == item.0 }
-    invariant ranked.size + _rest.size() == @ids.size
     invariant every key, other in @ids {
       _rest.has(key) or any item in ranked { item.2 == other }
     }

@@ -87,7 +87,6 @@ pub fn Graph.orders(self) -> List<Reading> uses nothing {
 
   var readings = List<Reading>()
   for id, unit in @tables.order_lines {
-    invariant readings.size + _rest.size() == @tables.order_lines.size
     invariant every line in readings { line.state == :wasted }
 
     prove @tables.is_right(id)

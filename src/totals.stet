@@ -195,9 +195,7 @@ pub fn Totals.find(edit self, group: Id) -> Bool {
   (numerator, denominator) = add_by_halves(amounts)
   spec unreduced = Ratio { above: numerator.value(), below: denominator.value() }
   proof ratio.equality_carries(unreduced, sum_of(amounts), total_of(@shares.items, group))
-  proof evaluation.same_overflow(unreduced, total_of(@shares.items, group))
   total = evaluation.reduce_long(numerator, denominator) catch _ { return false }
-  proof ratio.equality_carries(total.value(), unreduced, total_of(@shares.items, group))
   _ = @sums.set(group, :amount(total))
   true
 }
@@ -210,8 +208,6 @@ fn subtotals(shares: [Share?], group: Id) -> List<Fraction> {
   for done, share in shares {
     invariant sum_of(sums).equals(total_of(shares[..done], group))
 
-    prove total_of(shares[..done + 1], group)
-      == total_of(shares[..done], group).plus(part_of(share, group))
     member = share else continue
     if not member.groups.has(group) { continue }
     spec before = sums
@@ -221,7 +217,6 @@ fn subtotals(shares: [Share?], group: Id) -> List<Fraction> {
     } else {
       denominators.add(member.amount.denominator)
       sums.push(member.amount)
-      prove sum_of(sums) == sum_of(before).plus(member.amount.value())
     }
 
     proof sum_in_steps(
@@ -261,14 +256,6 @@ fn add_by_halves(amounts: [Fraction]) -> (Nat, Nat) {
     left_sum = Ratio { above: left.value(), below: left_denominator.value() }
     right_sum = Ratio { above: right.value(), below: right_denominator.value() }
     joined = Ratio { above: numerator.value(), below: denominator.value() }
-    shared_factor_cancels(
-      joined,
-      left_sum,
-      right_sum,
-      left_part.value(),
-      right_part.value(),
-      shared.value(),
-    )
     sum_in_steps(joined, left_sum, right_sum, sum_of(amounts[..half]), sum_of(amounts[half..]))
     halves_add_up(amounts, half)
   }

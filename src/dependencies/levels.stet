@@ -123,9 +123,7 @@ fn Levels.change(edit self, nodes: [Node], id: Id, level: Level, edit doubtful: 
 
   before = replace(edit @items[id], level)
   if before is :known(_) and before != level { @doubt(nodes[id].users, edit doubtful) }
-  prove every other, node in nodes { doubtful.has(other) or @is_right(other, node.links) } by {
-    cases node.links.inputs.has(id)
-  }
+  prove every other, node in nodes { doubtful.has(other) or @is_right(other, node.links) }
 
   @rerank(nodes, id, nodes[id].links.groups, level.rank(), edit doubtful)
 }
@@ -143,10 +141,11 @@ fn Levels.rerank(
   claim @doubts_enough(doubtful, old self, old doubtful, nodes)
 
   for done, group in groups {
-    invariant @has_reranked(old self, id, groups[..done], rank)
+    // Only a new height can make a level wrong, and only that of an entry which sums the group.
     invariant @doubts_enough(doubtful, old self, old doubtful, nodes)
+    invariant @has_reranked(old self, id, groups[..done], rank)
 
-    spec (earlier, doubted) = (self, doubtful)
+    spec earlier = self
     before = @height(group)
     @set_rank(group, id, rank)
     if before != ranking.unknown and before != @height(group) {
@@ -155,8 +154,6 @@ fn Levels.rerank(
 
     prove every other, node in nodes {
       if earlier.is_right(other, node.links) { doubtful.has(other) or @is_right(other, node.links) }
-    } by {
-      cases node.links.sums.has(group)
     }
   }
 }

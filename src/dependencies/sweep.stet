@@ -115,13 +115,11 @@ fn Sweep.add_all(edit self, nodes: [Node], edit levels: Levels, users: Set<Id>, 
   claim every user in users { @is_waiting(user) and @seen.has(user) }
 
   for user in users {
-    invariant levels.are_right(nodes) and not levels.items.has(:being_found)
     invariant levels.keeps_known(old levels) and @fits_levels(levels) and @extends(old self)
     invariant every other in users {
       _rest.has(other) or (@is_waiting(other) and @seen.has(other))
     }
 
-    prove names(nodes, user, named) and levels.rank(named) == @level
     @add(nodes, edit levels, user)
   }
 }

@@ -307,7 +307,7 @@ proof fn short_remainder_overflows(numerator: Nat, denominator: Nat, rest: Nat, 
   }
 }
 
-pub proof fn same_overflow(value: Ratio, like: Ratio) {
+proof fn same_overflow(value: Ratio, like: Ratio) {
   require value.equals(like)
   claim if needs_long_denominator(value) { needs_long_denominator(like) }
 }

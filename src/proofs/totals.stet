@@ -16,30 +16,17 @@ spec fn is_adjusted(after: Value, before: Value, lost: Ratio, gained: Ratio) -> 
 proof fn sum_in_steps(sum: Ratio, a: Ratio, b: Ratio, like_a: Ratio, like_b: Ratio) {
   require sum.equals(a.plus(b)), a.equals(like_a), b.equals(like_b)
   claim sum.equals(like_a.plus(like_b))
-
-  ratio.same_sum(a, b, like_a, like_b)
-  ratio.equality_carries(sum, a.plus(b), like_a.plus(like_b))
-}
-
-proof fn sums_regroup(a: Ratio, b: Ratio, c: Ratio) {
-  claim a.plus(b).plus(c) == a.plus(c).plus(b) and a.plus(b).plus(c) == a.plus(b.plus(c))
 }
 
 // If a sum has grown by `more`, so has one with another part at the end.
 proof fn growth_carries(after: Ratio, before: Ratio, more: Ratio, last: Ratio) {
   require after.equals(before.plus(more))
   claim after.plus(last).equals(before.plus(last).plus(more))
-
-  ratio.same_sum(after, last, before.plus(more), last)
-  sums_regroup(before, more, last)
 }
 
 proof fn last_part_grows(rest: Ratio, before: Ratio, after: Ratio, more: Ratio) {
   require after.equals(before.plus(more))
   claim rest.plus(after).equals(rest.plus(before).plus(more))
-
-  ratio.same_sum(rest, after, rest, before.plus(more))
-  sums_regroup(rest, before, more)
 }
 
 proof fn one_amount_grows(before: [Fraction], after: [Fraction], at: Int, more: Ratio) {
@@ -50,7 +37,6 @@ proof fn one_amount_grows(before: [Fraction], after: [Fraction], at: Int, more: 
 
   n = before.size - 1
   if at == n {
-    prove after[..n] == before[..n]
     last_part_grows(sum_of(before[..n]), before[n].value(), after[n].value(), more)
   } else {
     one_amount_grows(before[..n], after[..n], at, more)
@@ -66,7 +52,6 @@ proof fn one_part_grows(before: [Share?], after: [Share?], at: Int, group: Int, 
 
   n = before.size - 1
   if at == n {
-    prove after[..n] == before[..n]
     last_part_grows(
       total_of(before[..n], group),
       part_of(before[n], group),
@@ -82,10 +67,6 @@ proof fn one_part_grows(before: [Share?], after: [Share?], at: Int, group: Int, 
       part_of(before[n], group),
     )
   }
-}
-
-proof fn difference_makes_up(lost: Ratio, gained: Ratio) {
-  claim gained.equals(lost.plus(gained.minus(lost)))
 }
 
 proof fn total_follows(
@@ -105,7 +86,6 @@ proof fn total_follows(
 
   if after is :amount(now) and before is :amount(then) {
     (more, new_shares) = (gained.minus(lost), shares.with_item_at(at, share))
-    difference_makes_up(lost, gained)
     one_part_grows(shares, new_shares, at, group, more)
     sum_in_steps(now.value(), then.value(), more, total_of(shares, group), more)
     ratio.equality_carries(
@@ -145,8 +125,6 @@ proof fn new_id_adds_nothing(
   claim are_sums_of(new_sums, new_shares)
 
   no_members_total_zero(shares, sums.size)
-  prove new_shares[..shares.size] == shares
-  prove every group in 0..new_sums.size { total_of(new_shares, group) == total_of(shares, group) }
 }
 
 proof fn halves_add_up(amounts: [Fraction], at: Int) {
@@ -156,21 +134,5 @@ proof fn halves_add_up(amounts: [Fraction], at: Int) {
   if at < amounts.size {
     n = amounts.size - 1
     halves_add_up(amounts[..n], at)
-    sums_regroup(sum_of(amounts[..at]), sum_of(amounts[at..n]), amounts[n].value())
   }
-}
-
-// Each part is a denominator without the factor that they share.
-proof fn shared_factor_cancels(
-  sum: Ratio,
-  left: Ratio,
-  right: Ratio,
-  left_part: Int,
-  right_part: Int,
-  shared: Int,
-) {
-  require left_part * shared == left.below, right_part * shared == right.below
-  require sum.above == left.above * right_part + right.above * left_part
-  require sum.below == left_part * right.below
-  claim sum.equals(left.plus(right))
 }

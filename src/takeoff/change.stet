@@ -41,13 +41,10 @@ fn Tables.apply_edits(edit self, take edits: List<Edit>) -> List<Text> {
     fail refusal
   }
 
-  spec accepted = self
   @states.commit()
   @values.commit()
   @totals.commit()
   @release_unused_ids(patches)
-  proof same_links_have_no_cycle(accepted, self)
-  proof all_stay_right(accepted, self)
   proof swapped_edits_are_applied(old self, prepared, swapped, self, planned, patches, old edits)
   worked_out
 }
@@ -368,11 +365,7 @@ fn Tables.evaluate(edit self, due: [Id]) -> List<Text> {
 
     proof dependencies.none_with_a_level_names_itself(@links, id)
     has_changed = @set_value(id, value)
-    spec after = self
     if has_changed { sweep.add_users(edit @links, id) }
-    prove every other: Id { sweep.is_waiting(other) or @is_value_right(other) } by {
-      value_stays_right(after, self, other)
-    }
   }
 
   evaluated
@@ -396,10 +389,6 @@ fn Tables.set_value(edit self, id: Id, take value: Value) -> Bool {
 
   has_changed = @values.set(id, value)
   if has_changed { _ = @recount(id) }
-  prove (old self).is_counted(id)
-  prove every group: Id {
-    if totals.is_in((old @totals).share(id), group) { @links.is_member(id, group) }
-  }
 
   prove every group: Id {
     (has_changed and @links.is_member(id, group))
@@ -410,7 +399,6 @@ fn Tables.set_value(edit self, id: Id, take value: Value) -> Bool {
     @value_named(id, input) == (old self).value_named(id, input)
   }
 
-  prove @values_named_by(id) == (old self).values_named_by(id)
   has_changed
 }
 
@@ -426,7 +414,6 @@ fn Tables.find_totals(edit self, id: Id) -> Bool {
 
   var has_all = true
   for done, group in @links.sums(id) {
-    invariant @differs_only_in_totals(old self) and @totals.shares == old @totals.shares
     invariant every other: Id {
       (old @totals).kept_total(other) is not :amount(_)
         or @totals.kept_total(other) == (old @totals).kept_total(other)

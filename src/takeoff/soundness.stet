@@ -104,10 +104,7 @@ proof fn shares_are_members(tables: Tables, group: Id, count: Int) {
   claim totals.total_of(tables.totals.shares.items[..count], group)
     == tables.worth_of_members(group, count)
 
-  if count > 0 {
-    shares_are_members(tables, group, count - 1)
-    prove tables.is_counted(count - 1)
-  }
+  if count > 0 { shares_are_members(tables, group, count - 1) }
 }
 
 spec fn is_value_of(value: Value, definition: Definition, names: [Value]) -> Bool {
