@@ -1,6 +1,7 @@
 // What an entry is defined as, and the edits that define or delete one.
 import ./deduction { Mode }
 import ./formula { Formula, Literal }
+import ./source { Source }
 import ./units { Dimension, Unit }
 import ./waste { State }
 
@@ -31,8 +32,8 @@ pub fn Definition.dimension(self) -> Dimension {
   }
 }
 
-// `source` is the defining edit as it was written.
-pub data Entry { definition: Definition, source: Text }
+// `source` is the defining edit as it was written, with any renames since.
+pub data Entry { definition: Definition, source: Source }
 
 // What a name is used as, and the kind of entry that's needed there.
 pub table Role | kind: Kind {

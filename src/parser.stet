@@ -4,6 +4,7 @@ import ./definition { Definition, Edit, Entry, Quantity, Reference }
 import ./formula { Formula, Link, Literal, Operator, Pair, Slot }
 import ./fraction { Fraction }
 import ./refusal { Refusal }
+import ./source { Source, Span }
 import ./units { Symbol, Unit }
 import ./waste { State }
 
@@ -19,8 +20,10 @@ const malformed = Refusal { word: :syntax }
 
 type Parser {
   input: scan.Scanner,
-  references: Set<Reference>,  // Those of the current formula, in the order of their slots.
+  references: Set<Reference>,    // Those of the current formula, in the order of their slots.
   groups: List<Reference> = [],  // Those after the current `into`, with any repeats.
+  edit_start: Size = 0,
+  names: List<Span> = [],   // Where the current edit has an entry's name, counted from its start.
   bad_symbol: Str? = none,  // The leftmost. It's reported only if the whole line is well formed.
 }
 
@@ -46,6 +49,17 @@ fn Parser.name(edit self) -> Str {
   @input.skip_while(spaces)
   name = @input.eat_while(name_bytes)
   check_name(name)
+  name
+}
+
+// Records that the name which was read last, and ended at `end`, is an entry's.
+fn Parser.mark_name(edit self, name: Str, end: Size) {
+  @names.push(Span { start: end - name.size - @edit_start, end: end - @edit_start })
+}
+
+fn Parser.entry_name(edit self) -> Str {
+  name = @name()
+  @mark_name(name, @input.offset())
   name
 }
 
@@ -133,7 +147,12 @@ fn Parser.operand(edit self, depth: Size) -> Formula {
 
   if @input.peek_byte() is some('0'..='9') { return :literal(@literal()) }
   name = @name()
-  if not @eat("(") { return :name(@slot(Reference { name, role: :quantity })) }
+  end = @input.offset()
+  if not @eat("(") {
+    @mark_name(name, end)
+    return :name(@slot(Reference { name, role: :quantity }))
+  }
+
   call = @call(name, depth + 1)
   @need(")")
   call
@@ -143,7 +162,7 @@ fn Parser.operand(edit self, depth: Size) -> Formula {
 fn Parser.call(edit self, function: Str, depth: Size) -> Formula {
   if function == "sum" {
     if depth > max_nesting { fail malformed }
-    group = @name()
+    group = @entry_name()
     return :sum(@slot(Reference { name: group, role: :sum }))
   }
 
@@ -153,7 +172,7 @@ fn Parser.call(edit self, function: Str, depth: Size) -> Formula {
     "waste" => :waste(first, @formula(depth))
     "up" => :up(first, @formula(depth))
     "net" => {
-      rule = @name()
+      rule = @entry_name()
       slot = @slot(Reference { name: rule, role: :rule })
       var pairs = List<Pair>()
       while @eat(",") {
@@ -180,7 +199,7 @@ fn Parser.quantity(edit self, is_order: Bool) -> Definition {
 fn Parser.into_groups(edit self) {
   if @name() != "into" { fail malformed }
   loop {
-    name = @name()
+    name = @entry_name()
     @groups.push(Reference { name, role: :into })
     if not @eat(",") { break }
   }
@@ -208,9 +227,11 @@ fn Parser.group(edit self) -> Definition {
 }
 
 fn Parser.one_edit(edit self) -> Edit {
-  start = @input.offset()
+  @input.skip_while(spaces)
+  @edit_start = @input.offset()
+  @names.clear()
   verb = @name()
-  name = @name()
+  name = @entry_name()
   definition = match verb {
     "set" => @quantity(is_order: false)
     "order" => @quantity(is_order: true)
@@ -220,7 +241,8 @@ fn Parser.one_edit(edit self) -> Edit {
     else => fail malformed
   }
 
-  entry = Entry { definition, source: @input.text_since(start).trim_chars(spaces) }
+  text = @input.text_since(@edit_start).trim_chars(spaces)
+  entry = Entry { definition, source: Source { text, names: replace(edit @names, []) } }
   var references = replace(edit @references, Set()).into_list()
   references.append(replace(edit @groups, []))
   Edit { name, entry, references }

@@ -104,7 +104,7 @@ test "each edit keeps its own text and names" {
   edits =
     parse_change("\tset  set m=b+\ta*b ;del del; order o kg/m3 = net(a, b) ;rule r over 1[m2]")
   expect edits.map(one => one.name) == ["set", "del", "o", "r"]
-  expect edits.filter_map(one => one.entry?.source)
+  expect edits.filter_map(one => one.entry?.source.text)
     == ["set  set m=b+\ta*b", "order o kg/m3 = net(a, b)", "rule r over 1[m2]"]
   expect edits.map(one => one.references.map(used => "{used.role.name} {used.name}").join(", "))
     == ["quantity b, quantity a", "", "quantity a, rule b", ""]

@@ -113,7 +113,7 @@ pub fn Graph.loose(self) -> List<Reading> uses nothing {
 
 // Returns each entry's defining edit, in graph order.
 pub fn Graph.dump(self) -> List<Text> uses nothing {
-  @tables.links.in_graph_order().map(id => entry_at(@tables.entries, id).source)
+  @tables.links.in_graph_order().map(id => entry_at(@tables.entries, id).source.text)
 }
 
 // Returns the entry that a query is about, and the unit to answer in.
