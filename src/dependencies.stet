@@ -157,6 +157,12 @@ pub fn Dependencies.remove(edit self, id: Id) {
   @free_ids.push(id)
 }
 
+pub fn Dependencies.rename(edit self, id: Id, name: Str) {
+  @ids.swap_remove(@nodes[id].name)
+  @ids[name] = id
+  @nodes[id].name = name
+}
+
 // Replaces an entry's links, and returns those that it had. This may make a cycle.
 pub fn Dependencies.relink(edit self, id: Id, take links: Links) -> Links {
   proved require @name_of(id) is not none, links.is_well_formed()

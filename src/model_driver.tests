@@ -1,6 +1,7 @@
 // The model's driver: what the spec says is written for some input.
 import ./model { Measure, Model, Refused }
 import ./model_reader { name, read_change, read_unit, trimmed, words }
+import ./model_rename { renamed }
 
 pub data Output { stdout: Text = "", stderr: Text = "", exit_code: Int = 0 }
 
@@ -33,6 +34,10 @@ fn answer(edit slow: Model, line: Str) -> List<Text> {
     ["members", group, unit] => members(slow, name(group), read_unit(unit))
     ["loose"] => slow.loose_names().map(each => slow.printed(each)) + ["end"]
     ["dump"] => slow.dump() + ["end"]
+    ["rename", old_name, new_name] => {
+      slow = renamed(slow, old_name, new_name)
+      ["ok"]
+    }
     else => {
       (next, worked_out) = slow.after(read_change(line))
       slow = next

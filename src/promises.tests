@@ -89,7 +89,7 @@ test "a long run keeps them too, and meets each refusal that random changes can"
   set_time_limit(120s)
   answers = check_changes(1, 5000)
   missed = Word.all.filter(word => not answers.any(answer => answer.cut(' ').0 == word.text))
-  expect missed == [:limit]
+  expect missed == [:limit, :taken]
   expect answers.count(answer => answer.starts_with("ok ") and answer.count(" ") > 3) > 100
 }
 

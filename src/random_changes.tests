@@ -206,8 +206,14 @@ pub fn damaged(edit rng: Rng, line: Str) -> Text {
   pieces.join("")
 }
 
+// Two names that usually have the same kind and dimension.
+fn random_rename(edit rng: Rng) -> Text {
+  alike = pick(edit rng, usual_names + [usual_rules])
+  "rename {usually(edit rng, alike, all_names)} {usually(edit rng, alike, all_names)}"
+}
+
 fn random_operation(edit rng: Rng) -> Text {
-  match rng.below(20) {
+  match rng.below(22) {
     0 => pick(edit rng, ["orders", "dump", "loose"])
     1 => pick(edit rng, ["", "#", "# set a ea = 1"])
     2..=4 => "get {pick(edit rng, all_names)}"
@@ -220,6 +226,7 @@ fn random_operation(edit rng: Rng) -> Text {
       unit = if rng.chance(0.5) { " {random_unit(edit rng, power).text}" } else { "" }
       "members {random_group_name(edit rng, power)}{unit}"
     }
+    9 | 10 => random_rename(edit rng)
     else => random_change(edit rng).map(step => step.text).join(pick(edit rng, [";", " ; "]))
   }
 }

@@ -1,6 +1,6 @@
 // Why an operation was refused.
 
-// The words are in the order of the spec's steps.
+// The words are in the order of the spec's steps. The last is only for a rename.
 pub table Word  | text: Str {
   limit         | "limit"
   syntax        | "syntax"
@@ -19,6 +19,7 @@ pub table Word  | text: Str {
   range         | "range"
   openings      | "openings"
   overflow      | "overflow"
+  taken         | "taken"
 }
 
 // The details are a name, a symbol, the names along a cycle, or nothing.

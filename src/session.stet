@@ -35,14 +35,23 @@ fn Session.perform(edit self, line: [u8]) {
 
   verb = text[..text.find_in(spaces) else text.size]
   if verb is "get" | "orders" | "members" | "loose" | "dump" { return @query(text) }
+  if verb == "rename" { return @rename(text) }
   names = @graph.apply(text)
   @output.add("ok")
   for name in names { @output.add(" {name}") }
   @output.add("\n")
 }
 
+fn words_of(text: Str) -> List<Str> { text.split_in(spaces).filter(word => not word.is_empty()) }
+
+fn Session.rename(edit self, text: Str) {
+  [_, old_name, new_name] = words_of(text) else fail Refusal { word: :syntax }
+  @graph.rename(old_name, new_name)
+  @output.add("ok\n")
+}
+
 fn Session.query(edit self, text: Str) {
-  match text.split_in(spaces).filter(word => not word.is_empty()) {
+  match words_of(text) {
     ["get", name] => @print(@graph.get(name))
     ["get", name, unit] => @print(@graph.get(name, unit))
     ["orders"] => @print_all(@graph.orders())

@@ -1,6 +1,6 @@
 // The library: a graph of named quantities, deduction rules and groups. Every call that's refused
 // fails with a Refusal, and leaves the graph as it was.
-part takeoff/names, takeoff/change, takeoff/soundness
+part takeoff/names, takeoff/change, takeoff/rename, takeoff/soundness
 
 import ./definition { Definition, Edit, Entry, Kind, Quantity, Reference, Role }
 import ./dependencies { Dependencies, Id, Links, Sweep }
@@ -11,6 +11,7 @@ import ./journal { Journal }
 import ./parser
 import ./ratio { Ratio }
 import ./refusal { Refusal, Word }
+import ./source { Source }
 import ./totals { Share, Totals }
 import ./units { Dimension, Unit }
 import ./waste { State }
@@ -60,6 +61,16 @@ pub fn Graph.apply(edit self, change: Str) -> List<Text> fails Refusal uses noth
   @tables.check_names(edits)
   @tables.check_count(edits, max_entries)
   @tables.apply_edits(edits)
+}
+
+// Gives an entry of any kind another name, in each edit that mentions it too. This works nothing
+// out.
+pub fn Graph.rename(edit self, old_name: Str, new_name: Str) fails Refusal uses nothing {
+  parser.check_name(old_name)
+  parser.check_name(new_name)
+  id = @tables.links.find(old_name) else fail Refusal.about(:unknown, old_name)
+  if @tables.links.find(new_name) is not none { fail Refusal.about(:taken, new_name) }
+  @tables.rename(id, new_name)
 }
 
 // Reads a quantity in the unit that's asked for, or else in its declared unit.

@@ -46,3 +46,13 @@ test "a caller can list a group's members, and what's loose" {
   _ = graph.apply("order trim m = waste(run + sum(runs), 10)")
   expect graph.loose().is_empty()
 }
+
+test "a caller can rename an entry, by a call of its own" {
+  var graph = trim_takeoff()
+  graph.rename("run", "hall")
+  expect graph.dump() == ["set hall m = 2[m] / 3", "order trim m = waste(hall, 10)"]
+  expect graph.rename("hall", "trim") fails refusal
+    and refusal == Refusal { word: Word.taken, details: ["trim"] }
+  expect graph.rename("run", each("", " x", "x y")) fails Refusal { word: :syntax, details: [] }
+  expect graph.apply("rename hall run") fails Refusal { word: :syntax, details: [] }
+}

@@ -1,0 +1,19 @@
+// Renames an entry (R14). Formulas, links and totals know it by its id, so only its name and the
+// text of the edits that mention it have to change.
+part of takeoff
+
+fn Tables.rename(edit self, id: Id, new_name: Str) {
+  // A sum isn't among a member's users, so renaming one member doesn't visit the rest of its group.
+  var rewritten = List<(Id, Source)>()
+  for other in @links.users(id).keys() + [id] {
+    source = entry_at(@entries, other).source.renamed(@links.name(id), new_name)
+    rewritten.push((other, source))
+  }
+
+  for (other, source) in take rewritten {
+    edit entry = @entries[other] else panic("an id that's in use has an entry")
+    entry.source = source
+  }
+
+  @links.rename(id, new_name)
+}
