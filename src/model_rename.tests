@@ -41,6 +41,7 @@ pub fn renamed(slow: Model, old_name: Str, new_name: Str) -> Model {
   if not slow.names().has(old_name) { fail Refused { text: "unknown {old_name}" } }
   if slow.names().has(new_name) { fail Refused { text: "taken {new_name}" } }
   lines = slow.dump().map(line => retyped(line, old_name, new_name))
+  if lines.any(line => line.size > 65_536) { fail Refused { text: "limit" } }
   Model().after(lines.flat_map(line => read_change(line))).0
 }
 

@@ -185,6 +185,23 @@ test "a dump has the latest edits as written, in graph order" {
   expect graph.dump() == ["rule r all", "set z m = 1.0[m]", "set a  m=z\t*2"]
 }
 
+test "a rename may fill a line of the dump, and is refused if it would need more" {
+  // The long edit has the name twice, or is the entry's own.
+  (name, head, room) = each(("a", "set c ea = a + a", 4), ("c", "set c ea = b", 2))
+  var graph = graph_of("set a ea = 1; set b ea = a; set long ea = 1")
+  _ = graph.apply("{head.pad_end(65_534 - room)}+1")
+  before = graph.tables.insides()
+  expect graph.rename(name, "long") fails Refusal { word: :taken, details: ["long"] }
+  expect graph.rename(name, "four") fails Refusal { word: :limit, details: [] }
+  expect graph.tables.insides() == before
+
+  graph.rename(name, "two")
+  expect graph.dump().last()?.size == 65_536
+  var rebuilt = Graph()
+  for line in graph.dump() { _ = rebuilt.apply(line) }
+  expect rebuilt.dump() == graph.dump()
+}
+
 // All that's kept for each entry, in graph order. Unlike a dump, this shows ids and links.
 fn Tables.insides(self) -> List<(Id, Text, List<List<Id>>, Entry?, State, List<Value>, Unit?)> {
   dependencies.audit(@links)

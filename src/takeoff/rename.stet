@@ -7,6 +7,9 @@ fn Tables.rename(edit self, id: Id, new_name: Str) {
   var rewritten = List<(Id, Source)>()
   for other in @links.users(id).keys() + [id] {
     source = entry_at(@entries, other).source.renamed(@links.name(id), new_name)
+
+    // An edit that's longer than a line would make a dump that can't be read back (P7).
+    if source.text.size > max_line_bytes { fail Refusal { word: :limit } }
     rewritten.push((other, source))
   }
 
