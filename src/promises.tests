@@ -2,6 +2,7 @@
 import random
 import ./model { Model, Number, Refused, Step, Tree }
 import ./model_reader { read_change }
+import ./model_rename { renamed }
 import ./parser
 import ./random_changes { all_names, damaged, random_change, random_unit }
 import ./refusal { Word }
@@ -91,6 +92,34 @@ test "a long run keeps them too, and meets each refusal that random changes can"
   missed = Word.all.filter(word => not answers.any(answer => answer.cut(' ').0 == word.text))
   expect missed == [:limit, :taken]
   expect answers.count(answer => answer.starts_with("ok ") and answer.count(" ") > 3) > 100
+}
+
+test "renames keep the promises, with names that are also units, calls and keywords" (seed: u32) {
+  set_time_limit(120s)
+  var rng = random.new(seed), graph = Graph()
+  for _ in 0..150 {
+    _ = apply(edit graph, random_change(edit rng).map(step => step.text).join("; "))
+  }
+
+  var slow = Model().after(graph.dump().flat_map(line => read_change(line))).0
+  words = "ea m m2 cm up sum net waste set order rule group into raw all over".words()
+  names = all_names + words.map(word => "{word}")
+  for _ in 0..80 {
+    (old_name, new_name) = (names[rng.below(names.size)], names[rng.below(names.size)])
+    before = all_answers(graph)
+    slow = renamed(slow, old_name, new_name) catch Refused(refused) {
+      expect graph.rename(old_name, new_name) fails refusal and refusal.text() == refused.text
+      expect all_answers(graph) == before
+      continue
+    }
+
+    // The model has read the new dump afresh, so this tests P7 too.
+    graph.rename(old_name, new_name)
+    expect all_answers(graph) == model_answers(slow)
+    for name in [old_name, new_name] {
+      expect get(graph, name) == slow.get(name) and members(graph, name) == slow.members(name)
+    }
+  }
 }
 
 test "each symbol has the model's size and dimension" {

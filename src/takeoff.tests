@@ -2,6 +2,7 @@ import random { Rng }
 import ./large_graphs { group_names, regrouping_change, rewiring_change }
 import ./model { Model, Refused }
 import ./model_reader { read_change }
+import ./model_rename { renamed }
 
 // Applies a change, and returns the names worked out, or the refusal.
 fn Graph.answer(edit self, change: Str) -> Text {
@@ -225,10 +226,30 @@ fn reading_text(reading: Reading) -> Text {
   "{name} {value.numerator}/{value.denominator} {unit} {state.name}"
 }
 
+// Gives some entry a name like its own. If that's taken, the two swap names through a third.
+fn rename_at_random(edit rng: Rng, edit graph: Graph, edit slow: Model) {
+  names = slow.names()
+  name = rng.choice(names) else return
+  other = "{name[..name.size - 1]}{rng.below(4)}"
+  var moves: List<(Text, Text)> = [(name, "spare"), ("spare", other)]
+  if other != name and names.has(other) { moves.insert(1, (other, name)) }
+  for (old_name, new_name) in moves {
+    graph.rename(old_name, new_name)
+    slow = renamed(slow, old_name, new_name)
+    expect graph.dump() == slow.dump()
+  }
+}
+
 // Returns the answer to each change.
-fn check_rewiring(seed: u32, count: Size, next_change: fn(edit Rng, [Text]) -> Text) -> List<Text> {
+fn check_rewiring(
+  seed: u32,
+  count: Size,
+  next_change: fn(edit Rng, [Text]) -> Text,
+  has_renames: Bool = false,
+) -> List<Text> {
   var rng = random.new(seed), graph = Graph(), slow = Model(), answers = List<Text>()
   for _ in 0..count {
+    if has_renames and rng.chance(0.15) { rename_at_random(edit rng, edit graph, edit slow) }
     change = next_change(edit rng, slow.names())
     before = graph.tables.insides()
     answer = graph.answer(change)
@@ -295,4 +316,14 @@ test "a long run of regrouping has long cycles, wide changes and refusals at eac
   for word in ["in-use", "kind", "unit", "waste-mixed", "div-zero"] {
     expect answers.count(answer => answer.starts_with(word)) > 10
   }
+}
+
+test "changes follow through the renamed entries of a deep graph" (seed: u32) {
+  set_time_limit(120s)
+  _ = check_rewiring(seed, 100, rewiring_change, has_renames: true)
+}
+
+test "changes follow through renamed groups and members" (seed: u32) {
+  set_time_limit(120s)
+  _ = check_rewiring(seed, 100, regrouping_change, has_renames: true)
 }
