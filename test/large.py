@@ -178,6 +178,33 @@ def unlike_members():
     yield from ((f"del a{i}; del b{i}", "ok s") for i in range(count))
 
 
+def renamed_members():
+    """The graph is full, and one formula names 8,000 of the members too."""
+    numbers = [i * 7919 % MOST for i in range(MOST - 3)]
+    yield "group g m2 raw; order s m2 = waste(sum(g), 10)", "ok g s"
+    yield from ((f"set r{i} m2 into g = 10[m2]", f"ok r{i} s") for i in numbers)
+    yield "set t m2 = " + "+".join(f"r{i}" for i in numbers[:8000]), "ok t"
+    yield from ((f"rename r{i} b_{i}", "ok") for i in numbers)
+    yield "rename g walls", "ok"
+    members = sorted(f"set b_{i} m2 into walls = 10[m2]" for i in numbers)
+    order = "order s m2 = waste(sum(walls), 10)"
+    listed = "set t m2 = " + "+".join(f"b_{i}" for i in numbers[:8000])
+    yield "dump", "\n".join(["group walls m2 raw"] + members + [order, listed, "end"])
+    yield "set b_0 m2 into walls = 20[m2]", "ok b_0 s t"
+    yield "get s", f"s {11 * (len(numbers) + 1)}.000 m2 wasted"
+
+
+def renamed_in_full_lines():
+    names = [f"q{i}" for i in range(100, 200)]
+    yield "set a ea = 1", "ok a"
+    yield from ((f"set {name} ea =a" + "+a" * 32_761, f"ok {name}") for name in names)
+    yield "rename a ab", "error limit"
+    yield "rename a " + "z" * 64, "error limit"
+    yield "rename a b", "ok"
+    edits = [f"set {name} ea =b" + "+b" * 32_761 for name in names]
+    yield "dump", "\n".join(["set b ea = 1"] + edits + ["end"])
+
+
 for case in [
     chain,
     chain_from_its_far_end,
@@ -190,5 +217,7 @@ for case in [
     many_sums_of_many_members,
     nested_subtotals,
     unlike_members,
+    renamed_members,
+    renamed_in_full_lines,
 ]:
     check(case.__name__, case())
