@@ -158,6 +158,12 @@ pub fn Dependencies.remove(edit self, id: Id) {
 }
 
 pub fn Dependencies.rename(edit self, id: Id, name: Str) {
+  proved require @name_of(id) is not none, @find(name) is none
+  claim @name_of(id) is some(given) and given == name
+  claim every other: Id { other == id or @name_of(other) == (old self).name_of(other) }
+  claim every other: Id { @links_of(other) == (old self).links_of(other) }
+  claim @id_count() == (old self).id_count()
+
   @ids.swap_remove(@nodes[id].name)
   @ids[name] = id
   @nodes[id].name = name

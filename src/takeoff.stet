@@ -66,6 +66,17 @@ pub fn Graph.apply(edit self, change: Str) -> List<Text> fails Refusal uses noth
 // Gives an entry of any kind another name, in each edit that mentions it too. This works nothing
 // out.
 pub fn Graph.rename(edit self, old_name: Str, new_name: Str) fails Refusal uses nothing {
+  claim if fails { identical(self, old self) }
+  claim if succeeds {
+    (old @tables).links.find(old_name) is some(id)
+      and @tables.has_renamed(id, new_name, old @tables)
+  }
+
+  // No other entry is replaced, and no second copy is left to be ordered twice.
+  claim if succeeds {
+    (old @tables).links.find(new_name) is none and @tables.links.find(old_name) is none
+  }
+
   parser.check_name(old_name)
   parser.check_name(new_name)
   id = @tables.links.find(old_name) else fail Refusal.about(:unknown, old_name)

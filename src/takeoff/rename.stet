@@ -3,6 +3,10 @@
 part of takeoff
 
 fn Tables.rename(edit self, id: Id, new_name: Str) {
+  proved require @is_sound(), @links.name_of(id) is not none, @links.find(new_name) is none
+  claim @is_sound()
+  claim if fails { identical(self, old self) } else { @has_renamed(id, new_name, old self) }
+
   // A sum isn't among a member's users, so renaming one member doesn't visit the rest of its group.
   var rewritten = List<(Id, Source)>()
   for other in @links.users(id).keys() + [id] {
@@ -14,9 +18,13 @@ fn Tables.rename(edit self, id: Id, new_name: Str) {
   }
 
   for (other, source) in take rewritten {
+    invariant @has_definitions_of(old self)
+
     edit entry = @entries[other] else panic("an id that's in use has an entry")
     entry.source = source
   }
 
   @links.rename(id, new_name)
+  proof same_links_have_no_cycle(old self, self)
+  proof all_stay_right(old self, self)
 }

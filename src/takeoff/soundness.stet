@@ -187,6 +187,21 @@ spec fn Tables.has_applied(self, edits: [Edit], before: Tables) -> Bool {
     }
 }
 
+// Whether one id has a new name, and nothing else differs but the text of the edits.
+spec fn Tables.has_renamed(self, id: Id, name: Str, before: Tables) -> Bool {
+  identical(self, Tables { ..before, links: @links, entries: @entries })
+    and @has_definitions_of(before)
+    and @has_name(id, name)
+    and every other: Id {
+      @links.links_of(other) == before.links.links_of(other)
+        and (other == id or @links.name_of(other) == before.links.name_of(other))
+    }
+}
+
+spec fn Tables.has_definitions_of(self, before: Tables) -> Bool {
+  every id: Id { @entry(id)?.definition == before.entry(id)?.definition }
+}
+
 // The same, except that new names may have been given ids.
 spec fn Tables.extends(self, before: Tables) -> Bool {
   before.states.items.is_prefix_of(@states.items)
@@ -331,7 +346,7 @@ proof fn new_cycles_are_patched(before: Tables, after: Tables, patches: [Patch],
 // An entry's state stays right while nothing that it depends on changes.
 proof fn state_stays_right(before: Tables, after: Tables, id: Id) {
   spec inputs = after.links.inputs_of(id)
-  spec is_alike = after.entry(id) == before.entry(id)
+  spec is_alike = after.entry(id)?.definition == before.entry(id)?.definition
     and after.links.links_of(id) == before.links.links_of(id)
     and after.states.items.get(id) == before.states.items.get(id)
     and every input in inputs {
@@ -343,7 +358,7 @@ proof fn state_stays_right(before: Tables, after: Tables, id: Id) {
 
 proof fn value_stays_right(before: Tables, after: Tables, id: Id) {
   spec inputs = after.links.inputs_of(id)
-  spec is_alike = after.entry(id) == before.entry(id)
+  spec is_alike = after.entry(id)?.definition == before.entry(id)?.definition
     and after.links.links_of(id) == before.links.links_of(id)
     and (every group in after.links.links_of(id).sums {
       after.totals.kept_total(group) == before.totals.kept_total(group)
@@ -361,8 +376,8 @@ proof fn stays_right(before: Tables, after: Tables, id: Id) {
   require before.states.items.is_prefix_of(after.states.items)
   require before.values.items.is_prefix_of(after.values.items)
 
-  spec is_alike =
-    after.entry(id) == before.entry(id) and after.links.links_of(id) == before.links.links_of(id)
+  spec is_alike = after.entry(id)?.definition == before.entry(id)?.definition
+    and after.links.links_of(id) == before.links.links_of(id)
   claim if is_alike and before.is_right(id) { after.is_right(id) }
 
   state_stays_right(before, after, id)
@@ -375,7 +390,7 @@ proof fn all_stay_right(before: Tables, after: Tables) {
   require before.values.items.is_prefix_of(after.values.items)
   require every id: Id {
     before.is_right(id)
-      and after.entry(id) == before.entry(id)
+      and after.entry(id)?.definition == before.entry(id)?.definition
       and after.links.links_of(id) == before.links.links_of(id)
   }
 
