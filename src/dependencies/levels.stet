@@ -143,6 +143,8 @@ fn Levels.rerank(
   for done, group in groups {
     // Only a new height can make a level wrong, and only that of an entry which sums the group.
     invariant @doubts_enough(doubtful, old self, old doubtful, nodes)
+
+    // The entry has its new rank in just the groups that are done.
     invariant @has_reranked(old self, id, groups[..done], rank)
 
     spec earlier = self
