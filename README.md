@@ -25,8 +25,21 @@ To keep a room from being left out of an order, put it `into` a group as you mea
     bath 21.000 m2 raw
     end
 
+`rename OLD NEW` renames a quantity, an order line, a rule or a group, in every edit that mentions it:
+
+    $ printf '%s\n' 'set room2 m2 = 10[m2]' 'order board m2 = waste(room2, 10)' \
+        'rename room2 bath' 'dump' | tmp/main
+    ok room2
+    ok board
+    ok
+    set bath m2 = 10[m2]
+    order board m2 = waste(bath, 10)
+    end
+
+It's refused as `taken` if NEW exists, and as `limit` if an edit would grow past the 65,536 bytes of a line, since the dump could then not be read back.
+
 ## The library
-In your own Stet project, run `stet add DIR acme/takeoff`, where DIR is this folder and `acme` is a scope that you choose. The library has `Graph()`, `apply`, `get`, `orders`, `members`, `loose` and `dump`. A value is an exact `Fraction` of the unit that it's read in. A call that's refused fails with a `Refusal { word, details }`.
+In your own Stet project, run `stet add DIR acme/takeoff`, where DIR is this folder and `acme` is a scope that you choose. The library has `Graph()`, `apply`, `rename`, `get`, `orders`, `members`, `loose` and `dump`. A value is an exact `Fraction` of the unit that it's read in. A call that's refused fails with a `Refusal { word, details }`.
 
 ```stet
 import acme/takeoff { Graph }
@@ -50,13 +63,14 @@ These hold for numbers, formulas and graphs of any size, and for calls that retu
 - **Where waste may go (P2, src/waste.stet).** Given the state of each name, the check accepts exactly when every operation meets R6. Then no path through the formula holds two wastes, and the answer is wasted exactly when some path holds one.
 - **Printing.** A value is rounded to the nearest thousandth, and a half goes up. Writing out those digits is only tested.
 
-**Across the graph,** after any sequence of changes (src/takeoff/soundness.stet)
+**Across the graph,** after any sequence of changes and renames (src/takeoff/soundness.stet)
 - **An order carries waste exactly once.** Each quantity meets R6 given the current states of its names, and has the state that R6 gives it, which is the one that `get` reports. Every order line is wasted. That holds through a group too: a sum has its group's state, and so has each member.
 - **A sum counts each current member of its group exactly once, and nothing else.** The running total that a formula is given is the exact total of the members' current values (src/totals.stet).
 - **No value is stale.** Each quantity's value in base units is what its formula is worth, given the current values of its names, and isn't negative. That `get` and `orders` read out that value, in the right unit, is only tested.
 - **Openings never exceed their wall,** under any rule. And no formula in the graph divides by 0, or gives a call a negative argument, a percentage above 100 or a count that isn't whole.
 - **Nothing depends on itself,** even through a sum. And a path that the search for cycles reports is a real cycle, from an edited entry back to it.
 - **A change applies whole or not at all.** An accepted one has each edit in force, linked to the entries that it names and in just the groups that it lists, and leaves the other definitions and memberships alone. A refused one leaves each entry's name, id, definition, links, groups, state and value, and each total, as they were.
+- **A rename changes no value, state or membership.** After an accepted one, the entry has the new name, which was free, and no entry has the old one. Every other name, and each parsed formula, link and total, is as it was. A refused one changes nothing at all. Rewriting the text for `dump` is only tested.
 - **Graph order has every entry, and none before one that it names (src/dependencies.stet).** So a dump has each member after its groups, and before their sums.
 
 ## What's checked at run time
@@ -70,6 +84,7 @@ The program panics, rather than give a wrong answer, if one of these is false.
 - That a valid change is accepted, and which refusal an invalid one gets, including which cycle is reported.
 - That a change is refused for a wrong unit (a member's too), a name of the wrong kind, a group that's listed twice, or too many entries.
 - What `members` and `loose` list.
+- That a valid rename is accepted, which refusal an invalid one gets, and that just the entry's name is replaced in each edit's text.
 - That fractions are in lowest terms. Telling a whole count, an unchanged result and an overflow all rest on that, and applying the 1,000-digit limit to each result is only tested too.
 - That a change works out no more than it must, each entry once (P6). So is that graph order goes by level and then name, that `orders` lists each order line once, the text of `get`, `orders` and `dump`, and that a dump rebuilds the graph, with the same members (P7).
 
@@ -78,6 +93,7 @@ A slow model with its own parser and driver (src/model.tests) checks and recalcu
 - Random lines through the real driver, which meet every refusal word (src/main.tests). The driver is also tested on the spec's examples, and on streams that fail.
 - Random rewiring of deep graphs of up to 80 names, with an audit of ids, links and levels after each change (src/takeoff.tests).
 - Random moves of members among nested groups, with the same audit, and the totals checked after each refusal (src/takeoff.tests).
+- Random renames between the changes of those last two (src/takeoff.tests), and to names that are spelled like units, calls and keywords (src/promises.tests). The model retypes every edit and enters the takeoff afresh.
 - Random `net`s that are worked out by halves, under each rule (src/evaluation.tests).
 
 test/package.sh adds the library to a new project, and tests/outside.tests makes each call from outside the package.
@@ -85,7 +101,7 @@ test/package.sh adds the library to a new project, and tests/outside.tests makes
 The compiler checks that the library touches only memory, and that the driver uses only its arguments and the standard streams.
 
 ## Speed
-test/large.py runs the limits. A change that reaches 100,000 entries takes a fraction of a second. A change to one member doesn't visit the others, so adding 100,000 members under a sum and then remeasuring each takes about a second. Three kinds of input are known to be slow:
+test/large.py runs the limits. A change that reaches 100,000 entries takes a fraction of a second. A change to one member doesn't visit the others, so adding 100,000 members under a sum and then remeasuring each takes about a second, and so does renaming each. A rename rewrites just the edits that mention the entry, so renaming a group of 100,000 members takes about 15 milliseconds. Three kinds of input are known to be slow:
 - **Reshaping a long chain.** After a change moves an entry's level, a later one may have to walk the chain to find its own, though it works out only one or two entries. That's a few milliseconds each time, so putting a subtotal into each link of a 50,000-entry chain, in random order, takes about two minutes.
 - **A `net` of thousands of areas with unlike 1,000-digit denominators.** A full line of 16,000 can take half a minute, each time that it's worked out.
 - **A `sum` of thousands of members with unlike 1,000-digit denominators.** Their running total is too long to keep, so a sum adds them up afresh. Refusing 100,000 of them as `overflow` takes half a minute, each time that it's tried.
