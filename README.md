@@ -53,36 +53,39 @@ fn main() {
 ```
 
 ## What's proved
-These hold for numbers, formulas and graphs of any size, and for calls that return. None starts before the parser: each is about the edits and formulas that it gives.
+These hold for numbers, formulas and graphs of any size. Three things that they all rely on are only tested:
+- **Reading what you type.** The proofs start from the edits that the parser gives, with each measurement already converted to metres and kilograms.
+- **Reading answers out.** They end at what the graph holds. That `get`, `orders` and `dump` show it, in the right unit, is only tested.
+- **Accepting what's valid.** They say what's true once a change or a rename is accepted or refused, and not that a valid one is accepted.
 
 **In one formula.** Besides the refusals below, any result may be refused for having over 1,000 digits.
-- **Values (src/evaluation.stet).** If a formula is given a value, that's exactly what the operators, R4 and R5 make it, in fractions. The fraction arithmetic under it is proved too (src/fraction.stet).
-- **Deductions (P1).** Given arguments in range, `net` refuses for its openings exactly when they exceed the gross. Any value that it gives is the gross less R5's deductions, which is never above the gross, or below the gross less the openings. That includes a `net` whose long denominators are worked out by halves, which gives up early only if the result must overflow. src/deduction.stet proves P1 itself, on whole numbers.
-- **Rounding up (P3).** `up` gives whole steps that are enough, and one step less wouldn't be. It refuses just a negative amount, or a step that isn't positive. src/rounding.stet proves P3 itself, on whole numbers.
-- **The amount of waste.** `waste` never gives less than was measured, or more than twice as much. It refuses just a negative amount, or a percentage outside 0 to 100.
-- **Where waste may go (P2, src/waste.stet).** Given the state of each name, the check accepts exactly when every operation meets R6. Then no path through the formula holds two wastes, and the answer is wasted exactly when some path holds one.
-- **Printing.** A value is rounded to the nearest thousandth, and a half goes up. Writing out those digits is only tested.
+- **Values are exact.** A formula's value is just what its operators and calls make it, as a fraction (src/evaluation.stet, src/fraction.stet).
+- **A net area has just the deductions that its rule gives (P1, src/deduction.stet).** It's never above the gross, or below the gross less the openings. If nothing is negative and each count is whole, `net` refuses the openings exactly when they exceed the gross.
+- **Rounding up never leaves you short (P3, src/rounding.stet).** `up` gives whole steps that are enough, and one step less wouldn't be. It refuses just a negative amount, or a step that isn't positive.
+- **Waste never gives less than was measured,** or more than twice as much. `waste` refuses just a negative amount, or a percentage outside 0 to 100.
+- **Nothing is wasted twice (P2, src/waste.stet).** The waste check passes exactly the formulas that meet SPEC.md's rule R6. In those, no part has waste applied twice, and the result is `wasted` exactly when some part carries waste.
+- **Rounding for print** is to the nearest thousandth, and a half goes up.
 
 **Across the graph,** after any sequence of changes and renames (src/takeoff/soundness.stet)
-- **An order carries waste exactly once.** Each quantity meets R6 given the current states of its names, and has the state that R6 gives it, which is the one that `get` reports. Every order line is wasted. That holds through a group too: a sum has its group's state, and so has each member.
-- **A sum counts each current member of its group exactly once, and nothing else.** The running total that a formula is given is the exact total of the members' current values (src/totals.stet).
-- **No value is stale.** Each quantity's value in base units is what its formula is worth, given the current values of its names, and isn't negative. That `get` and `orders` read out that value, in the right unit, is only tested.
+- **An order carries waste exactly once.** Every order line is wasted, and every quantity passes the waste check as the takeoff now stands. That holds through a group too: its members and its sum are all raw or all wasted, as the group is.
+- **A sum counts each current member of its group exactly once,** at its current value, and nothing else.
+- **No value is stale.** Each quantity holds what its formula is worth, given the current values of its names, and isn't negative.
 - **Openings never exceed their wall,** under any rule. And no formula in the graph divides by 0, or gives a call a negative argument, a percentage above 100 or a count that isn't whole.
-- **Nothing depends on itself,** even through a sum. And a path that the search for cycles reports is a real cycle, from an edited entry back to it.
-- **A change applies whole or not at all.** An accepted one has each edit in force, linked to the entries that it names and in just the groups that it lists, and leaves the other definitions and memberships alone. A refused one leaves each entry's name, id, definition, links, groups, state and value, and each total, as they were.
-- **A rename changes no value, state or membership.** After an accepted one, the entry has the new name, which was free, and no entry has the old one. Every other name, and each parsed formula, link and total, is as it was. A refused one changes nothing at all. Rewriting the text for `dump` is only tested.
-- **Graph order has every entry, and none before one that it names (src/dependencies.stet).** So a dump has each member after its groups, and before their sums.
+- **Nothing depends on itself,** even through a sum. A cycle that the search finds is a real one, from an edited entry back to it.
+- **A change applies whole or not at all.** If it's accepted, each edit is in force, each edited quantity is in just the groups that it lists, and other definitions and memberships are as they were. If it's refused, every name, definition, membership, state and value is as it was.
+- **A rename changes no value, state or membership.** If it's accepted, the entry has the new name, which was free, and no entry has the old one. Every other name is as it was, and each formula uses the same entries as before. If it's refused, nothing changes. Rewriting the text for `dump` is only tested.
+- **Graph order has every entry, and none before one that it names (src/dependencies.stet).** So each member comes after its groups, and before their sums. That `dump` keeps to this order is only tested.
 
 ## What's checked at run time
 The program panics, rather than give a wrong answer, if one of these is false.
-- A common factor that's cancelled leaves no remainder. The proofs of values rest on this check, since `big`'s `gcd` isn't proved.
-- A formula that sums a total which is too long to find is refused.
-- A name that's evaluated is of the right kind, and a deleted entry is named by nothing. The steps that refuse such changes first are only tested.
+- Cancelling a common factor from a fraction leaves no remainder. The proofs of values rest on this check, since finding the factor isn't proved.
+- A `sum` whose total was too long to work out is refused.
+- A deleted entry is named by nothing, and the rule in a `net` is a rule. The steps that refuse such changes first are only tested.
 
 ## What's only tested
 - Parsing, units and dimensions (R1 and R3), and the driver.
 - That a valid change is accepted, and which refusal an invalid one gets, including which cycle is reported.
-- That a change is refused for a wrong unit (a member's too), a name of the wrong kind, a group that's listed twice, or too many entries.
+- That a change is refused for a wrong unit (a member's too), a name of the wrong kind (such as a quantity in `sum` or after `into`), a group that's listed twice, or too many entries.
 - What `members` and `loose` list.
 - That a valid rename is accepted, which refusal an invalid one gets, and that just the entry's name is replaced in each edit's text.
 - That fractions are in lowest terms. Telling a whole count, an unchanged result and an overflow all rest on that, and applying the 1,000-digit limit to each result is only tested too.
