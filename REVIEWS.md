@@ -20,3 +20,20 @@ None of these gives a wrong answer.
 4. **The open question in NOTES.md** behaves as it says: a rename may take an edit to 65,536 bytes, and gets `limit` at 65,537.
 
 The other two accepted slow cases are as described. A `sum` of 99,990 unlike long denominators took 36 seconds, and a `net` of 10,900 took 7.
+
+## 2027-01-06, at 5ceea4b
+**No bug found.** This review looked where the one above didn't.
+
+### What was tried
+- **Awkward numbers,** since lowest terms and printing aren't proved. 800,000 operators and calls agreed with Python's fractions, on values of up to 1,000 digits: near powers of 2 and 10, Fibonacci numbers, and with long common factors. Each accepted result, retyped as a plain fraction, counted as unchanged (R11).
+- **Small takeoffs, one by one,** against a new model that isn't committed. With three names and 95 edits for each, there are 2,828 valid takeoffs. Each got every single edit, and 100 changes into another of them and back, which swap kinds and reuse deleted names. Then came 240,000 changes to dense graphs with many tied paths, of which 55,000 were refused as cycles. Every answer, `dump`, `orders`, `members` and `loose` agreed.
+- **How text comes and goes.** Input split inside a CR LF, inside a character and at the line limit; non-blocking pipes; a slow reader; stopping and resuming; a terminal; a socket; and an output file that fills 10 bytes early, which gives `io`.
+- **The library on several threads.** 2,000 copies of one graph were each renamed, changed and refused. Each gave its known answer, and the original was untouched.
+- **Long and large sessions.** Adding, renaming and deleting a million members takes no more memory than 10,000. A dump of 2.2 GB came out right. 100 members of 9,000 groups each, with 1,000 of the groups then renamed, take 14 seconds. Remeasuring each of 8,000 walls that one formula adds by `+` takes 26. A full line of `1+1+...` keeps about 4 MB.
+
+### For the owner to decide
+None of these breaks the spec. The questions above are still open.
+1. **Should `loose` be quick enough to ask after every measurement?** Each call costs time for the whole takeoff, even if it lists nothing, and README.md's slow cases don't say so. After `group g m2 raw; order o m2 = waste(sum(g),10)`, give `set rI m2 into g = 10[m2]` and then `loose`, for each room. 20,000 rooms take 14 seconds, 50,000 take 2 minutes, and 99,000 were stopped at 400 seconds. With `orders` in its place, 99,000 take half a second. It isn't counted as a bug, since one call takes only milliseconds.
+2. **Should anything warn of a room that reaches one order twice?** Give `group walls m2 raw; group upstairs m2 raw`, `set floor2 m2 into walls = sum(upstairs)` and `order board m2 = waste(sum(walls), 10)`. Then `set bath m2 into walls, upstairs = 20[m2]` orders 44 m2 for a room of 20. That's R13, as each sum counts each of its own members once, but it's the double order that the rename ticket wanted to avoid.
+3. **Should the driver read a dump's `end`?** A whole saved dump rebuilds its takeoff, but its `end` is `syntax`, so the exit code is 1. One that's cut short can exit 0 with a wrong order. Dump `set wall m2 = 10[m2]` and `order board m2 = waste(wall, 10) * 12`, and cut off the last 6 bytes: it's read with no refusal, and orders 11 m2 in place of 132.
+4. **Should a small order print as nothing?** `order screws t = waste(0.4[kg], 10)` is listed as `0.000 t`. And `order glue m3 = up(waste(1[l], 10), 0.2[l])` is listed as `0.001 m3`, which is short of the 1.1 litres needed. That's R2's rounding. The values are exact, and `get glue l` shows 1.200.
