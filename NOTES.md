@@ -13,6 +13,7 @@
 7. A dump rebuilds the same takeoff, with the same members in each group.
 8. A sum counts each current member of its group exactly once, and nothing else, whatever was added, moved, deleted or refused before.
 9. A rename changes no value, state or membership, and later changes follow through the renamed entry as they would have before.
+10. No quantity reaches one group twice through subtotals, whatever was added, moved, deleted, renamed or refused before.
 
 ## Other rules
 - The library's `apply` takes the text of one change. It gives `limit` for more than 65,536 bytes, and `syntax` for a query, a rename, a comment, a blank text or a line end.

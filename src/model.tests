@@ -199,6 +199,20 @@ fn repeated(names: [Text]) -> List<Text> {
   names.filter(name => names.count(other => other == name) > 1)
 }
 
+// R15: the groups that a quantity reaches, each listed once for each route.
+fn Model.reached_by(self, name: Str) -> List<Text> {
+  var reached = copy @into[name]
+  for group in @into[name] {
+    for other, meaning in @meanings {
+      if meaning is :quantity(_, :sum(summed), _) and summed == group {
+        reached.append(@reached_by(other))
+      }
+    }
+  }
+
+  reached
+}
+
 // Returns the model after a change, and the names that R11 has worked out.
 pub fn Model.after(self, steps: [Step]) -> (Model, List<Text>) {
   var next = Model { ..self, outcomes: Map(), wasted: Set() }
@@ -246,6 +260,7 @@ pub fn Model.after(self, steps: [Step]) -> (Model, List<Text>) {
     next.outcomes[name] = outcome
   }
 
+  refuse_least("counted-twice", order.filter(name => repeated(next.reached_by(name)).size > 0))
   changed = order.filter(name => @outcomes.get(name) != next.outcomes.get(name))
   worked_out = order.filter(name => {
     edited.has(name)

@@ -179,7 +179,34 @@ fn random_step(edit rng: Rng) -> Step {
   random_quantity(edit rng, name, power, rng.below(4))
 }
 
+// The usual groups differ in dimension, so chance alone would seldom count a quantity twice. This
+// puts one in a group, and also in another that has the first one's subtotal.
+fn nested_groups(edit rng: Rng) -> List<Step> {
+  unit = model.measure("ea")
+  var names = copy all_names
+  rng.shuffle(edit names)
+  (inner, outer, subtotal, room) = (names[0], names[1], names[2], names[3])
+  [inner, outer].map(name => {
+    Step { name, meaning: Meaning.group(unit, false), text: "group {name} ea raw" }
+  })
+    + [
+      Step {
+        name: subtotal,
+        meaning: Meaning.quantity(unit, :sum(inner), false),
+        text: "set {subtotal} ea into {outer} = sum({inner})",
+        into: [outer],
+      },
+      Step {
+        name: room,
+        meaning: Meaning.quantity(unit, :number(Number { digits: "1", unit }), false),
+        text: "set {room} ea into {inner},{outer} = 1",
+        into: [inner, outer],
+      },
+    ]
+}
+
 pub fn random_change(edit rng: Rng) -> List<Step> {
+  if rng.chance(0.02) { return nested_groups(edit rng) }
   count = pick(edit rng, [1, 1, 1, 1, 2, 2, 3])
   List.filled_by(count, _ => random_step(edit rng))
 }

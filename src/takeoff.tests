@@ -1,5 +1,5 @@
 import random { Rng }
-import ./large_graphs { group_names, regrouping_change, rewiring_change }
+import ./large_graphs { group_names, regrouping_change, rewiring_change, subtotal_change }
 import ./model { Model, Refused }
 import ./model_reader { read_change }
 import ./model_rename { renamed }
@@ -326,4 +326,41 @@ test "changes follow through the renamed entries of a deep graph" (seed: u32) {
 test "changes follow through renamed groups and members" (seed: u32) {
   set_time_limit(120s)
   _ = check_rewiring(seed, 100, regrouping_change, has_renames: true)
+}
+
+test "subtotals agree with the model, and a room that's counted twice changes nothing" (seed: u32) {
+  set_time_limit(120s)
+  _ = check_rewiring(seed, 150, subtotal_change, has_renames: each(false, true))
+}
+
+test "a long run of subtotals has deep changes, and many that would count a room twice" {
+  set_time_limit(120s)
+  answers = check_rewiring(1, 4000, subtotal_change)
+  expect answers.count(answer => answer.starts_with("counted-twice ")) > 500
+  expect answers.count(answer => answer.starts_with("q") and answer.count(" ") > 4) > 100
+}
+
+// This knows nothing of routes. Each room is worth its own power of 1,000, so the digits of a total
+// say how many times it has each room.
+test "no total of rooms and subtotals has a room in it twice" (seed: u32) {
+  var rng = random.new(seed), graph = Graph()
+  for at in 0..6 {
+    _ = graph.apply("group g{at} ea raw; set total{at} ea = sum(g{at})")
+  }
+
+  for _ in 0..100 {
+    var edits = List<Text>()
+    for _ in 0..rng.between(1, 2) {
+      at = rng.below(10)
+      formula = if at < 4 { "{1000.pow(at)}" } else { "sum(g{rng.below(6)})" }
+      groups = List.filled_by(rng.between(1, 2), _ => "g{rng.below(6)}").join(",")
+      edits.push(if rng.chance(0.2) { "del q{at}" } else { "set q{at} ea into {groups}={formula}" })
+    }
+
+    _ = graph.answer(edits.join(";"))
+    for at in 0..6 {
+      total = "{graph.get("total{at}").value}".pad_start(12, '0')
+      expect total.bytes.chunks(3).all(count => count == "000".bytes or count == "001".bytes)
+    }
+  }
 }
