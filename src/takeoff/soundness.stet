@@ -161,6 +161,38 @@ spec fn Tables.has_no_cycle(self) -> Bool {
   every path: List<Id> { not @links.is_cycle(path) }
 }
 
+// R15: no quantity reaches one group by two routes.
+spec fn Tables.counts_nothing_twice(self) -> Bool {
+  opaque
+
+  every group: Id {
+    every route: List<Id> {
+      every other: List<Id> { not @are_two_routes(route, other, group) }
+    }
+  }
+}
+
+spec fn Tables.are_two_routes(self, route: [Id], other: [Id], group: Id) -> Bool {
+  @is_route(route, group) and @is_route(other, group) and route[0] == other[0] and route != other
+}
+
+// A route lists a quantity, and then each subtotal that it goes through on its way to a group.
+spec fn Tables.is_route(self, route: [Id], group: Id) -> Bool {
+  route.size > 0
+    and (every i in 1..route.size { @feeds(route[i - 1], route[i]) })
+    and @links.is_member(route[route.size - 1], group)
+}
+
+spec fn Tables.feeds(self, member: Id, subtotal: Id) -> Bool {
+  @subtotal_of(subtotal) is some(group) and @links.is_member(member, group)
+}
+
+// The group that an entry is a subtotal of, if it's one.
+spec fn Tables.subtotal_of(self, id: Id) -> Id? {
+  some(:quantity(quantity)) = @entry(id)?.definition else return none
+  if quantity.formula is :sum(_) { @links.links_of(id).sums.first() } else { none }
+}
+
 // Whether each id has the name, entry, links, state and value that it had. There may be more ids
 // that aren't in use, and other levels may be known.
 spec fn Tables.is_same_takeoff(self, before: Tables) -> Bool {
