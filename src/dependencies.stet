@@ -114,6 +114,10 @@ pub fn Dependencies.members(self, group: Id) -> List<Id> {
   (@levels.rankings.get(group) else return []).ranks.keys()
 }
 
+pub fn Dependencies.member_count(self, group: Id) -> Size {
+  @levels.rankings.get(group)?.ranks.size else 0
+}
+
 pub fn Dependencies.sums(self, id: Id) -> [Id] { @nodes[id].links.sums }
 
 pub fn Dependencies.summers(self, group: Id) -> read Set<Id> {

@@ -19,6 +19,7 @@ pub table Word  | text: Str {
   range         | "range"
   openings      | "openings"
   overflow      | "overflow"
+  counted_twice | "counted-twice"
   taken         | "taken"
 }
 

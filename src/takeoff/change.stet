@@ -1,4 +1,4 @@
-// Applies a change in place, judges the graph that results by steps 9 to 12, and takes the change
+// Applies a change in place, judges the graph that results by steps 9 to 13, and takes the change
 // back if it's refused (R9). Only the formulas that the change reaches are checked, but keeping
 // levels and finding cycles may walk the whole graph.
 part of takeoff
@@ -29,7 +29,11 @@ fn Tables.apply_edits(edit self, take edits: List<Edit>) -> List<Text> {
     new_cycles_are_patched(old self, self, patches, path)
   }
 
-  worked_out = @work_out(patches) catch refusal {
+  worked_out = {
+    names = @work_out(patches)
+    @check_routes(patches)
+    names
+  } catch refusal {
     @swap_in(edit patches)
     @states.roll_back()
     @values.roll_back()

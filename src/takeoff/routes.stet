@@ -1,0 +1,125 @@
+// Step 13, which refuses a quantity that reaches one group by two routes (R15). There was none
+// before the change, so the search starts from the entries whose part in a route is new.
+part of takeoff
+
+// `replaced` has what each edited entry was before the change.
+fn Tables.check_routes(self, replaced: [Patch]) {
+  var offenders = Set<Id>()
+  for patch in replaced {
+    if @is_rerouted(patch) { offenders.extend(@counted_twice_by(patch.id)) }
+  }
+
+  if offenders.keys().min_by(id => @links.name(id)) is some(id) {
+    fail @refusal(:counted_twice, id)
+  }
+}
+
+// Remeasuring a room changes no route, and nor can an entry that's in no group be on one.
+fn Tables.is_rerouted(self, before: Patch) -> Bool {
+  groups = @links.groups(before.id)
+  not groups.is_empty()
+    and (groups != before.links.groups
+      or @subtotaled(before.id) != subtotaled(before.entry, before.links.sums))
+}
+
+// Returns the quantities with two routes to a group that part at this entry, or of which just one
+// goes through it.
+fn Tables.counted_twice_by(self, id: Id) -> List<Id> {
+  summed: List<Id> = if @subtotaled(id) is some(group) { [group] } else { [] }
+  if @forks(id) and @climb([id], id).has_second_route { return @all_below(summed, id) + [id] }
+  if summed.all(group => @links.member_count(group) == 0) { return [] }
+  @below_both(summed, @climb([id], id).reached_by.keys(), id)
+}
+
+// Whether there's more than one way on from an entry. If there's only one, any second route belongs
+// to the next subtotal too, and is found from there.
+fn Tables.forks(self, id: Id) -> Bool {
+  [group] = @links.groups(id) else return true
+  var subtotals = List<Id>()
+  @add_subtotals(group, edit subtotals)
+  subtotals.size > 1
+}
+
+// Returns the quantities that reach one of `left` and one of `right`, and not through `skipped`.
+// Either side may have most of the takeoff below it, so this starts from the one that has less.
+fn Tables.below_both(self, left: [Id], right: [Id], skipped: Id) -> List<Id> {
+  var limit = 1
+  loop {
+    if @below(left, skipped, limit) is some(ids) { return @also_below(ids, right, skipped) }
+    if @below(right, skipped, limit) is some(ids) { return @also_below(ids, left, skipped) }
+    limit *= 2
+  }
+}
+
+// Returns those of `ids` that reach one of `groups`. It looks below those only if some do.
+fn Tables.also_below(self, ids: [Id], groups: [Id], skipped: Id) -> List<Id> {
+  reached_by = @climb(ids, skipped).reached_by
+  if not groups.any(group => reached_by.has(group)) { return [] }
+  others = Set.of(@all_below(groups, skipped))
+  ids.filter(id => others.has(id))
+}
+
+// `reached_by` has each group that was reached, and the member that it was first reached by.
+// `has_second_route` is whether any was reached again.
+type Climb { reached_by: Map<Id, Id>, has_second_route: Bool }
+
+// Finds the groups that these quantities reach, and not through `skipped`.
+fn Tables.climb(self, starts: [Id], skipped: Id) -> Climb {
+  var reached_by = Map<Id, Id>(), has_second_route = false, waiting = copy starts
+  while waiting.pop() is some(member) {
+    for group in @links.groups(member) {
+      if reached_by.has(group) {
+        has_second_route = true
+      } else {
+        reached_by[group] = member
+        @add_subtotals(group, edit waiting, skipped)
+      }
+    }
+  }
+
+  Climb { reached_by, has_second_route }
+}
+
+// Adds those of a group's subtotals that lead on to other groups.
+fn Tables.add_subtotals(self, group: Id, edit ids: List<Id>, skipped: Id? = none) {
+  for id in @links.summers(group) {
+    if id != skipped and not @links.groups(id).is_empty() and @subtotaled(id) == group {
+      ids.push(id)
+    }
+  }
+}
+
+// Returns the quantities that reach one of `tops`, and not through `skipped`. It gives up rather
+// than list more than `limit` members.
+fn Tables.below(self, tops: [Id], skipped: Id, limit: Int) -> List<Id>? {
+  var groups = Set.of(tops), found = List<Id>(), done = 0
+  while done < groups.size {
+    group = groups.key_at(done)
+    if found.size + @links.member_count(group) > limit { return none }
+    for member in @links.members(group) {
+      found.push(member)
+      if member != skipped and @subtotaled(member) is some(summed) { groups.add(summed) }
+    }
+
+    done += 1
+  }
+
+  found
+}
+
+fn Tables.all_below(self, tops: [Id], skipped: Id) -> List<Id> {
+  @below(tops, skipped, Int.max_value()) else panic("no list is that long")
+}
+
+// Returns the group that an entry is a subtotal of, if it's one.
+fn Tables.subtotaled(self, id: Id) -> Id? { subtotaled(@entries[id], @links.sums(id)) }
+
+// The parser leaves no trace of parentheses around a whole formula.
+fn subtotaled(entry: Entry?, sums: [Id]) -> Id? {
+  group = try sums.first()
+  if entry?.definition is some(:quantity(quantity)) and quantity.formula is :sum(_) {
+    group
+  } else {
+    none
+  }
+}
