@@ -165,6 +165,82 @@ def nested_subtotals():
     yield f"get {names[-1]}", f"{names[-1]} {count + 1}.000 ea raw"
 
 
+def rooms_in_two_groups(are_rooms_first=False):
+    """Each room is on one of 2,000 floors and has one of 10 finishes, and each has a subtotal."""
+    rooms, floors = range(20_000), range(2000)
+
+    def measure(area):
+        for i in rooms:
+            line = f"set r{i} m2 into floor{i % 2000}, finish{i % 10} = {area}[m2]"
+            totals = "" if are_rooms_first and area == 10 else f" f{i % 2000} t{i % 10} board paint"
+            yield line, f"ok r{i}{totals}"
+
+    yield "group walls m2 raw; order board m2 = waste(sum(walls), 10)", "ok walls board"
+    yield "group coats m2 raw; order paint m2 = waste(sum(coats), 0)", "ok coats paint"
+    yield from ((f"group floor{i} m2 raw", f"ok floor{i}") for i in floors)
+    yield from ((f"group finish{i} m2 raw", f"ok finish{i}") for i in range(10))
+    if are_rooms_first:
+        yield from measure(10)
+    yield from ((f"set t{i} m2 into coats = sum(finish{i})", f"ok t{i} paint") for i in range(10))
+    yield from ((f"set f{i} m2 into walls = sum(floor{i})", f"ok f{i} board") for i in floors)
+    if not are_rooms_first:
+        yield from measure(10)
+    yield from measure(20)
+    for i in rooms:
+        yield f"set r{i} m2 into floor0, floor1 = 1[m2]", f"error counted-twice r{i}"
+    yield "set all m2 into walls = sum(coats)", "error counted-twice r0"
+    yield "orders", "board 440000.000 m2 wasted\npaint 400000.000 m2 wasted\nend"
+
+
+def rooms_before_their_subtotals():
+    return rooms_in_two_groups(are_rooms_first=True)
+
+
+def rooms_under_deep_subtotals():
+    """The rooms are worth 0, so the search for routes climbs where no value does."""
+    yield "group tiled ea raw; group g0 ea raw", "ok g0 tiled"
+    for i in range(1, 2001):
+        yield f"group g{i} ea raw; set s{i} ea into g{i} = sum(g{i - 1})", f"ok g{i} s{i}"
+    for formula, totals in [("0", " s1"), ("0 * 2", "")]:
+        for i in range(20_000):
+            yield f"set r{i} ea into g0, tiled = {formula}", f"ok r{i}{totals}"
+    yield "set t ea into g2000 = sum(tiled)", "error counted-twice r0"
+
+
+def subtotals_from_the_bottom():
+    """Each subtotal has all the earlier ones below it. This is the order of a dump."""
+    count = MOST // 3 - 1
+    yield "group tiled ea raw", "ok tiled"
+    for i in range(count):
+        yield f"group g{i} ea raw; set r{i} ea into g{i}, tiled = 1", f"ok g{i} r{i}"
+    yield from ((f"set s{i} ea into g{i} = sum(g{i - 1})", f"ok s{i}") for i in range(1, count))
+    yield f"set top ea = sum(g{count - 1})", "ok top"
+    yield "get top", f"top {count}.000 ea raw"
+    yield f"set t ea into g{count - 1} = sum(tiled)", "error counted-twice r0"
+    yield f"set s9 ea into g9, g{count - 1} = sum(g8)", "error counted-twice r0"
+
+
+def subtotals_from_the_top():
+    """Each subtotal has all the earlier ones above it."""
+    count = MOST // 2
+    yield "group g0 ea raw; set s0 ea = sum(g0)", "ok g0 s0"
+    for i in range(1, count - 1):
+        line = f"group g{i} ea raw; set s{i} ea into g{i - 1} = sum(g{i})"
+        yield line, f"ok g{i} s{i} s{i - 1}"
+    yield f"set r ea into g{count - 2}, g0 = 1", "error counted-twice r"
+    yield f"set r ea into g{count - 2} = 1", ok(["r"] + [f"s{i}" for i in reversed(range(count - 1))])
+
+
+def doubling_routes():
+    """One change would give a room 2 ** 500 routes."""
+    edits = ["group g0 ea raw; set room ea into g0 = 0"]
+    for i in range(1, 501):
+        edits.append(f"group g{i} ea raw")
+        edits += [f"set {side}{i} ea into g{i} = sum(g{i - 1})" for side in "st"]
+    yield ";".join(edits), "error counted-twice room"
+    yield "dump", "end"
+
+
 def unlike_members():
     """The total is far too long for a sum, until each member has a partner that cancels it."""
     count = 20_000
@@ -216,6 +292,12 @@ for case in [
     members_in_a_chain,
     many_sums_of_many_members,
     nested_subtotals,
+    rooms_in_two_groups,
+    rooms_before_their_subtotals,
+    rooms_under_deep_subtotals,
+    subtotals_from_the_bottom,
+    subtotals_from_the_top,
+    doubling_routes,
     unlike_members,
     renamed_members,
     renamed_in_full_lines,
