@@ -115,6 +115,8 @@ pub fn Dependencies.members(self, group: Id) -> List<Id> {
 }
 
 pub fn Dependencies.member_count(self, group: Id) -> Size {
+  claim result > 0 or every id: Id { not @is_member(id, group) }
+
   @levels.rankings.get(group)?.ranks.size else 0
 }
 

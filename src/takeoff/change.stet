@@ -7,8 +7,8 @@ part of takeoff
 type Patch { id: Id, entry: Entry?, links: Links }
 
 fn Tables.apply_edits(edit self, take edits: List<Edit>) -> List<Text> {
-  proved require @is_sound(), @can_take(edits)
-  claim @is_sound()
+  proved require @is_sound(), @counts_nothing_twice(), @can_take(edits)
+  claim @is_sound() and @counts_nothing_twice()
   claim if fails { @is_same_takeoff(old self) } else { @has_applied(edits, old self) }
 
   var patches = @patches_for(edits)
@@ -42,14 +42,18 @@ fn Tables.apply_edits(edit self, take edits: List<Edit>) -> List<Text> {
     @release_unused_ids(patches)
     proof same_links_have_no_cycle(old self, self)
     proof all_stay_right(old self, self)
+    proof same_parts_count_nothing_twice(old self, self)
     fail refusal
   }
 
+  spec checked = self
+  proof cleared_changes_count_nothing_twice(old self, self)
   @states.commit()
   @values.commit()
   @totals.commit()
   @release_unused_ids(patches)
   proof swapped_edits_are_applied(old self, prepared, swapped, self, planned, patches, old edits)
+  proof same_parts_count_nothing_twice(checked, self)
   worked_out
 }
 

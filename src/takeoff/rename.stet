@@ -3,8 +3,9 @@
 part of takeoff
 
 fn Tables.rename(edit self, id: Id, new_name: Str) {
-  proved require @is_sound(), @links.name_of(id) is not none, @links.find(new_name) is none
-  claim @is_sound()
+  proved require @is_sound(), @counts_nothing_twice()
+  proved require @links.name_of(id) is not none, @links.find(new_name) is none
+  claim @is_sound() and @counts_nothing_twice()
   claim if fails { identical(self, old self) } else { @has_renamed(id, new_name, old self) }
 
   // A sum isn't among a member's users, so renaming one member doesn't visit the rest of its group.
@@ -27,4 +28,5 @@ fn Tables.rename(edit self, id: Id, new_name: Str) {
   @links.rename(id, new_name)
   proof same_links_have_no_cycle(old self, self)
   proof all_stay_right(old self, self)
+  proof same_parts_count_nothing_twice(old self, self)
 }

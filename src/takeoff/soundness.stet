@@ -188,9 +188,11 @@ spec fn Tables.feeds(self, member: Id, subtotal: Id) -> Bool {
 }
 
 // The group that an entry is a subtotal of, if it's one.
-spec fn Tables.subtotal_of(self, id: Id) -> Id? {
-  some(:quantity(quantity)) = @entry(id)?.definition else return none
-  if quantity.formula is :sum(_) { @links.links_of(id).sums.first() } else { none }
+spec fn Tables.subtotal_of(self, id: Id) -> Id? { whole_sum(@entry(id), @links.links_of(id)) }
+
+spec fn whole_sum(entry: Entry?, links: Links) -> Id? {
+  some(:quantity(quantity)) = entry?.definition else return none
+  if quantity.formula is :sum(_) { links.sums.first() } else { none }
 }
 
 // Whether each id has the name, entry, links, state and value that it had. There may be more ids
