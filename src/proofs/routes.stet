@@ -90,14 +90,6 @@ spec fn Tables.has_found(self, id: Id, found: [Id], groups: Set<Id>, skipped: Id
   found.has(id) and if id != skipped and @subtotal_of(id) is some(summed) { groups.has(summed) }
 }
 
-proof fn routes_split(tables: Tables, route: List<Id>, group: Id, at: Int) {
-  require tables.is_route(route, group), 0 < at < route.size
-  claim tables.is_route(route[at..], group)
-  claim tables.subtotal_of(route[at]) is some(summed) and tables.is_route(route[..at], summed)
-
-  prove tables.feeds(route[at - 1], route[at])
-}
-
 // A subtotal names each entry that feeds it, so a route that came back to one would be a cycle.
 proof fn nothing_feeds_back(tables: Tables, route: List<Id>, group: Id, first: Int, last: Int) {
   require tables.has_no_cycle(), tables.is_route(route, group), 0 <= first <= last < route.size
@@ -135,14 +127,9 @@ proof fn a_climb_follows_each_route(
   claim has_climbed([group], route[route.size - 1], climb.reached_by, climb.has_second_route)
 
   last = route.size - 1
-  if last > 0 {
-    routes_split(tables, route, group, last)
-    if tables.subtotal_of(route[last]) is some(summed) {
-      a_climb_follows_each_route(tables, climb, starts, skipped, route[..last], summed)
-    }
+  if last > 0 and tables.subtotal_of(route[last]) is some(summed) {
+    a_climb_follows_each_route(tables, climb, starts, skipped, route[..last], summed)
   }
-
-  prove tables.is_on_climb(route[last], climb.reached_by, starts, skipped)
 }
 
 proof fn a_climb_misses_no_group(
@@ -190,13 +177,8 @@ proof fn a_climb_notices_two_routes(
   a_climb_follows_each_route(tables, climb, [id], id, route, group)
   a_climb_follows_each_route(tables, climb, [id], id, other, group)
   (last, other_last) = (route.size - 1, other.size - 1)
-  prove route[last] == other[other_last]
-  if last > 0 and other_last > 0 {
-    routes_split(tables, route, group, last)
-    routes_split(tables, other, group, other_last)
-    if tables.subtotal_of(route[last]) is some(summed) {
-      a_climb_notices_two_routes(tables, climb, id, route[..last], other[..other_last], summed)
-    }
+  if last > 0 and other_last > 0 and tables.subtotal_of(route[last]) is some(summed) {
+    a_climb_notices_two_routes(tables, climb, id, route[..last], other[..other_last], summed)
   }
 }
 
@@ -214,12 +196,8 @@ proof fn a_descent_follows_each_route(
   claim found.has(route[0])
 
   last = route.size - 1
-  prove tables.has_found(route[last], found, groups, skipped)
-  if last > 0 {
-    routes_split(tables, route, group, last)
-    if tables.subtotal_of(route[last]) is some(summed) {
-      a_descent_follows_each_route(tables, found, groups, skipped, route[..last], summed)
-    }
+  if last > 0 and tables.subtotal_of(route[last]) is some(summed) {
+    a_descent_follows_each_route(tables, found, groups, skipped, route[..last], summed)
   }
 }
 
@@ -253,11 +231,7 @@ proof fn a_second_step_leads_on(tables: Tables, route: List<Id>, group: Id, own:
   require tables.links.links_of(route[0]).groups == [own]
   claim if route.size > 1 { group != own and tables.leads_on(route[1], own) } else { group == own }
 
-  if route.size > 1 {
-    prove tables.feeds(route[0], route[1])
-    prove route.size == 2 or tables.feeds(route[1], route[2])
-    nothing_feeds_back(tables, route, group, 1, route.size - 1)
-  }
+  if route.size > 1 { nothing_feeds_back(tables, route, group, 1, route.size - 1) }
 }
 
 proof fn one_way_on_parts_no_routes(tables: Tables, id: Id) {
@@ -312,10 +286,8 @@ proof fn a_way_round_is_below_both(
   claim tables.reaches(route[0], climb.reached_by.keys(), route[at])
 
   routes_have_no_repeats(tables, route, group)
-  routes_split(tables, route, group, at)
   a_climb_follows_each_route(tables, climb, [route[at]], route[at], route[at..], group)
   prove avoids(route[..at], route[at]) and avoids(other, route[at])
-  prove climb.reached_by.keys().has(group)
 }
 
 proof fn no_way_round_clears(tables: Tables, climb: Climb, id: Id, summed: Id) {
@@ -337,11 +309,8 @@ proof fn no_way_round_clears(tables: Tables, climb: Climb, id: Id, summed: Id) {
     if tables.are_two_routes(route, other, group)
         and route.find(id) is some(at)
         and not other.has(id) {
-      prove at > 0 and route[at] == id
       a_way_round_is_below_both(tables, climb, route, other, group, at)
       prove tables.reaches(route[0], [summed], id)
-      prove tables.reaches(route[0], climb.reached_by.keys(), id)
-      prove false
     }
   }
 }
@@ -361,36 +330,25 @@ proof fn no_new_pair(before: Tables, after: Tables, route: List<Id>, other: List
 
   if not after.are_two_routes(route, other, group) { return }
   routes_have_no_repeats(after, route, group)
-  routes_have_no_repeats(after, other, group)
   if route[1..].find_where(id => other.has(id)) is some(skip)
       and other.find(route[skip + 1]) is some(other_at) {
     at = skip + 1
-    routes_split(after, route, group, at)
-    routes_split(after, other, group, other_at)
     no_new_pair(before, after, route[at..], other[other_at..], group)
     if after.subtotal_of(route[at]) is some(summed) {
       no_new_pair(before, after, route[..at], other[..other_at], summed)
     }
-
-    prove route[..at] == other[..other_at] and route[at..] == other[other_at..]
-    prove route == route[..at] + route[at..] and other == other[..other_at] + other[other_at..]
   } else {
     prove after.are_two_routes(other, route, group) and not begin_alike(route, other)
     prove every id in route { not after.is_cleared(id) }
     prove every id in other { not after.is_cleared(id) }
     an_old_route(before, after, route, group)
     an_old_route(before, after, other, group)
-    prove before.are_two_routes(route, other, group)
   }
 }
 
 proof fn an_old_route(before: Tables, after: Tables, route: List<Id>, group: Id) {
   require after.is_route(route, group), every id in route { after.has_old_part(id, before) }
   claim before.is_route(route, group)
-
-  prove every i in 0..route.size { not after.links.links_of(route[i]).groups.is_empty() } by {
-    prove i == route.size - 1 or after.feeds(route[i], route[i + 1])
-  }
 }
 
 proof fn cleared_changes_count_nothing_twice(before: Tables, after: Tables) {

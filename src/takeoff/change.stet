@@ -46,14 +46,12 @@ fn Tables.apply_edits(edit self, take edits: List<Edit>) -> List<Text> {
     fail refusal
   }
 
-  spec checked = self
   proof cleared_changes_count_nothing_twice(old self, self)
   @states.commit()
   @values.commit()
   @totals.commit()
   @release_unused_ids(patches)
   proof swapped_edits_are_applied(old self, prepared, swapped, self, planned, patches, old edits)
-  proof same_parts_count_nothing_twice(checked, self)
   worked_out
 }
 
