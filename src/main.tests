@@ -768,6 +768,36 @@ test "any formula but a bare sum is taken as meant" with scenarios {
     """)
 }
 
+test "a whole dump is read back, with its end" with scenarios {
+  check("""
+    > set wall m2 = 10[m2]
+    ok wall
+    > order board m2 = waste(wall, 10) * 12
+    ok board
+    > end
+    end
+    > orders
+    board 132.000 m2 wasted
+    end
+    > dump
+    set wall m2 = 10[m2]
+    order board m2 = waste(wall, 10) * 12
+    end
+    """)
+}
+
+test "end stands alone on its line, and isn't reserved" with scenarios {
+  input =
+    " \tend \nset end m = 2[m]\nend end\nend; set a ea = 1\nset a ea = 1; end\nen\nend\r\nget end\n"
+  with_driver(() => {
+    expect run_command("", input: input) == CommandResult {
+      exit_code: 1,
+      stdout: "end\nok end\n{"error syntax\n".repeat(4)}end\nend 2.000 m raw\n",
+      stderr: [3, 4, 5, 6].map(number => "line {number}: error syntax\n").join(""),
+    }
+  })
+}
+
 test "comments, blank lines and line ends" with scenarios {
   input =
     "# exact thirds\n\norders\ndump\nset a m = 2[m] / 3\r\nset b m = up(a * 3, 1[m])\nget a\nget b"
