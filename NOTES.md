@@ -10,7 +10,7 @@
 4. No quantity is stale, inexact or in the wrong dimension: each answer is what working out the whole takeoff afresh would give, and nothing depends on itself.
 5. A refused change or rename changes nothing.
 6. A change works out just the entries that it has to, each once and after those that it names.
-7. A dump rebuilds the same takeoff, with the same members in each group.
+7. A whole dump, `end` included, loads with no refusal and rebuilds the same takeoff, with the same members in each group.
 8. A sum counts each current member of its group exactly once, and nothing else, whatever was added, moved, deleted or refused before.
 9. A rename changes no value, state or membership, and later changes follow through the renamed entry as they would have before.
 10. No quantity reaches one group twice through subtotals, whatever was added, moved, deleted, renamed or refused before.

@@ -2,7 +2,7 @@
 import random
 import server/scenarios { CommandResult, run_command }
 import ./model_driver
-import ./random_changes { random_input }
+import ./random_changes { all_names, random_input }
 import ./refusal { Word }
 
 fn with_driver(scene: fn()) { scenarios.run(main, autostart: false, scene) }
@@ -871,4 +871,29 @@ test "a long random input meets every refusal, and many readings" with scenarios
   expect Word.all.all(word => lines.any(line => line.starts_with("error {word.text}")))
   expect lines.count(line => line.ends_with(" raw")) > 100
   expect lines.count(line => line.ends_with(" wasted")) > 100
+}
+
+// Returns what the driver prints for `queries`, once it has read `input`.
+fn printed_after(input: Str, queries: Str) -> Text {
+  before = run_command("", input: "{input}\n").stdout
+  run_command("", input: "{input}\n{queries}").stdout[before.size..]
+}
+
+test "any saved dump loads cleanly, and only a whole one is answered by end" (seed: u32)
+    with scenarios {
+  set_time_limit(120s)
+  var rng = random.new(seed)
+  input = random_input(edit rng, 150)
+  queries = "dump\norders\nloose\n{all_names.map(name => "get {name}\nmembers {name}\n").join("")}"
+  with_driver(() => {
+    saved = printed_after(input, "dump")
+    loaded = run_command("", input: saved)
+    expect loaded.exit_code == 0 and loaded.stderr == "" and loaded.stdout.lines().last() == "end"
+    expect printed_after(saved, queries) == printed_after(input, queries)
+
+    // The last line end may be lost, but no more.
+    for size in [saved.size - 2, rng.below(saved.size - 1)] {
+      expect not run_command("", input: saved[..size]).stdout.lines().has("end")
+    }
+  })
 }

@@ -34,6 +34,7 @@ fn answer(edit slow: Model, line: Str) -> List<Text> {
     ["members", group, unit] => members(slow, name(group), read_unit(unit))
     ["loose"] => slow.loose_names().map(each => slow.printed(each)) + ["end"]
     ["dump"] => slow.dump() + ["end"]
+    ["end"] => ["end"]
     ["rename", old_name, new_name] => {
       slow = renamed(slow, old_name, new_name)
       ["ok"]

@@ -241,7 +241,7 @@ fn random_rename(edit rng: Rng) -> Text {
 
 fn random_operation(edit rng: Rng) -> Text {
   match rng.below(22) {
-    0 => pick(edit rng, ["orders", "dump", "loose"])
+    0 => pick(edit rng, ["orders", "dump", "loose", "end"])
     1 => pick(edit rng, ["", "#", "# set a ea = 1"])
     2..=4 => "get {pick(edit rng, all_names)}"
     5..=7 => {
