@@ -16,7 +16,7 @@
 10. No quantity reaches one group twice through subtotals, whatever was added, moved, deleted, renamed or refused before.
 
 ## Other rules
-- The library's `apply` takes the text of one change. It gives `limit` for more than 65,536 bytes, and `syntax` for a query, a rename, a comment, a blank text or a line end.
+- The library's `apply` takes the text of one change. It gives `limit` for more than 65,536 bytes, and `syntax` for a query, a rename, `end`, a comment, a blank text or a line end.
 - A comment may hold any bytes. Anywhere else, a byte-order mark or any other byte outside the syntax is malformed.
 - `dump` keeps the tabs inside an edit, and drops only the spaces and tabs at either end.
 - A CR with no LF after it stays in the last line, which is then malformed unless it's a comment.

@@ -38,6 +38,21 @@ To keep a room from being left out of an order, put it `into` a group as you mea
 
 It's refused as `taken` if NEW exists, and as `limit` if an edit would grow past the 65,536 bytes of a line, since the dump could then not be read back.
 
+### Saving and reloading
+To save a takeoff, send `dump` after its changes, with no other query, and keep the dump's edits and its `end`:
+
+    $ printf '%s\n' 'set wall m2 = 10[m2]' 'order board m2 = waste(wall, 10) * 12' 'dump' | tmp/main |
+        sed -nE '/^(set|order|rule|group)[[:blank:]]/p; $p' > saved.txt
+
+To reload it, feed that file back:
+
+    $ tmp/main < saved.txt
+    ok wall
+    ok board
+    end
+
+**The answer `end` is how you know that all of it was read,** and the exit code 0 that none of it was refused. Input without `end` is accepted too, so a file that was cut short can exit 0 with a wrong order. Lists such as `orders` also finish with `end`, so check the file by itself, as above. Reading goes on after `end`, so to carry on with the takeoff, send more lines after the file: `cat saved.txt - | tmp/main`.
+
 ## The library
 In your own Stet project, run `stet add DIR acme/takeoff`, where DIR is this folder and `acme` is a scope that you choose. The library has `Graph()`, `apply`, `rename`, `get`, `orders`, `members`, `loose` and `dump`. A value is an exact `Fraction` of the unit that it's read in. A call that's refused fails with a `Refusal { word, details }`.
 

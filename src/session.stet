@@ -34,7 +34,7 @@ fn Session.perform(edit self, line: [u8]) {
   text = trimmed.utf8() else fail Refusal { word: :syntax }
 
   verb = text[..text.find_in(spaces) else text.size]
-  if verb is "get" | "orders" | "members" | "loose" | "dump" { return @query(text) }
+  if verb is "get" | "orders" | "members" | "loose" | "dump" | "end" { return @query(text) }
   if verb == "rename" { return @rename(text) }
   names = @graph.apply(text)
   @output.add("ok")
@@ -62,6 +62,7 @@ fn Session.query(edit self, text: Str) {
       for source in @graph.dump() { @output.add("{source}\n") }
       @output.add("end\n")
     }
+    ["end"] => @output.add("end\n")  // This shows that a saved dump was read to its last line.
     else => fail Refusal { word: :syntax }
   }
 }

@@ -166,6 +166,8 @@ test "the limit on entries counts those that would be left" {
   }
 }
 
+test "end is only the driver's" { expect Graph().answer("end") == "syntax" }
+
 test "a change is held to the length of a line" {
   expect Graph().answer("set a ea = 1".pad_end(65_536)) == "a"
   expect Graph().answer("set a ea = 1".pad_end(65_537)) == "limit"

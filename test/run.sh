@@ -19,6 +19,12 @@ check '"$PROGRAM" "" < /dev/null' 2 '' 'usage'
 check 'printf "# \377\nget \377\n" | "$PROGRAM"' 1 'error syntax' 'line 2: error syntax'
 check 'printf "\357\273\277dump\n" | "$PROGRAM"' 1 'error syntax' 'line 1: error syntax'
 
+# README.md's way to save a takeoff, and to reload it.
+printf '%s\n' 'set wall m2 = 10[m2]' 'order board m2 = waste(wall, 10) * 12' 'dump' | "$PROGRAM" |
+  sed -nE '/^(set|order|rule|group)[[:blank:]]/p; $p' > saved.txt
+check '"$PROGRAM" < saved.txt' 0 "$(printf 'ok wall\nok board\nend')" ''
+check 'echo get board | cat saved.txt - | "$PROGRAM" | tail -n 1' 0 'board 132.000 m2 wasted' ''
+
 check '"$PROGRAM" < .' 2 '' 'io'
 if [ -w /dev/full ]; then
   check 'echo dump | "$PROGRAM" > /dev/full' 2 '' 'io'
