@@ -798,6 +798,19 @@ test "end stands alone on its line, and isn't reserved" with scenarios {
   })
 }
 
+test "a byte-order mark is skipped at the start of the input, and only there" with scenarios {
+  with_driver(() => {
+    expect run_command("", input: "\u{feff}set a m = 1[m]\r\ndump\r\n")
+      == CommandResult { stdout: "ok a\nset a m = 1[m]\nend\n" }
+    input = "\u{feff}# Ground floor\n\u{feff}set a m = 1[m]\nset b m = 2[m]\ndump\n"
+    expect run_command("", input: input) == CommandResult {
+      exit_code: 1,
+      stdout: "error syntax\nok b\nset b m = 2[m]\nend\n",
+      stderr: "line 2: error syntax\n",
+    }
+  })
+}
+
 test "comments, blank lines and line ends" with scenarios {
   input =
     "# exact thirds\n\norders\ndump\nset a m = 2[m] / 3\r\nset b m = up(a * 3, 1[m])\nget a\nget b"
