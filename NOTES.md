@@ -17,7 +17,7 @@
 
 ## Other rules
 - The library's `apply` takes the text of one change. It gives `limit` for more than 65,536 bytes, and `syntax` for a query, a rename, `end`, a comment, a blank text or a line end.
-- A comment may hold any bytes. Anywhere else, a byte-order mark or any other byte outside the syntax is malformed.
+- A comment may hold any bytes. Anywhere else, a byte outside the syntax is malformed. So is a byte-order mark, unless it starts the driver's input.
 - `dump` keeps the tabs inside an edit, and drops only the spaces and tabs at either end.
 - A CR with no LF after it stays in the last line, which is then malformed unless it's a comment.
 - Steps 10 to 12 each cover the whole graph before the next begins. So a unit fault in a late entry is reported ahead of a waste fault in an early one.

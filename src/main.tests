@@ -850,6 +850,16 @@ test "a line holds 65,536 bytes without its end" with scenarios {
   })
 }
 
+test "a byte-order mark changes no answer, whatever the first line's length and end"
+    with scenarios {
+  size = each(0, 65_533, 65_534, 65_536, 65_537, 65_540)
+  line = each("", "#", "set a ea = 1", "end", " \u{feff}end").pad_end(size)
+  input = "{line}{each("", "\r", "\ndump", "\r\ndump")}"
+  with_driver(() => {
+    expect run_command("", input: "\u{feff}{input}") == run_command("", input: input)
+  })
+}
+
 test "any argument is a usage error" with scenarios {
   arguments = each("extra", "--help")
   with_driver(() => {

@@ -7,7 +7,7 @@ pub data Output { stdout: Text = "", stderr: Text = "", exit_code: Int = 0 }
 
 pub fn run(input: Str) -> Output {
   var slow = Model(), output = Output {}
-  lines = input.split('\n').list()
+  lines = input.trim_prefix("\u{feff}").split('\n').list()
   for at, line in lines {
     content = if at < lines.size - 1 { line.trim_suffix("\r") } else { line }
     answers = answer(edit slow, content) catch Refused(refused) {

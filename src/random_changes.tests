@@ -213,7 +213,7 @@ pub fn random_change(edit rng: Rng) -> List<Step> {
 
 // What damage puts into a line: a character, a few, or a run that's near a limit.
 const scraps: List<Text> = " \t\r;=+-*/(),.[]#_07mxAé".char_list().map(char => "{char}")
-  + ["[rod]", "/ell", ", 1", "up", "del ", "get ", "sum", " into "]
+  + ["[rod]", "/ell", ", 1", "up", "del ", "get ", "sum", " into ", "\u{feff}"]
   + ["z".repeat(63), "z".repeat(64), "0".repeat(14), "0".repeat(15)]
 
 // Drops, adds or replaces a little of a line. Some of what that gives is still well formed.
@@ -274,7 +274,7 @@ fn respaced(edit rng: Rng, line: Str) -> Text {
 
 // Makes input for the driver, with every kind of line and of line end.
 pub fn random_input(edit rng: Rng, line_count: Size) -> Text {
-  var input = ""
+  var input = "\u{feff}".repeat(pick(edit rng, [0, 0, 1, 1, 2]))
   for at in 0..line_count {
     var line = random_operation(edit rng)
     if rng.chance(0.3) { line = respaced(edit rng, line) }

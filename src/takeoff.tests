@@ -166,7 +166,9 @@ test "the limit on entries counts those that would be left" {
   }
 }
 
-test "end is only the driver's" { expect Graph().answer("end") == "syntax" }
+test "end and a byte-order mark are only the driver's" {
+  expect Graph().answer(each("end", "\u{feff}set a ea = 1")) == "syntax"
+}
 
 test "a change is held to the length of a line" {
   expect Graph().answer("set a ea = 1".pad_end(65_536)) == "a"

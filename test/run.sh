@@ -15,9 +15,14 @@ check() {
 check 'echo "set a m = 1[ft]" | "$PROGRAM"' 0 'ok a' ''
 check '"$PROGRAM" "" < /dev/null' 2 '' 'usage'
 
-# Only a comment may hold bytes that aren't UTF-8, and a byte-order mark isn't a space.
+# Only a comment may hold bytes that aren't UTF-8.
 check 'printf "# \377\nget \377\n" | "$PROGRAM"' 1 'error syntax' 'line 2: error syntax'
-check 'printf "\357\273\277dump\n" | "$PROGRAM"' 1 'error syntax' 'line 1: error syntax'
+
+# Just one whole byte-order mark is skipped, even if it arrives in pieces. It isn't a space.
+check '(printf "\357"; sleep 0.2; printf "\273\277dump\n") | "$PROGRAM"' 0 'end' ''
+for start in '\357\273\277\357\273\277' ' \357\273\277' '\357\273'; do
+  check "printf '${start}dump\n' | \"\$PROGRAM\"" 1 'error syntax' 'line 1: error syntax'
+done
 
 # README.md's way to save a takeoff, and to reload it.
 printf '%s\n' 'set wall m2 = 10[m2]' 'order board m2 = waste(wall, 10) * 12' 'dump' | "$PROGRAM" |
