@@ -6,13 +6,15 @@ import ./session { Session }
 import ./takeoff
 
 const flush_bytes = 1 << 16
+const byte_order_mark = "\u{feff}"
 
 type StderrFailed {}
 
 // Returns whether any operation was refused.
 fn run() -> Bool {
-  // The reader's limit counts the line end, so the session checks the exact one.
-  var lines = streams.LineReader.new(takeoff.max_line_bytes + "\r\n".size), session = Session()
+  // The reader's limit counts any mark and the line end, so the session checks the exact one.
+  max_bytes = byte_order_mark.size + takeoff.max_line_bytes + "\r\n".size
+  var lines = streams.LineReader.new(max_bytes), session = Session()
   loop {
     has_line = lines.next(() => {
       // A caller may be waiting for these answers before it sends more.
@@ -24,7 +26,8 @@ fn run() -> Bool {
     }
 
     if not has_line { break }
-    session.answer(lines.number, lines.line())
+    unmarked = if lines.number == 1 { lines.line().strip_prefix(byte_order_mark) } else { none }
+    session.answer(lines.number, unmarked else lines.line())
     if session.output.size >= flush_bytes { flush(edit session) }
   }
 
