@@ -1,7 +1,7 @@
 # Notes
 
 ## Open questions about the spec
-- **May a rename be refused because a formula would get too long?** The ticket gives no such refusal. But a longer name can take an edit past 65,536 bytes, and the dump could then not be read back, which breaks rule 7. So just those renames are refused as `limit`, after `taken`. To allow them, the limit on a line would have to go, or rule 7 would need an exception.
+None.
 
 ## Rules that must always hold
 1. What I order carries waste exactly once: never twice, and never not at all. That includes what I order through a group.
@@ -23,5 +23,5 @@
 - Steps 10 to 12 each cover the whole graph before the next begins. So a unit fault in a late entry is reported ahead of a waste fault in an early one.
 - Leading and trailing zeros count toward a literal's 15 digits.
 - The digit limit doesn't apply to a group that nothing sums.
-- Adding 20,000 members under a sum, one a line, and then remeasuring or renaming each, takes no more than seconds.
+- Adding 20,000 members under a sum, one a line, and then remeasuring or renaming each, takes no more than seconds. Nor does adding and then remeasuring 20,000 rooms, each in two groups, under 2,000 subtotals.
 - The driver writes its answers before it waits for more input, so another program can talk to it line by line. One that's fed its own answers needn't stop.

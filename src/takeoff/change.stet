@@ -1,6 +1,6 @@
 // Applies a change in place, judges the graph that results by steps 9 to 13, and takes the change
 // back if it's refused (R9). Only the formulas that the change reaches are checked, but keeping
-// levels and finding cycles may walk the whole graph.
+// levels, finding cycles and following routes may walk the whole graph.
 part of takeoff
 
 // All that an edit sets for one id. Swapping it into the graph leaves the one that undoes it.
