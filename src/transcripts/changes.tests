@@ -1,4 +1,4 @@
-// What a change works out, and how its names and cycles are refused (R9 to R11).
+// What a change works out, and which refusal it gets (R9 to R11).
 import server/scenarios
 import ../main { check }
 
@@ -119,5 +119,64 @@ test "cycles and names, with groups" with scenarios {
     ok b total spare a
     > get a
     a 3.000 m2 raw
+    """)
+}
+
+test "the cycle that's reported is the shortest, and then the least" with scenarios {
+  check("""
+    > set a ea = 1; set y ea = a; set z ea = a; set d ea = a; set b ea = z + y; set c ea = d
+    ok a d y z b c
+    > set a ea = c + b
+    error cycle a b y a
+    > set a ea = b + z
+    error cycle a z a
+    > set x ea = x + e; set e ea = w; set w ea = w
+    error cycle w w
+    > group g ea raw; set s ea = sum(g); set y ea into g = a; set z ea into g = a
+    ok g y z s
+    > set a ea = s + c
+    error cycle a c d a
+    > set a ea = s
+    error cycle a s y a
+    > set a ea = 2
+    ok a d y z b c s
+    > get s
+    s 4.000 ea raw
+    """)
+}
+
+test "of several faults, the earliest step's is reported, and then the first met" with scenarios {
+  check("""
+    > set a ea = 1 / 0; order b ea = a; set c m = b
+    error unit c
+    > set a ea = 1 / 0; order b ea = a
+    error waste-missing b
+    > set a m = z; set z m = 1; rule r over 1
+    error unit r
+    > set a ea = 1; set b ea = a; rule r all
+    ok a r b
+    > del a; set c ea = z + y
+    error unknown y
+    > del b; set c ea = b + r
+    error in-use b
+    > del z; del z; del b; del b
+    error repeat b
+    > set c ea = waste(1, 101) / 0
+    error range c
+    > set c ea = up(0 - 1, 0)
+    error div-zero c
+    > set c ea = waste(waste(1, 0), waste(1, 0))
+    error waste-twice c
+    > set c rod = 1[ell] +
+    error syntax
+    > set c m = 1[m/rod] + 1[ell]
+    error bad-unit rod
+    > rule a all; set b m2 = net(r, a); set r m2 = 1[m2]
+    ok a r b
+    > dump
+    rule a all
+    set r m2 = 1[m2]
+    set b m2 = net(r, a)
+    end
     """)
 }

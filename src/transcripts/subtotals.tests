@@ -97,3 +97,30 @@ test "any formula but a bare sum is taken as meant" with scenarios {
     both 60.000 m2 raw
     """)
 }
+
+test "a wasted room is counted once too, after it and its group are renamed" with scenarios {
+  check("""
+    > group job m2 wasted; group wet m2 wasted; order tile m2 = sum(job)
+    ok job wet tile
+    > order bath m2 into wet = waste(10[m2], 15); order rooms m2 into job = sum(wet)
+    ok bath rooms tile
+    > rename wet damp
+    ok
+    > rename bath shower
+    ok
+    > order shower m2 into damp, job = waste(10[m2], 15)
+    error counted-twice shower
+    > set again m2 into job = sum(damp)
+    error counted-twice shower
+    > order shower m2 into damp, job = waste(10[m2], 15); order rooms m2 = sum(damp)
+    ok shower rooms tile
+    > orders
+    rooms 11.500 m2 wasted
+    shower 11.500 m2 wasted
+    tile 11.500 m2 wasted
+    end
+    > members job
+    shower 11.500 m2 wasted
+    end
+    """)
+}

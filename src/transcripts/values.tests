@@ -1,4 +1,4 @@
-// Units, exact values and the calls (R1 to R5, R8), and the limit on digits.
+// Units, exact values and the calls (R1 to R5, R8).
 import server/scenarios
 import ../main { check }
 
@@ -68,5 +68,34 @@ test "faults in values" with scenarios {
     error range w
     > get each
     each 3.000 m raw
+    """)
+}
+
+test "a wall in feet becomes whole sheets, and follows its rule's threshold" with scenarios {
+  check("""
+    > rule doors over 1[m2]; set wall ft2 = net(40[ft] * 8[ft], doors, 3[ft] * 7[ft], 2, 4[ft2], 3)
+    ok doors wall
+    > order sheets ea = up(waste(wall, 12.5) / (4[ft] * 8[ft]), 1); order nails lb = sheets * 0.25[lb]
+    ok sheets nails
+    > get wall
+    wall 278.000 ft2 raw
+    > orders
+    nails 2.500 lb wasted
+    sheets 10.000 ea wasted
+    end
+    > get nails kg
+    nails 1.134 kg wasted
+    > rule doors over 10000[cm2]
+    ok doors
+    > rule doors over 2[m]
+    error unit doors
+    > rule doors over 20[ft2]
+    ok doors wall
+    > rule doors over 21[ft2]
+    ok doors wall sheets nails
+    > orders
+    nails 3.000 lb wasted
+    sheets 12.000 ea wasted
+    end
     """)
 }
