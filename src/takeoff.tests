@@ -1,5 +1,7 @@
 import random { Rng }
-import ./large_graphs { group_names, regrouping_change, rewiring_change, subtotal_change }
+import ./random_regrouping { regrouping_change }
+import ./random_rewiring { rewiring_change }
+import ./random_subtotals { subtotal_change }
 import ./model { Model, Refused }
 import ./model_reader { read_change }
 import ./model_rename { renamed }
@@ -281,7 +283,7 @@ fn check_rewiring(
   for line in graph.dump() { _ = rebuilt.apply(line) }
   expect (rebuilt.dump(), rebuilt.orders(), rebuilt.loose())
     == (graph.dump(), graph.orders(), graph.loose())
-  for group in group_names.filter(name => slow.names().has(name)) {
+  for group in slow.names().filter(name => slow.kind(name) == "group") {
     expect rebuilt.members(group) == graph.members(group)
   }
 
