@@ -23,7 +23,6 @@ const no_amount = Fraction(0)
 
 pub type Graph { tables: Tables }
   claim @tables.is_sound()
-  claim @tables.counts_nothing_twice()
 
 // What a graph keeps. This is a type of its own so that a change can pass it around while it's half
 // made. The lists are indexed by the ids of `links`. An id that isn't in use has no entry.

@@ -4,8 +4,8 @@
 part of takeoff
 
 fn Tables.apply_edits(edit self, take edits: List<Edit>) -> List<Text> {
-  proved require @is_sound(), @counts_nothing_twice(), @can_take(edits)
-  claim @is_sound() and @counts_nothing_twice()
+  proved require @is_sound(), @can_take(edits)
+  claim @is_sound()
   claim if fails { @is_same_takeoff(old self) } else { @has_applied(edits, old self) }
 
   var patches = @patches_for(edits)
@@ -26,11 +26,7 @@ fn Tables.apply_edits(edit self, take edits: List<Edit>) -> List<Text> {
     new_cycles_are_patched(old self, self, patches, path)
   }
 
-  worked_out = {
-    names = @work_out(patches)
-    @check_routes(patches)
-    names
-  } catch refusal {
+  worked_out = @judge(patches) catch refusal {
     @swap_in(edit patches)
     @states.roll_back()
     @values.roll_back()
@@ -52,8 +48,9 @@ fn Tables.apply_edits(edit self, take edits: List<Edit>) -> List<Text> {
   worked_out
 }
 
-// `replaced` has what each edited entry was before the change.
-fn Tables.work_out(edit self, replaced: [Patch]) -> List<Text> {
+// Runs steps 9 to 13 on the patched graph, and returns the names that it worked out. `replaced` has
+// what each edited entry was before the change.
+fn Tables.judge(edit self, replaced: [Patch]) -> List<Text> {
   proved require every id: Id { is_patched(replaced, id) or @is_right(id) }
 
   proved require every path: List<Id> {
@@ -64,7 +61,9 @@ fn Tables.work_out(edit self, replaced: [Patch]) -> List<Text> {
 
   claim @is_like(old self)
   claim if succeeds {
-    @has_no_cycle() and every id: Id { @is_right(id) }
+    @has_no_cycle()
+      and (every id: Id { @is_right(id) })
+      and every patch in replaced { @is_settled(patch) }
   }
 
   var defined = List<Id>(), new_dimensions = Set<Id>()
@@ -79,16 +78,22 @@ fn Tables.work_out(edit self, replaced: [Patch]) -> List<Text> {
     }
   }
 
-  if @links.find_cycle(defined) is some(cycle) {
-    fail Refusal { word: :cycle, details: cycle.map(id => @links.name(id)) }
-  }
-
-  // Each step covers all that it reaches before the next begins. The first two reach the entries
+  // Each step covers all that it reaches before the next begins. Steps 10 and 11 reach the entries
   // that name a changed dimension or state, which R11 has worked out even if no value changed.
+  @check_cycles(defined)
   var due = @check_units(defined, new_dimensions)
   due.append(@check_waste(defined))
   due.append(@regroup(replaced))
-  @evaluate(due)
+  worked_out = @evaluate(due)
+  @check_routes(replaced)
+  worked_out
+}
+
+// Step 9.
+fn Tables.check_cycles(edit self, defined: [Id]) {
+  if @links.find_cycle(defined) is some(cycle) {
+    fail Refusal { word: :cycle, details: cycle.map(id => @links.name(id)) }
+  }
 }
 
 fn Tables.refusal(self, word: Word, id: Id) -> Refusal { Refusal.about(word, @links.name(id)) }

@@ -3,9 +3,8 @@
 part of takeoff
 
 fn Tables.rename(edit self, id: Id, new_name: Str) {
-  proved require @is_sound(), @counts_nothing_twice()
-  proved require @links.name_of(id) is not none, @links.find(new_name) is none
-  claim @is_sound() and @counts_nothing_twice()
+  proved require @is_sound(), @links.name_of(id) is not none, @links.find(new_name) is none
+  claim @is_sound()
   claim if fails { identical(self, old self) } else { @has_renamed(id, new_name, old self) }
 
   // A sum isn't among a member's users, so renaming one member doesn't visit the rest of its group.

@@ -2,7 +2,7 @@
 // before the change, so the search starts from the entries whose part in a route is new.
 part of takeoff
 
-// `replaced` has what each edited entry was before the change.
+// Step 13. `replaced` has what each edited entry was before the change.
 fn Tables.check_routes(self, replaced: [Patch]) {
   proved require @has_no_cycle()
   claim if succeeds {

@@ -8,6 +8,7 @@ spec fn Tables.is_sound(self) -> Bool {
     and (every id: Id { (@links.name_of(id) is none) == (@entry(id) is none) })
     and @lists_its_orders()
     and @has_no_cycle()
+    and @counts_nothing_twice()
     and (every id: Id { @is_right(id) })
 }
 
