@@ -1,7 +1,8 @@
 // The library: a graph of named quantities, deduction rules and groups. Every call that's refused
 // fails with a Refusal, and leaves the graph as it was.
 part takeoff/names, takeoff/change, takeoff/patches, takeoff/checks, takeoff/values, takeoff/routes
-part takeoff/rename, takeoff/soundness, proofs/routes
+part takeoff/rename, takeoff/soundness, takeoff/terms
+part proofs/patches, proofs/routes, proofs/soundness
 
 import ./definition { Definition, Edit, Entry, Kind, Quantity, Reference, Role }
 import ./dependencies { Dependencies, Id, Links, Sweep }
