@@ -1,5 +1,5 @@
 // How the driver reads its lines, bytes and arguments. These tests run the real main on a simulated
-// machine, as do those of the library's rules in transcripts/.
+// machine, as do those of the library's rules in transcripts_*.tests.
 import server/scenarios { CommandResult, run_command }
 
 pub fn with_driver(scene: fn()) { scenarios.run(main, autostart: false, scene) }

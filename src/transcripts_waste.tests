@@ -1,6 +1,6 @@
 // An order carries waste exactly once (R6, R7).
 import server/scenarios
-import ../main { check }
+import ./main { check }
 
 test "waste is carried exactly once" with scenarios {
   check("""

@@ -1,6 +1,6 @@
 // Renaming an entry (R14).
 import server/scenarios
-import ../main { check }
+import ./main { check }
 
 test "a renamed room keeps its order, and its old name is free" with scenarios {
   check("""

@@ -1,6 +1,6 @@
 // What a change works out, and which refusal it gets (R9 to R11).
 import server/scenarios
-import ../main { check }
+import ./main { check }
 
 test "a changed length reaches the order" with scenarios {
   check("""

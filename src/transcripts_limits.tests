@@ -1,6 +1,6 @@
 // The limits on a result's digits, and on names, literals and parentheses.
 import server/scenarios
-import ../main { check }
+import ./main { check }
 
 const ten_to_the_100 = "100000000000000*".repeat(7) + "100"
 

@@ -1,6 +1,6 @@
 // No quantity reaches a group twice through subtotals (R15).
 import server/scenarios
-import ../main { check }
+import ./main { check }
 
 test "a room can't be in a group and in one that has its subtotal" with scenarios {
   check("""

@@ -1,6 +1,6 @@
 // Groups and their sums (R12, R13), and what `members` and `loose` list.
 import server/scenarios
-import ../main { check }
+import ./main { check }
 
 test "an order follows the rooms in its group" with scenarios {
   check("""

@@ -1,6 +1,6 @@
 // Units, exact values and the calls (R1 to R5, R8).
 import server/scenarios
-import ../main { check }
+import ./main { check }
 
 test "units" with scenarios {
   check("""
