@@ -264,29 +264,33 @@ spec fn Dependencies.is_path(self, path: [Id]) -> Bool {
   every i in 1..path.size { @names(path[i - 1], path[i]) }
 }
 
-proof fn levels_fall_along(links: Dependencies, path: [Id], first: Int, last: Int) {
-  require links.is_path(path), 0 <= first <= last < path.size, links.level(path[first]) >= 0
-  claim 0 <= links.level(path[last]) <= links.level(path[first]) - (last - first)
+proof fn levels_fall_along(dependencies: Dependencies, path: [Id], first: Int, last: Int) {
+  require dependencies.is_path(path),
+    0 <= first <= last < path.size,
+    dependencies.level(path[first]) >= 0
+  claim 0 <= dependencies.level(path[last]) <= dependencies.level(path[first]) - (last - first)
 
   if first < last {
-    levels_fall_along(links, path, first, last - 1)
-    named_is_lower(links.nodes, links.levels, path[last - 1], path[last])
+    levels_fall_along(dependencies, path, first, last - 1)
+    named_is_lower(dependencies.nodes, dependencies.levels, path[last - 1], path[last])
   }
 }
 
-pub proof fn none_with_a_level_names_itself(links: Dependencies, id: Id) {
-  require links.level(id) >= 0
-  claim not links.names(id, id)
+pub proof fn none_with_a_level_names_itself(dependencies: Dependencies, id: Id) {
+  require dependencies.level(id) >= 0
+  claim not dependencies.names(id, id)
 
-  if links.names(id, id) { named_is_lower(links.nodes, links.levels, id, id) }
+  if dependencies.names(id, id) {
+    named_is_lower(dependencies.nodes, dependencies.levels, id, id)
+  }
 }
 
-proof fn a_cycle_has_no_levels(links: Dependencies, path: [Id]) {
-  require links.is_cycle(path)
-  claim every id in path { links.level(id) < 0 }
+proof fn a_cycle_has_no_levels(dependencies: Dependencies, path: [Id]) {
+  require dependencies.is_cycle(path)
+  claim every id in path { dependencies.level(id) < 0 }
 
-  if path.find_where(id => links.level(id) >= 0) is some(at) {
-    levels_fall_along(links, path, at, path.size - 1)
+  if path.find_where(id => dependencies.level(id) >= 0) is some(at) {
+    levels_fall_along(dependencies, path, at, path.size - 1)
   }
 }
 

@@ -18,7 +18,7 @@ fn Dependencies.audit(self) {
   }
 }
 
-pub fn audit(links: Dependencies) { links.audit() }
+pub fn audit(dependencies: Dependencies) { dependencies.audit() }
 
 // Returns the ids of some one-letter names, and adds any that are new.
 fn Dependencies.letters(edit self, names: Str) -> List<Id> {
@@ -41,39 +41,39 @@ fn Dependencies.link(edit self, text: Str) {
 }
 
 fn linked(text: Str) -> Dependencies {
-  var links = Dependencies()
-  links.link(text)
-  links
+  var dependencies = Dependencies()
+  dependencies.link(text)
+  dependencies
 }
 
 fn Dependencies.order(self) -> Text { @in_graph_order().map(id => @name(id)).join("") }
 
 test "graph order is by level and then name, and follows each new link" {
-  var links = linked("ab bz cz y")
-  expect links.order() == "yzbca"
-  links.link("zy")
-  expect links.order() == "yzbca"
-  links.link("ca")
-  expect links.order() == "yzbac"
-  links.link("b")
-  expect links.order() == "byazc"
+  var dependencies = linked("ab bz cz y")
+  expect dependencies.order() == "yzbca"
+  dependencies.link("zy")
+  expect dependencies.order() == "yzbca"
+  dependencies.link("ca")
+  expect dependencies.order() == "yzbac"
+  dependencies.link("b")
+  expect dependencies.order() == "byazc"
 }
 
 test "a removed name leaves nothing behind" {
-  var links = linked("ab bc a")
-  links.remove(try links.find("a"))
-  links.link("z")
-  expect links.find("a") is none and links.count() == 3
-  expect links.order() == "czb"
+  var dependencies = linked("ab bc a")
+  dependencies.remove(try dependencies.find("a"))
+  dependencies.link("z")
+  expect dependencies.find("a") is none and dependencies.count() == 3
+  expect dependencies.order() == "czb"
 }
 
 test "a sweep goes in graph order, once each, and stops where nothing changed" {
-  var links = linked("azy zs ys xs wx"), visited = ""
-  starts = links.letters("as")
-  var sweep = Sweep(edit links, starts)
-  while sweep.next(links) is some(id) {
-    visited.add(links.name(id))
-    if links.name(id) != "x" { sweep.add_users(edit links, id) }
+  var dependencies = linked("azy zs ys xs wx"), visited = ""
+  starts = dependencies.letters("as")
+  var sweep = Sweep(edit dependencies, starts)
+  while sweep.next(dependencies) is some(id) {
+    visited.add(dependencies.name(id))
+    if dependencies.name(id) != "x" { sweep.add_users(edit dependencies, id) }
   }
 
   expect visited == "sxyza"
@@ -81,11 +81,11 @@ test "a sweep goes in graph order, once each, and stops where nothing changed" {
 
 // Returns the cycle that's reported when the second links are made after the first.
 fn cycle_after(before: Str, change: Str) -> Text? {
-  var links = linked(before)
-  _ = links.find_cycle(links.ids.values())  // This makes every level known.
-  links.link(change)
-  edited = links.letters(change.words().map(word => word[..1]).join(""))
-  (try links.find_cycle(edited)).map(id => links.name(id)).join("")
+  var dependencies = linked(before)
+  _ = dependencies.find_cycle(dependencies.ids.values())  // This makes every level known.
+  dependencies.link(change)
+  edited = dependencies.letters(change.words().map(word => word[..1]).join(""))
+  (try dependencies.find_cycle(edited)).map(id => dependencies.name(id)).join("")
 }
 
 test "a cycle starts from the least edited name that's on one" {
@@ -104,34 +104,34 @@ test "a cycle is the shortest, and then the least at its first difference" {
 }
 
 test "undoing a cycle restores the order" {
-  var links = linked("ab bc")
-  links.link("ca")
-  expect links.find_cycle(links.letters("c")) is not none
-  links.link("c")
-  expect links.order() == "cba"
+  var dependencies = linked("ab bc")
+  dependencies.link("ca")
+  expect dependencies.find_cycle(dependencies.letters("c")) is not none
+  dependencies.link("c")
+  expect dependencies.order() == "cba"
 }
 
 test "a sum comes after its highest member, whichever that now is" {
-  var links = linked("s+g x yx zy")
+  var dependencies = linked("s+g x yx zy")
   for (change, order) in [
     ("a>g", "gxaysz"),
     ("bz>g", "gxayzbs"),
     ("bx>g", "gxabysz"),
     ("a b", "abgxsyz"),
   ] {
-    links.link(change)
-    _ = links.find_cycle(links.ids.values())  // This makes every level known.
-    expect links.order() == order
+    dependencies.link(change)
+    _ = dependencies.find_cycle(dependencies.ids.values())  // This makes every level known.
+    expect dependencies.order() == order
   }
 }
 
 test "a sweep goes from a member to each sum of its groups, and not to the other members" {
-  var links = linked("ax>gh bx>g c>g s+g t+gh u+i"), visited = ""
-  starts = links.letters("x")
-  var sweep = Sweep(edit links, starts)
-  while sweep.next(links) is some(id) {
-    visited.add(links.name(id))
-    sweep.add_users(edit links, id)
+  var dependencies = linked("ax>gh bx>g c>g s+g t+gh u+i"), visited = ""
+  starts = dependencies.letters("x")
+  var sweep = Sweep(edit dependencies, starts)
+  while sweep.next(dependencies) is some(id) {
+    visited.add(dependencies.name(id))
+    sweep.add_users(edit dependencies, id)
   }
 
   expect visited == "xabst"

@@ -26,9 +26,9 @@ pub type Graph { tables: Tables }
   claim @tables.is_sound()
 
 // What a graph keeps. This is a type of its own so that a change can pass it around while it's half
-// made. The lists are indexed by the ids of `links`. An id that isn't in use has no entry.
+// made. The lists are indexed by the ids of `dependencies`. An id that isn't in use has no entry.
 type Tables {
-  links: Dependencies,
+  dependencies: Dependencies,
   entries: List<Entry?> = [],
   states: Journal<State>,
   values: Journal<Value>,
@@ -42,7 +42,7 @@ pub data Reading { name: Text, value: Fraction, unit: Text, state: State }
 pub fn Graph.new() -> Graph {
   Graph {
     tables: Tables {
-      links: Dependencies(),
+      dependencies: Dependencies(),
       states: Journal.new(),
       values: Journal.new(),
       totals: Totals(),
@@ -70,26 +70,27 @@ pub fn Graph.apply(edit self, change: Str) -> List<Text> fails Refusal uses noth
 pub fn Graph.rename(edit self, old_name: Str, new_name: Str) fails Refusal uses nothing {
   claim if fails { identical(self, old self) }
   claim if succeeds {
-    (old @tables).links.find(old_name) is some(id)
+    (old @tables).dependencies.find(old_name) is some(id)
       and @tables.has_renamed(id, new_name, old @tables)
   }
 
   // No other entry is replaced, and no second copy is left to be ordered twice.
   claim if succeeds {
-    (old @tables).links.find(new_name) is none and @tables.links.find(old_name) is none
+    (old @tables).dependencies.find(new_name) is none
+      and @tables.dependencies.find(old_name) is none
   }
 
   parser.check_name(old_name)
   parser.check_name(new_name)
-  id = @tables.links.find(old_name) else fail Refusal.about(:unknown, old_name)
-  if @tables.links.find(new_name) is not none { fail Refusal.about(:taken, new_name) }
+  id = @tables.dependencies.find(old_name) else fail Refusal.about(:unknown, old_name)
+  if @tables.dependencies.find(new_name) is not none { fail Refusal.about(:taken, new_name) }
   @tables.rename(id, new_name)
 }
 
 // Reads a quantity in the unit that's asked for, or else in its declared unit.
 pub fn Graph.get(self, name: Str, unit: Str? = none) -> Reading fails Refusal uses nothing {
   claim if succeeds {
-    @tables.links.find(name) is some(id) and @tables.states.items.get(id) == result.state
+    @tables.dependencies.find(name) is some(id) and @tables.states.items.get(id) == result.state
   }
 
   (id, shown) = @tables.look_up(name, :quantity, unit)
@@ -100,7 +101,7 @@ pub fn Graph.get(self, name: Str, unit: Str? = none) -> Reading fails Refusal us
 pub fn Graph.members(self, group: Str, unit: Str? = none) -> List<Reading> fails Refusal
     uses nothing {
   (id, shown) = @tables.look_up(group, :group, unit)
-  var readings = @tables.links.members(id).map(member => @tables.reading(member, shown))
+  var readings = @tables.dependencies.members(id).map(member => @tables.reading(member, shown))
   readings.sort_by(line => line.name[..])
   readings
 }
@@ -123,7 +124,7 @@ pub fn Graph.orders(self) -> List<Reading> uses nothing {
 
 // Reads each quantity that isn't an order line and that no order line depends on, by name.
 pub fn Graph.loose(self) -> List<Reading> uses nothing {
-  ordered = @tables.links.reached_from(@tables.order_lines.keys())
+  ordered = @tables.dependencies.reached_from(@tables.order_lines.keys())
   var readings = List<Reading>()
   for id, entry in @tables.entries {
     if entry?.definition is some(:quantity(quantity)) and not ordered.has(id) {
@@ -137,14 +138,14 @@ pub fn Graph.loose(self) -> List<Reading> uses nothing {
 
 // Returns each entry's defining edit, in graph order.
 pub fn Graph.dump(self) -> List<Text> uses nothing {
-  @tables.links.in_graph_order().map(id => entry_at(@tables.entries, id).source.text)
+  @tables.dependencies.in_graph_order().map(id => entry_at(@tables.entries, id).source.text)
 }
 
 // Returns the entry that a query is about, and the unit to answer in.
 fn Tables.look_up(self, name: Str, kind: Kind, unit: Str?) -> (Id, Unit) {
   parser.check_name(name)
   asked: Unit? = if unit is some(text) { parser.parse_unit(text) } else { none }
-  id = @links.find(name) else fail Refusal.about(:unknown, name)
+  id = @dependencies.find(name) else fail Refusal.about(:unknown, name)
   declared = match (kind, entry_at(@entries, id).definition) {
     (:quantity, :quantity(quantity)) => quantity.unit
     (:group, :group(group_unit, _)) => group_unit
@@ -159,7 +160,7 @@ fn Tables.look_up(self, name: Str, kind: Kind, unit: Str?) -> (Id, Unit) {
 fn Tables.reading(self, id: Id, unit: Unit) -> Reading {
   :amount(value) = @values.items[id] else panic("a quantity's value is an amount")
   Reading {
-    name: @links.name(id),
+    name: @dependencies.name(id),
     value: unit.from_base(value),
     unit: unit.text(),
     state: @states.items[id],

@@ -14,14 +14,14 @@ pub type Inside = (Id, Text, List<List<Id>>, Entry?, State, List<Value>, Unit?)
 pub fn insides(graph: Graph) -> List<Inside> { graph.tables.insides() }
 
 fn Tables.insides(self) -> List<Inside> {
-  dependencies.audit(@links)
-  expect @entries.count(entry => entry is not none) == @links.count()
+  dependencies.audit(@dependencies)
+  expect @entries.count(entry => entry is not none) == @dependencies.count()
   expect @order_lines.all((id, _) => @entries[id] is not none)
-  @links.in_graph_order().map(id => {
+  @dependencies.in_graph_order().map(id => {
     (
       id,
-      "{@links.name(id)}",
-      [copy @links.inputs(id), copy @links.sums(id), copy @links.groups(id)],
+      "{@dependencies.name(id)}",
+      [copy @dependencies.inputs(id), copy @dependencies.sums(id), copy @dependencies.groups(id)],
       @entries[id],
       @states.items[id],
       [@values.items[id], @totals.total(id)],

@@ -27,8 +27,8 @@ spec fn Sweep.fits_levels(self, levels: Levels) -> Bool {
     and every id in @seen { @is_waiting(id) or 0 <= levels.rank(id) <= @level }
 }
 
-pub spec fn Sweep.fits(self, links: Dependencies) -> Bool {
-  @fits_levels(links.levels) and @has_seen_summers(links.nodes)
+pub spec fn Sweep.fits(self, dependencies: Dependencies) -> Bool {
+  @fits_levels(dependencies.levels) and @has_seen_summers(dependencies.nodes)
 }
 
 spec fn Sweep.has_seen_summers(self, nodes: [Node]) -> Bool {
@@ -37,23 +37,23 @@ spec fn Sweep.has_seen_summers(self, nodes: [Node]) -> Bool {
   }
 }
 
-pub spec fn Sweep.is_at(self, links: Dependencies, id: Id) -> Bool {
-  links.level(id) == @level >= 0
+pub spec fn Sweep.is_at(self, dependencies: Dependencies, id: Id) -> Bool {
+  dependencies.level(id) == @level >= 0
 }
 
-pub fn Sweep.new(edit links: Dependencies, starts: [Id]) -> Sweep {
-  claim result.fits(links) and links.is_like(old links)
+pub fn Sweep.new(edit dependencies: Dependencies, starts: [Id]) -> Sweep {
+  claim result.fits(dependencies) and dependencies.is_like(old dependencies)
   claim every id in starts { result.is_waiting(id) }
 
   var sweep = Sweep { later: Heap(), seen: Set(), seen_groups: Set() }
-  for id in starts { sweep.add(links.nodes, edit links.levels, id) }
+  for id in starts { sweep.add(dependencies.nodes, edit dependencies.levels, id) }
 
   sweep
 }
 
-pub fn Sweep.next(edit self, links: Dependencies) -> Id? {
-  proved require @fits(links)
-  claim @fits(links)
+pub fn Sweep.next(edit self, dependencies: Dependencies) -> Id? {
+  proved require @fits(dependencies)
+  claim @fits(dependencies)
 
   // It skips no entry, and gives none while one at a lower level is waiting.
   claim every id: Id {
@@ -65,44 +65,51 @@ pub fn Sweep.next(edit self, links: Dependencies) -> Id? {
   }
 
   claim if result is some(id) {
-    @is_at(links, id) and every other: Id {
-      if @is_waiting(other) { links.level(other) >= links.level(id) }
+    @is_at(dependencies, id) and every other: Id {
+      if @is_waiting(other) { dependencies.level(other) >= dependencies.level(id) }
     }
   }
 
-  if @turn.is_empty() { @begin_level(links) }
+  if @turn.is_empty() { @begin_level(dependencies) }
   @turn.pop()
 }
 
 // Adds all that name the entry that `next` has just given. Their levels are above its own, so
 // nothing joins a level once its turn has come.
-pub fn Sweep.add_users(edit self, edit links: Dependencies, id: Id) {
-  proved require @fits(links), @is_at(links, id)
-  claim @fits(links) and links.is_like(old links)
+pub fn Sweep.add_users(edit self, edit dependencies: Dependencies, id: Id) {
+  proved require @fits(dependencies), @is_at(dependencies, id)
+  claim @fits(dependencies) and dependencies.is_like(old dependencies)
   claim every other: Id {
-    if (old self).is_waiting(other) or links.names(other, id) { @is_waiting(other) }
+    if (old self).is_waiting(other) or dependencies.names(other, id) { @is_waiting(other) }
   }
 
-  @add_all(links.nodes, edit links.levels, links.nodes[id].users, id)
-  groups = links.nodes[id].links.groups
+  @add_all(dependencies.nodes, edit dependencies.levels, dependencies.nodes[id].users, id)
+  groups = dependencies.nodes[id].links.groups
   for done, group in groups {
-    invariant @fits(links) and @is_at(links, id) and links.is_like(old links)
-    invariant links.levels.are_right(links.nodes) and not links.levels.items.has(:being_found)
+    invariant @fits(dependencies)
+      and @is_at(dependencies, id)
+      and dependencies.is_like(old dependencies)
+    invariant dependencies.levels.are_right(dependencies.nodes)
+      and not dependencies.levels.items.has(:being_found)
     invariant every other: Id {
-      if (old self).is_waiting(other) or links.inputs_of(other).has(id) { @is_waiting(other) }
+      if (old self).is_waiting(other) or dependencies.inputs_of(other).has(id) {
+        @is_waiting(other)
+      }
     }
 
     invariant every other in groups[..done] { @seen_groups.has(other) }
 
     if @seen_groups.add(group) {
-      @add_all(links.nodes, edit links.levels, links.nodes[group].summers, id)
+      @add_all(dependencies.nodes, edit dependencies.levels, dependencies.nodes[group].summers, id)
     }
   }
 
   prove every other: Id {
-    if links.names(other, id) { @is_waiting(other) }
+    if dependencies.names(other, id) { @is_waiting(other) }
   } by {
-    if links.level(other) >= 0 { named_is_lower(links.nodes, links.levels, other, id) }
+    if dependencies.level(other) >= 0 {
+      named_is_lower(dependencies.nodes, dependencies.levels, other, id)
+    }
   }
 }
 
@@ -158,9 +165,9 @@ fn Sweep.add(edit self, nodes: [Node], edit levels: Levels, id: Id) {
   @later.push(Waiting { level, id }, is_lower)
 }
 
-fn Sweep.begin_level(edit self, links: Dependencies) {
-  proved require @fits(links), @turn.is_empty()
-  claim @fits(links) and (@turn.size > 0 or @later.items().size == 0)
+fn Sweep.begin_level(edit self, dependencies: Dependencies) {
+  proved require @fits(dependencies), @turn.is_empty()
+  claim @fits(dependencies) and (@turn.size > 0 or @later.items().size == 0)
   claim every id: Id {
     if (old self).is_waiting(id) { @is_waiting(id) }
   }
@@ -168,8 +175,11 @@ fn Sweep.begin_level(edit self, links: Dependencies) {
   @level = (@later.peek() else return).level
   while @later.peek()?.level == @level and @later.pop(is_lower) is some(next) {
     invariant is_heap(@later.items(), is_lower)
-    invariant every other in @later.items() { links.level(other.id) == other.level >= @level }
-    invariant every id in @turn { links.level(id) == @level }
+    invariant every other in @later.items() {
+      dependencies.level(other.id) == other.level >= @level
+    }
+
+    invariant every id in @turn { dependencies.level(id) == @level }
     invariant @turn.size > 0 or @later.items() == old @later.items()
     invariant every id: Id {
       if (old self).is_waiting(id) { @is_waiting(id) }
@@ -178,6 +188,6 @@ fn Sweep.begin_level(edit self, links: Dependencies) {
     @turn.push(next.id)
   }
 
-  @turn.sort_by(id => links.nodes[id].name[..])
+  @turn.sort_by(id => dependencies.nodes[id].name[..])
   @turn.reverse()
 }

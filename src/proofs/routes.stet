@@ -37,11 +37,11 @@ spec fn begin_alike(route: [Id], other: [Id]) -> Bool {
 
 // Whether any route that has this entry could have had it before.
 spec fn Tables.has_old_part(self, id: Id, before: Tables) -> Bool {
-  @keeps_part(id, before.entry(id), before.links.links_of(id))
+  @keeps_part(id, before.entry(id), before.dependencies.links_of(id))
 }
 
 spec fn Tables.keeps_part(self, id: Id, entry: Entry?, links: Links) -> Bool {
-  groups = @links.links_of(id).groups
+  groups = @dependencies.links_of(id).groups
   groups.is_empty() or (groups == links.groups and @subtotal_of(id) == whole_sum(entry, links))
 }
 
@@ -74,7 +74,7 @@ spec fn has_climbed(
 spec fn Tables.is_whole_climb(self, climb: Climb, starts: [Id], skipped: Id) -> Bool {
   every id: Id {
     if @is_on_climb(id, climb.reached_by, starts, skipped) {
-      has_climbed(@links.links_of(id).groups, id, climb.reached_by, climb.has_second_route)
+      has_climbed(@dependencies.links_of(id).groups, id, climb.reached_by, climb.has_second_route)
     }
   }
 }
@@ -82,7 +82,7 @@ spec fn Tables.is_whole_climb(self, climb: Climb, starts: [Id], skipped: Id) -> 
 // Whether `found` has each member of a group, and `groups` has any that they're subtotals of.
 spec fn Tables.has_listed(self, group: Id, found: [Id], groups: Set<Id>, skipped: Id) -> Bool {
   every id: Id {
-    if @links.is_member(id, group) { @has_found(id, found, groups, skipped) }
+    if @dependencies.is_member(id, group) { @has_found(id, found, groups, skipped) }
   }
 }
 
@@ -99,8 +99,8 @@ proof fn nothing_feeds_back(tables: Tables, route: List<Id>, group: Id, first: I
   if tables.feeds(route[last], route[first]) {
     path = [route[first]] + route[first..last + 1].reversed()
     prove every i in 1..path.size { tables.feeds(path[i], path[i - 1]) }
-    prove every i in 1..path.size { tables.links.names(path[i - 1], path[i]) }
-    prove tables.links.is_cycle(path)
+    prove every i in 1..path.size { tables.dependencies.names(path[i - 1], path[i]) }
+    prove tables.dependencies.is_cycle(path)
   }
 }
 
@@ -215,11 +215,11 @@ spec fn Tables.parts_no_routes(self, id: Id) -> Bool {
 }
 
 spec fn Tables.leads_on(self, subtotal: Id, group: Id) -> Bool {
-  @subtotal_of(subtotal) == group and not @links.links_of(subtotal).groups.is_empty()
+  @subtotal_of(subtotal) == group and not @dependencies.links_of(subtotal).groups.is_empty()
 }
 
 spec fn Tables.has_one_way_on(self, id: Id) -> Bool {
-  @links.links_of(id).groups is [group] and every first: Id {
+  @dependencies.links_of(id).groups is [group] and every first: Id {
     every second: Id {
       if @leads_on(first, group) and @leads_on(second, group) { first == second }
     }
@@ -228,7 +228,7 @@ spec fn Tables.has_one_way_on(self, id: Id) -> Bool {
 
 proof fn a_second_step_leads_on(tables: Tables, route: List<Id>, group: Id, own: Id) {
   require tables.has_no_cycle(), tables.is_route(route, group)
-  require tables.links.links_of(route[0]).groups == [own]
+  require tables.dependencies.links_of(route[0]).groups == [own]
   claim if route.size > 1 { group != own and tables.leads_on(route[1], own) } else { group == own }
 
   if route.size > 1 { nothing_feeds_back(tables, route, group, 1, route.size - 1) }
@@ -238,7 +238,7 @@ proof fn one_way_on_parts_no_routes(tables: Tables, id: Id) {
   require tables.has_no_cycle()
   claim if tables.has_one_way_on(id) { tables.parts_no_routes(id) }
 
-  if tables.has_one_way_on(id) and tables.links.links_of(id).groups is [own] {
+  if tables.has_one_way_on(id) and tables.dependencies.links_of(id).groups is [own] {
     prove every group: Id {
       every route: List<Id> {
         every other: List<Id> {
@@ -367,7 +367,10 @@ proof fn cleared_changes_count_nothing_twice(before: Tables, after: Tables) {
 
 proof fn same_parts_count_nothing_twice(before: Tables, after: Tables) {
   require before.counts_nothing_twice(), after.has_no_cycle(), after.has_definitions_of(before)
-  require every id: Id { after.links.links_of(id) == before.links.links_of(id) }
+  require every id: Id {
+    after.dependencies.links_of(id) == before.dependencies.links_of(id)
+  }
+
   claim after.counts_nothing_twice()
 
   cleared_changes_count_nothing_twice(before, after)

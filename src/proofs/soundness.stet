@@ -5,7 +5,7 @@ part of takeoff
 spec fn Tables.is_like(self, other: Tables) -> Bool {
   @entries == other.entries
     and identical(@order_lines, other.order_lines)
-    and @links.is_like(other.links)
+    and @dependencies.is_like(other.dependencies)
     and @states.committed() == other.states.committed()
     and @values.committed() == other.values.committed()
     and @states.items.size == other.states.items.size
@@ -19,21 +19,24 @@ spec fn Tables.differs_only_in_totals(self, before: Tables) -> Bool {
 
 proof fn same_links_have_no_cycle(before: Tables, after: Tables) {
   require before.has_no_cycle(),
-    every id: Id { after.links.links_of(id) == before.links.links_of(id) }
+    every id: Id {
+      after.dependencies.links_of(id) == before.dependencies.links_of(id)
+    }
+
   claim after.has_no_cycle()
 
   prove every id: Id {
     every other: Id {
-      after.links.names(id, other) == before.links.names(id, other)
+      after.dependencies.names(id, other) == before.dependencies.names(id, other)
     }
   }
 }
 
 // An entry's state stays right while nothing that it depends on changes.
 proof fn state_stays_right(before: Tables, after: Tables, id: Id) {
-  spec inputs = after.links.inputs_of(id)
+  spec inputs = after.dependencies.inputs_of(id)
   spec is_alike = after.entry(id)?.definition == before.entry(id)?.definition
-    and after.links.links_of(id) == before.links.links_of(id)
+    and after.dependencies.links_of(id) == before.dependencies.links_of(id)
     and after.states.items.get(id) == before.states.items.get(id)
     and every input in inputs {
       after.states.items.get(input) == before.states.items.get(input)
@@ -43,10 +46,10 @@ proof fn state_stays_right(before: Tables, after: Tables, id: Id) {
 }
 
 proof fn value_stays_right(before: Tables, after: Tables, id: Id) {
-  spec inputs = after.links.inputs_of(id)
+  spec inputs = after.dependencies.inputs_of(id)
   spec is_alike = after.entry(id)?.definition == before.entry(id)?.definition
-    and after.links.links_of(id) == before.links.links_of(id)
-    and (every group in after.links.links_of(id).sums {
+    and after.dependencies.links_of(id) == before.dependencies.links_of(id)
+    and (every group in after.dependencies.links_of(id).sums {
       after.totals.kept_total(group) == before.totals.kept_total(group)
     })
     and after.values.items.get(id) == before.values.items.get(id)
@@ -63,7 +66,7 @@ proof fn stays_right(before: Tables, after: Tables, id: Id) {
   require before.values.items.is_prefix_of(after.values.items)
 
   spec is_alike = after.entry(id)?.definition == before.entry(id)?.definition
-    and after.links.links_of(id) == before.links.links_of(id)
+    and after.dependencies.links_of(id) == before.dependencies.links_of(id)
   claim if is_alike and before.is_right(id) { after.is_right(id) }
 
   state_stays_right(before, after, id)
@@ -77,7 +80,7 @@ proof fn all_stay_right(before: Tables, after: Tables) {
   require every id: Id {
     before.is_right(id)
       and after.entry(id)?.definition == before.entry(id)?.definition
-      and after.links.links_of(id) == before.links.links_of(id)
+      and after.dependencies.links_of(id) == before.dependencies.links_of(id)
   }
 
   claim every id: Id { after.is_right(id) } by { stays_right(before, after, id) }

@@ -19,7 +19,7 @@ fn Tables.apply_edits(edit self, take edits: List<Edit>) -> List<Text> {
   }
 
   prove every path: List<Id> {
-    if @links.is_cycle(path) {
+    if @dependencies.is_cycle(path) {
       any patch in patches { @entry(patch.id) is not none and path.has(patch.id) }
     }
   } by {
@@ -54,7 +54,7 @@ fn Tables.judge(edit self, replaced: [Patch]) -> List<Text> {
   proved require every id: Id { is_patched(replaced, id) or @is_right(id) }
 
   proved require every path: List<Id> {
-    if @links.is_cycle(path) {
+    if @dependencies.is_cycle(path) {
       any patch in replaced { @entry(patch.id) is not none and path.has(patch.id) }
     }
   }
@@ -91,9 +91,11 @@ fn Tables.judge(edit self, replaced: [Patch]) -> List<Text> {
 
 // Step 9.
 fn Tables.check_cycles(edit self, defined: [Id]) {
-  if @links.find_cycle(defined) is some(cycle) {
-    fail Refusal { word: :cycle, details: cycle.map(id => @links.name(id)) }
+  if @dependencies.find_cycle(defined) is some(cycle) {
+    fail Refusal { word: :cycle, details: cycle.map(id => @dependencies.name(id)) }
   }
 }
 
-fn Tables.refusal(self, word: Word, id: Id) -> Refusal { Refusal.about(word, @links.name(id)) }
+fn Tables.refusal(self, word: Word, id: Id) -> Refusal {
+  Refusal.about(word, @dependencies.name(id))
+}

@@ -11,18 +11,18 @@ fn Tables.check_units(edit self, defined: [Id], new_dimensions: Set<Id>) -> List
     every id in defined { result.has(id) }
   }
 
-  var checked = List<Id>(), sweep = Sweep(edit @links, defined)
-  while sweep.next(@links) is some(id) {
+  var checked = List<Id>(), sweep = Sweep(edit @dependencies, defined)
+  while sweep.next(@dependencies) is some(id) {
     invariant every other in defined { sweep.is_waiting(other) or checked.has(other) }
 
-    names = @links.inputs(id).map(input => @dimension(input))
-    fits_groups = @links.groups(id).all(group => @dimension(group) == @dimension(id))
+    names = @dependencies.inputs(id).map(input => @dimension(input))
+    fits_groups = @dependencies.groups(id).all(group => @dimension(group) == @dimension(id))
     if not (meets_r3(entry_at(@entries, id).definition, names) and fits_groups) {
       fail @refusal(:unit, id)
     }
 
     checked.push(id)
-    if new_dimensions.has(id) { sweep.add_users(edit @links, id) }
+    if new_dimensions.has(id) { sweep.add_users(edit @dependencies, id) }
   }
 
   checked
@@ -46,13 +46,13 @@ fn Tables.check_waste(edit self, defined: [Id]) -> List<Id> {
     every id: Id { @is_state_right(id) }
   }
 
-  var checked = List<Id>(), sweep = Sweep(edit @links, defined)
-  while sweep.next(@links) is some(id) {
+  var checked = List<Id>(), sweep = Sweep(edit @dependencies, defined)
+  while sweep.next(@dependencies) is some(id) {
     // A state can be out of date only while its entry is waiting.
     invariant every other: Id { sweep.is_waiting(other) or @is_state_right(other) }
 
     spec before = self
-    names = @links.inputs(id).map(input => @states.items[input])
+    names = @dependencies.inputs(id).map(input => @states.items[input])
     state = match entry_at(@entries, id).definition {
       :quantity(quantity) => @quantity_state(id, quantity, names)
       :rule(_, _) => continue
@@ -60,9 +60,9 @@ fn Tables.check_waste(edit self, defined: [Id]) -> List<Id> {
     }
 
     checked.push(id)
-    proof dependencies.none_with_a_level_names_itself(@links, id)
-    prove names == @states_named_by(id) and not @links.inputs_of(id).has(id)
-    if @states.set(id, state) { sweep.add_users(edit @links, id) }
+    proof dependencies.none_with_a_level_names_itself(@dependencies, id)
+    prove names == @states_named_by(id) and not @dependencies.inputs_of(id).has(id)
+    if @states.set(id, state) { sweep.add_users(edit @dependencies, id) }
     prove @states_named_by(id) == names and @is_state_right(id)
     prove every other: Id { sweep.is_waiting(other) or @is_state_right(other) } by {
       state_stays_right(before, self, other)
@@ -77,7 +77,7 @@ fn Tables.quantity_state(self, id: Id, quantity: Quantity, names: [State]) -> St
     fail @refusal(waste_word(fault), id)
   }
 
-  if @links.groups(id).any(group => @states.items[group] != state) {
+  if @dependencies.groups(id).any(group => @states.items[group] != state) {
     fail @refusal(:waste_mixed, id)
   }
 

@@ -17,7 +17,8 @@ spec fn are_distinct(edits: [Edit]) -> Bool {
 
 spec fn Tables.knows_names(self, references: [Reference], edits: [Edit]) -> Bool {
   every reference in references {
-    @links.find(reference.name) is not none or any change in edits { change.name == reference.name }
+    @dependencies.find(reference.name) is not none
+      or any change in edits { change.name == reference.name }
   }
 }
 
@@ -63,13 +64,14 @@ fn Tables.check_names(self, edits: [Edit]) {
 
 // Says what's wrong with deleting or replacing an entry, given the entries that stay as they are.
 fn Tables.fault_in_edit(self, change: Edit, fates: Map<Str, Fate>) -> Word? {
-  id = @links.find(change.name) else return if change.entry is none { :unknown } else { none }
+  id = @dependencies.find(change.name)
+    else return if change.entry is none { :unknown } else { none }
   word: Word = match fates[change.name] {
     :deleted => :in_use
     :defined(kind) => if kind == @kind_of(id) { return none } else { :kind }
   }
 
-  if @links.users(id).all(user => fates.has(@links.name(user))) { none } else { word }
+  if @dependencies.users(id).all(user => fates.has(@dependencies.name(user))) { none } else { word }
 }
 
 // Says what's wrong with a name that one of the change's own edits uses.
@@ -77,7 +79,7 @@ fn Tables.fault_in_reference(self, reference: Reference, fates: Map<Str, Fate>) 
   kind = match fates.get(reference.name) {
     some(:defined(new_kind)) => new_kind
     some(:deleted) => return :in_use  // If it never existed, its `del` is `unknown`, which wins.
-    none => @kind_of(@links.find(reference.name) else return :unknown)
+    none => @kind_of(@dependencies.find(reference.name) else return :unknown)
   }
 
   if kind == reference.role.kind { none } else { :kind }
@@ -102,6 +104,6 @@ fn NameFaults.note_repeated_groups(edit self, references: [Reference]) {
 
 fn Tables.check_count(self, edits: [Edit], limit: Size) {
   deleted = edits.count(change => change.entry is none)
-  added = edits.count(change => @links.find(change.name) is none)
-  if @links.count() + added - deleted > limit { fail Refusal { word: :limit } }
+  added = edits.count(change => @dependencies.find(change.name) is none)
+  if @dependencies.count() + added - deleted > limit { fail Refusal { word: :limit } }
 }

@@ -11,7 +11,9 @@ fn Tables.patches_for(edit self, take edits: List<Edit>) -> List<Patch> {
 
   // Each new id is that of a patch, so a refusal will release it.
   claim every id: Id {
-    @links.name_of(id) is none or (old self).links.name_of(id) is not none or is_patched(result, id)
+    @dependencies.name_of(id) is none
+      or (old self).dependencies.name_of(id) is not none
+      or is_patched(result, id)
   }
 
   var patches = List<Patch>()
@@ -27,8 +29,8 @@ fn Tables.patches_for(edit self, take edits: List<Edit>) -> List<Patch> {
       invariant @are_ids_for(inputs, change.references[..at])
 
       prove (old self).knows_names(change.references, all)
-      prove if (old self).links.find(reference.name) is some(id) {
-        @has_name(id, reference.name) and @links.find(reference.name) == id
+      prove if (old self).dependencies.find(reference.name) is some(id) {
+        @has_name(id, reference.name) and @dependencies.find(reference.name) == id
       }
 
       inputs.push(@id_for(reference.name))
@@ -63,12 +65,12 @@ fn Tables.id_for(edit self, name: Str) -> Id {
   proved require @is_in_step(), @is_committed()
   claim @is_in_step() and @is_committed() and @extends(old self)
   claim @has_name(result, name)
-    and ((old self).links.find(name) is none or (old self).has_name(result, name))
+    and ((old self).dependencies.find(name) is none or (old self).has_name(result, name))
   claim every id: Id {
-    id == result or @links.name_of(id) == (old self).links.name_of(id)
+    id == result or @dependencies.name_of(id) == (old self).dependencies.name_of(id)
   }
 
-  id = @links.find(name) else @links.add(name)
+  id = @dependencies.find(name) else @dependencies.add(name)
   if id == @entries.size {
     // Nothing reads this state or value, since an entry is worked out before any that names it.
     @entries.push(none)
@@ -92,7 +94,7 @@ fn Tables.swap_in(edit self, edit patches: [Patch]) {
     invariant every i in done..patches.size { patches[i] == planned[i] }
 
     swap(edit @entries[patch.id], edit patch.entry)
-    patch.links = @links.relink(patch.id, replace(edit patch.links, Links {}))
+    patch.links = @dependencies.relink(patch.id, replace(edit patch.links, Links {}))
     if @entries[patch.id]?.definition is some(:quantity(quantity)) and quantity.is_order {
       @order_lines[patch.id] = quantity.unit
     } else {
@@ -106,6 +108,6 @@ fn Tables.release_unused_ids(edit self, patches: [Patch]) {
   claim @has_released(old self, patches)
 
   for patch in patches {
-    if @entries[patch.id] is none { @links.remove(patch.id) }
+    if @entries[patch.id] is none { @dependencies.remove(patch.id) }
   }
 }

@@ -3,14 +3,16 @@
 part of takeoff
 
 fn Tables.rename(edit self, id: Id, new_name: Str) {
-  proved require @is_sound(), @links.name_of(id) is not none, @links.find(new_name) is none
+  proved require @is_sound(),
+    @dependencies.name_of(id) is not none,
+    @dependencies.find(new_name) is none
   claim @is_sound()
   claim if fails { identical(self, old self) } else { @has_renamed(id, new_name, old self) }
 
   // A sum isn't among a member's users, so renaming one member doesn't visit the rest of its group.
   var rewritten = List<(Id, Source)>()
-  for other in @links.users(id).keys() + [id] {
-    source = entry_at(@entries, other).source.renamed(@links.name(id), new_name)
+  for other in @dependencies.users(id).keys() + [id] {
+    source = entry_at(@entries, other).source.renamed(@dependencies.name(id), new_name)
 
     // An edit that's longer than a line would make a dump that can't be read back (P7).
     if source.text.size > max_line_bytes { fail Refusal { word: :limit } }
@@ -24,7 +26,7 @@ fn Tables.rename(edit self, id: Id, new_name: Str) {
     entry.source = source
   }
 
-  @links.rename(id, new_name)
+  @dependencies.rename(id, new_name)
   proof same_links_have_no_cycle(old self, self)
   proof all_stay_right(old self, self)
   proof same_parts_count_nothing_twice(old self, self)

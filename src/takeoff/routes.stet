@@ -16,14 +16,14 @@ fn Tables.check_routes(self, replaced: [Patch]) {
     if @is_rerouted(patch) { offenders.extend(@counted_twice_by(patch.id)) }
   }
 
-  if offenders.keys().min_by(id => @links.name(id)) is some(id) {
+  if offenders.keys().min_by(id => @dependencies.name(id)) is some(id) {
     fail @refusal(:counted_twice, id)
   }
 }
 
 // Remeasuring a room changes no route, and nor can an entry that's in no group be on one.
 fn Tables.is_rerouted(self, before: Patch) -> Bool {
-  groups = @links.groups(before.id)
+  groups = @dependencies.groups(before.id)
   not groups.is_empty()
     and (groups != before.links.groups
       or @subtotaled(before.id) != subtotaled(before.entry, before.links.sums))
@@ -43,7 +43,7 @@ fn Tables.counted_twice_by(self, id: Id) -> List<Id> {
   }
 
   proof one_way_on_parts_no_routes(self, id)
-  if summed.all(group => @links.member_count(group) == 0) {
+  if summed.all(group => @dependencies.member_count(group) == 0) {
     proof nothing_below_clears(self, id)
     return []
   }
@@ -59,7 +59,7 @@ fn Tables.counted_twice_by(self, id: Id) -> List<Id> {
 fn Tables.forks(self, id: Id) -> Bool {
   claim result or @has_one_way_on(id)
 
-  [group] = @links.groups(id) else return true
+  [group] = @dependencies.groups(id) else return true
   var subtotals = List<Id>()
   @add_subtotals(group, edit subtotals)
   subtotals.size > 1
@@ -111,17 +111,18 @@ fn Tables.climb(self, starts: [Id], skipped: Id) -> Climb {
   while waiting.pop() is some(member) {
     invariant every id: Id {
       if @is_on_climb(id, reached_by, starts, skipped) {
-        waiting.has(id) or has_climbed(@links.links_of(id).groups, id, reached_by, has_second_route)
+        waiting.has(id)
+          or has_climbed(@dependencies.links_of(id).groups, id, reached_by, has_second_route)
       }
     }
 
-    groups = @links.groups(member)
+    groups = @dependencies.groups(member)
     for done, group in groups {
       invariant has_climbed(groups[..done], member, reached_by, has_second_route)
       invariant every id: Id {
         if id != member and @is_on_climb(id, reached_by, starts, skipped) {
           waiting.has(id)
-            or has_climbed(@links.links_of(id).groups, id, reached_by, has_second_route)
+            or has_climbed(@dependencies.links_of(id).groups, id, reached_by, has_second_route)
         }
       }
 
@@ -144,14 +145,14 @@ fn Tables.add_subtotals(self, group: Id, edit ids: List<Id>, skipped: Id? = none
     if id != skipped and @leads_on(id, group) { ids.has(id) }
   }
 
-  summers = @links.summers(group)
+  summers = @dependencies.summers(group)
   for id in summers {
     invariant every other in old ids { ids.has(other) }
     invariant every other: Id {
       if other != skipped and @leads_on(other, group) { ids.has(other) or _rest.has(other) }
     }
 
-    if id != skipped and not @links.groups(id).is_empty() and @subtotaled(id) == group {
+    if id != skipped and not @dependencies.groups(id).is_empty() and @subtotaled(id) == group {
       ids.push(id)
     }
   }
@@ -172,8 +173,8 @@ fn Tables.below(self, tops: [Id], skipped: Id, limit: Int) -> List<Id>? {
     invariant every at in 0..done { @has_listed(groups.key_at(at), found, groups, skipped) }
 
     group = groups.key_at(done)
-    if found.size + @links.member_count(group) > limit { return none }
-    members = @links.members(group)
+    if found.size + @dependencies.member_count(group) > limit { return none }
+    members = @dependencies.members(group)
     for listed, member in members {
       invariant done < groups.size and groups.key_at(done) == group
       invariant every top in tops { groups.has(top) }
@@ -204,7 +205,7 @@ fn Tables.all_below(self, tops: [Id], skipped: Id) -> List<Id> {
 }
 
 // Returns the group that an entry is a subtotal of, if it's one.
-fn Tables.subtotaled(self, id: Id) -> Id? { subtotaled(@entries[id], @links.sums(id)) }
+fn Tables.subtotaled(self, id: Id) -> Id? { subtotaled(@entries[id], @dependencies.sums(id)) }
 
 // The parser leaves no trace of parentheses around a whole formula.
 fn subtotaled(entry: Entry?, sums: [Id]) -> Id? {

@@ -6,7 +6,7 @@ part of takeoff
 spec fn Tables.is_sound(self) -> Bool {
   @is_in_step()
     and @is_committed()
-    and (every id: Id { (@links.name_of(id) is none) == (@entry(id) is none) })
+    and (every id: Id { (@dependencies.name_of(id) is none) == (@entry(id) is none) })
     and @lists_its_orders()
     and @has_no_cycle()
     and @counts_nothing_twice()
@@ -15,7 +15,7 @@ spec fn Tables.is_sound(self) -> Bool {
 
 // R9: nothing depends on itself.
 spec fn Tables.has_no_cycle(self) -> Bool {
-  every path: List<Id> { not @links.is_cycle(path) }
+  every path: List<Id> { not @dependencies.is_cycle(path) }
 }
 
 // R15: no quantity reaches one group by two routes.
@@ -40,9 +40,9 @@ spec fn Tables.is_right(self, id: Id) -> Bool {
 // other entry is defined as it was.
 spec fn Tables.has_applied(self, edits: [Edit], before: Tables) -> Bool {
   (every change in edits {
-    match @links.find(change.name) {
+    match @dependencies.find(change.name) {
       some(id) =>
-        @entry(id) == change.entry and @are_links_for(@links.links_of(id), change.references)
+        @entry(id) == change.entry and @are_links_for(@dependencies.links_of(id), change.references)
       none => change.entry is none
     }
   })
@@ -50,26 +50,26 @@ spec fn Tables.has_applied(self, edits: [Edit], before: Tables) -> Bool {
       (any change in edits {
         @has_name(id, change.name) or before.has_name(id, change.name)
       })
-        or (@links.name_of(id) == before.links.name_of(id)
+        or (@dependencies.name_of(id) == before.dependencies.name_of(id)
           and @entry(id) == before.entry(id)
-          and @links.links_of(id) == before.links.links_of(id))
+          and @dependencies.links_of(id) == before.dependencies.links_of(id))
     }
 }
 
 // After a refused change, each id has the name, entry, links, state and value that it had. There
 // may be more ids that aren't in use, and other levels may be known.
 spec fn Tables.is_same_takeoff(self, before: Tables) -> Bool {
-  @extends(before) and every id: Id { @links.name_of(id) == before.links.name_of(id) }
+  @extends(before) and every id: Id { @dependencies.name_of(id) == before.dependencies.name_of(id) }
 }
 
 // After a rename, one id has a new name, and nothing else differs but the text of the edits.
 spec fn Tables.has_renamed(self, id: Id, name: Str, before: Tables) -> Bool {
-  identical(self, Tables { ..before, links: @links, entries: @entries })
+  identical(self, Tables { ..before, dependencies: @dependencies, entries: @entries })
     and @has_definitions_of(before)
     and @has_name(id, name)
     and every other: Id {
-      @links.links_of(other) == before.links.links_of(other)
-        and (other == id or @links.name_of(other) == before.links.name_of(other))
+      @dependencies.links_of(other) == before.dependencies.links_of(other)
+        and (other == id or @dependencies.name_of(other) == before.dependencies.name_of(other))
     }
 }
 
@@ -77,12 +77,12 @@ spec fn Tables.has_renamed(self, id: Id, name: Str, before: Tables) -> Bool {
 pub proof fn a_sum_counts_each_member_once(graph: Graph, id: Id, group: Id) {
   spec tables = graph.tables
 
-  require tables.entry(id) is not none, tables.links.links_of(id).sums.has(group)
+  require tables.entry(id) is not none, tables.dependencies.links_of(id).sums.has(group)
 
   claim tables.value_named(id, group) is :amount(total)
-    and total.value().equals(tables.worth_of_members(group, tables.links.id_count()))
+    and total.value().equals(tables.worth_of_members(group, tables.dependencies.id_count()))
 
-  shares_are_members(tables, group, tables.links.id_count())
+  shares_are_members(tables, group, tables.dependencies.id_count())
 }
 
 // A sum counts as one waste if its group is wasted, and as none if it's raw. That hides nothing,
@@ -90,7 +90,7 @@ pub proof fn a_sum_counts_each_member_once(graph: Graph, id: Id, group: Id) {
 pub proof fn a_group_hides_no_waste(graph: Graph, member: Id, group: Id) {
   spec tables = graph.tables
 
-  require tables.links.is_member(member, group)
+  require tables.dependencies.is_member(member, group)
 
   claim if tables.entry(member)?.definition is some(:quantity(quantity)) {
     waste.most_wastes(quantity.formula, tables.states_named_by(member))

@@ -14,13 +14,13 @@ spec fn Tables.is_state_right(self, id: Id) -> Bool {
     and is_wasted == waste.is_wasted(quantity.formula, names)
     and waste.most_wastes(quantity.formula, names) == (if is_wasted { 1 } else { 0 })
     and (is_wasted or not quantity.is_order)
-    and every group in @links.links_of(id).groups {
+    and every group in @dependencies.links_of(id).groups {
       @states.items.get(group) == @states.items.get(id)
     }
 }
 
 spec fn Tables.states_named_by(self, id: Id) -> [State] {
-  @links.inputs_of(id).map(input => @states.items.get(input) else :raw)
+  @dependencies.inputs_of(id).map(input => @states.items.get(input) else :raw)
 }
 
 // Whether an entry's definition is allowed, and gives its value, from the values of its names.
@@ -44,12 +44,12 @@ spec fn is_value_of(value: Value, definition: Definition, names: [Value]) -> Boo
 }
 
 spec fn Tables.values_named_by(self, id: Id) -> [Value] {
-  @links.inputs_of(id).map(input => @value_named(id, input))
+  @dependencies.inputs_of(id).map(input => @value_named(id, input))
 }
 
 // A group that's summed stands for its total.
 spec fn Tables.value_named(self, id: Id, input: Id) -> Value {
-  if @links.links_of(id).sums.has(input) {
+  if @dependencies.links_of(id).sums.has(input) {
     @totals.kept_total(input)
   } else {
     @values.items.get(input) else :amount(no_amount)
@@ -57,12 +57,12 @@ spec fn Tables.value_named(self, id: Id, input: Id) -> Value {
 }
 
 spec fn Tables.has_totals(self, id: Id) -> Bool {
-  every group in @links.links_of(id).sums { @totals.kept_total(group) is :amount(_) }
+  every group in @dependencies.links_of(id).sums { @totals.kept_total(group) is :amount(_) }
 }
 
 // Whether the totals count an entry in just its groups, and at its value.
 spec fn Tables.is_counted(self, id: Id) -> Bool {
-  groups = @links.links_of(id).groups
+  groups = @dependencies.links_of(id).groups
   share = @totals.share(id) else return groups.is_empty()
   share.groups == groups and share.amount == @amount(id)
 }
@@ -76,7 +76,11 @@ spec fn Tables.amount(self, id: Int) -> Fraction {
 spec fn Tables.worth_of_members(self, group: Id, count: Int) -> Ratio {
   if count <= 0 { return Ratio { above: 0 } }
   others = @worth_of_members(group, count - 1)
-  if @links.is_member(count - 1, group) { others.plus(@amount(count - 1).value()) } else { others }
+  if @dependencies.is_member(count - 1, group) {
+    others.plus(@amount(count - 1).value())
+  } else {
+    others
+  }
 }
 
 // Routes through subtotals (R15).
@@ -89,15 +93,17 @@ spec fn Tables.are_two_routes(self, route: [Id], other: [Id], group: Id) -> Bool
 spec fn Tables.is_route(self, route: [Id], group: Id) -> Bool {
   route.size > 0
     and (every i in 1..route.size { @feeds(route[i - 1], route[i]) })
-    and @links.is_member(route[route.size - 1], group)
+    and @dependencies.is_member(route[route.size - 1], group)
 }
 
 spec fn Tables.feeds(self, member: Id, subtotal: Id) -> Bool {
-  @subtotal_of(subtotal) is some(group) and @links.is_member(member, group)
+  @subtotal_of(subtotal) is some(group) and @dependencies.is_member(member, group)
 }
 
 // The group that an entry is a subtotal of, if it's one.
-spec fn Tables.subtotal_of(self, id: Id) -> Id? { whole_sum(@entry(id), @links.links_of(id)) }
+spec fn Tables.subtotal_of(self, id: Id) -> Id? {
+  whole_sum(@entry(id), @dependencies.links_of(id))
+}
 
 spec fn whole_sum(entry: Entry?, links: Links) -> Id? {
   some(:quantity(quantity)) = entry?.definition else return none
@@ -108,7 +114,7 @@ spec fn whole_sum(entry: Entry?, links: Links) -> Id? {
 
 // Each list has an item for each id.
 spec fn Tables.is_in_step(self) -> Bool {
-  @entries.size == @links.id_count()
+  @entries.size == @dependencies.id_count()
     and @states.items.size == @entries.size
     and @values.items.size == @entries.size
     and @totals.sums.items.size == @entries.size
@@ -136,7 +142,7 @@ spec fn Tables.entry(self, id: Id) -> Entry? {
 }
 
 spec fn Tables.has_name(self, id: Id, name: Str) -> Bool {
-  @links.name_of(id) is some(other) and other == name
+  @dependencies.name_of(id) is some(other) and other == name
 }
 
 // Whether the two are the same, except that new names may have been given ids.
@@ -146,9 +152,10 @@ spec fn Tables.extends(self, before: Tables) -> Bool {
     and @totals.agrees_with(before.totals)
     and every id: Id {
       @entry(id) == before.entry(id)
-        and @links.links_of(id) == before.links.links_of(id)
+        and @dependencies.links_of(id) == before.dependencies.links_of(id)
         and @order_lines.get(id) == before.order_lines.get(id)
-        and (before.links.name_of(id) is none or @links.name_of(id) == before.links.name_of(id))
+        and (before.dependencies.name_of(id) is none
+          or @dependencies.name_of(id) == before.dependencies.name_of(id))
     }
 }
 

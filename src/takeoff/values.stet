@@ -24,11 +24,12 @@ fn Tables.regroup(edit self, patches: [Patch]) -> List<Id> {
   var summers = List<Id>()
   for group in changed {
     invariant every other in changed {
-      _rest.has(other)
-        or every id: Id { summers.has(id) or not @links.links_of(id).sums.has(other) }
+      _rest.has(other) or every id: Id {
+        summers.has(id) or not @dependencies.links_of(id).sums.has(other)
+      }
     }
 
-    summers.extend(@links.summers(group).keys())
+    summers.extend(@dependencies.summers(group).keys())
   }
 
   prove every id: Id {
@@ -52,10 +53,10 @@ fn Tables.recount(edit self, id: Id) -> List<Id> {
   }
 
   claim every group in result {
-    @links.is_member(id, group) or totals.is_in((old @totals).share(id), group)
+    @dependencies.is_member(id, group) or totals.is_in((old @totals).share(id), group)
   }
 
-  @totals.set_share(id, share_of(@links.groups(id), @values.items[id]))
+  @totals.set_share(id, share_of(@dependencies.groups(id), @values.items[id]))
 }
 
 fn share_of(groups: [Id], value: Value) -> Share? {
@@ -71,22 +72,22 @@ fn Tables.evaluate(edit self, due: [Id]) -> List<Text> {
     every id: Id { @is_value_right(id) and @is_counted(id) }
   }
 
-  var evaluated = List<Text>(), sweep = Sweep(edit @links, due)
-  while sweep.next(@links) is some(id) {
+  var evaluated = List<Text>(), sweep = Sweep(edit @dependencies, due)
+  while sweep.next(@dependencies) is some(id) {
     // A value can be out of date only while its entry is waiting.
     invariant every other: Id { sweep.is_waiting(other) or @is_value_right(other) }
     invariant @is_like(old self) and every other: Id { @is_counted(other) }
 
-    evaluated.push(@links.name(id))
+    evaluated.push(@dependencies.name(id))
 
     // A total that's too long is an overflow, but an earlier fault in the formula comes first.
     has_totals = @find_totals(id)
     value = @value_of(id) catch fault { fail @refusal(value_word(fault), id) }
     if not has_totals { panic("a sum with no total overflows") }
 
-    proof dependencies.none_with_a_level_names_itself(@links, id)
+    proof dependencies.none_with_a_level_names_itself(@dependencies, id)
     has_changed = @set_value(id, value)
-    if has_changed { sweep.add_users(edit @links, id) }
+    if has_changed { sweep.add_users(edit @dependencies, id) }
   }
 
   evaluated
@@ -96,13 +97,15 @@ fn Tables.evaluate(edit self, due: [Id]) -> List<Text> {
 fn Tables.set_value(edit self, id: Id, take value: Value) -> Bool {
   proved require @entry(id) is some(entry)
     and is_value_of(value, entry.definition, @values_named_by(id))
-  proved require @has_totals(id), not @links.names(id, id), every other: Id { @is_counted(other) }
+  proved require @has_totals(id),
+    not @dependencies.names(id, id),
+    every other: Id { @is_counted(other) }
   claim identical(self, Tables { ..old self, values: @values, totals: @totals })
     and @is_like(old self)
   claim @is_value_right(id) and every other: Id { @is_counted(other) }
   claim every other: Id {
     if (old self).is_value_right(other) {
-      @is_value_right(other) or (result and @links.names(other, id))
+      @is_value_right(other) or (result and @dependencies.names(other, id))
     }
   } by {
     value_stays_right(old self, self, other)
@@ -112,11 +115,11 @@ fn Tables.set_value(edit self, id: Id, take value: Value) -> Bool {
   if has_changed { _ = @recount(id) }
 
   prove every group: Id {
-    (has_changed and @links.is_member(id, group))
+    (has_changed and @dependencies.is_member(id, group))
       or @totals.kept_total(group) == (old @totals).kept_total(group)
   }
 
-  prove every input in @links.inputs_of(id) {
+  prove every input in @dependencies.inputs_of(id) {
     @value_named(id, input) == (old self).value_named(id, input)
   }
 
@@ -134,14 +137,14 @@ fn Tables.find_totals(edit self, id: Id) -> Bool {
   }
 
   var has_all = true
-  for done, group in @links.sums(id) {
+  for done, group in @dependencies.sums(id) {
     invariant every other: Id {
       (old @totals).kept_total(other) is not :amount(_)
         or @totals.kept_total(other) == (old @totals).kept_total(other)
     }
 
     invariant not has_all
-      or every other in @links.sums(id)[..done] { @totals.kept_total(other) is :amount(_) }
+      or every other in @dependencies.sums(id)[..done] { @totals.kept_total(other) is :amount(_) }
 
     if not @totals.find(group) { has_all = false }
   }
@@ -159,10 +162,10 @@ fn Tables.value_of(self, id: Id) -> Value {
     :group(_, _) => :group
     :quantity(quantity) => {
       var names = List<read Value>()
-      for done, input in @links.inputs(id) {
+      for done, input in @dependencies.inputs(id) {
         invariant names == @values_named_by(id)[..done]
 
-        is_summed = @links.summers(input).has(id)
+        is_summed = @dependencies.summers(input).has(id)
         names.push(if is_summed { @totals.total(input) } else { @values.items[input] })
       }
 
