@@ -7,11 +7,11 @@ pub fn dimension_of(formula: Formula, names: [Dimension]) -> Dimension? {
   match formula {
     :literal(literal) => literal.dimension
     :name(slot) | :sum(slot) => names[slot]
-    :chain(first, links) => {
+    :chain(first, operations) => {
       var left = try dimension_of(first, names)
-      for link in links {
-        right = try dimension_of(link.operand, names)
-        match link.operator {
+      for operation in operations {
+        right = try dimension_of(operation.operand, names)
+        match operation.operator {
           :add | :subtract => if left != right { return none }
           :multiply => left = left.times(right)
           :divide => left = left.over(right)

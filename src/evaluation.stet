@@ -3,7 +3,7 @@ part proofs/evaluation
 
 import big { Nat }
 import ./deduction { Mode, Opening }
-import ./formula { Formula, Link, Operator, Pair }
+import ./formula { Formula, Operation, Operator, Pair }
 import ./fraction { Fraction }
 import ./ratio { Ratio }
 import ./rounding
@@ -45,23 +45,23 @@ fn value_of(formula: Formula, names: [read Value]) -> Fraction {
       :amount(value) = names[slot] else panic("this name was checked to be a quantity")
       value
     }
-    :chain(first, links) => {
+    :chain(first, operations) => {
       var value = value_of(first, names)
-      for at, link in links {
-        // The value so far is that of the chain so far, though it's been reduced at each link.
-        invariant value.value().equals(chain_worth(first, links[..at], names))
-        invariant are_links_allowed(links[..at], names)
+      for at, operation in operations {
+        // The value so far is that of the chain so far, though it's been reduced at each operation.
+        invariant value.value().equals(chain_worth(first, operations[..at], names))
+        invariant are_operations_allowed(operations[..at], names)
 
-        operand = value_of(link.operand, names)
+        operand = value_of(operation.operand, names)
         spec left = value.value()
-        value = within_limit(operate(value, link.operator, operand))
+        value = within_limit(operate(value, operation.operator, operand))
         proof same_operation(
           value.value(),
           left,
-          link.operator,
+          operation.operator,
           operand.value(),
-          chain_worth(first, links[..at], names),
-          worth(link.operand, names),
+          chain_worth(first, operations[..at], names),
+          worth(operation.operand, names),
         )
       }
 
@@ -355,7 +355,8 @@ pub spec fn is_allowed(formula: Formula, names: [read Value]) -> Bool {
   match formula {
     :literal(_) | :name(_) => true
     :sum(slot) => names.get(slot) is some(:amount(_))
-    :chain(first, links) => is_allowed(first, names) and are_links_allowed(links, names)
+    :chain(first, operations) =>
+      is_allowed(first, names) and are_operations_allowed(operations, names)
     :waste(amount, percent) => is_argument(amount, names)
       and is_argument(percent, names)
       and not worth(percent, names).exceeds(Ratio { above: 100 })
@@ -373,10 +374,10 @@ spec fn is_argument(formula: Formula, names: [read Value]) -> Bool {
   is_allowed(formula, names) and worth(formula, names).above >= 0
 }
 
-spec fn are_links_allowed(links: [Link], names: [read Value]) -> Bool {
-  every link in links {
-    is_allowed(link.operand, names)
-      and (link.operator != :divide or worth(link.operand, names).above != 0)
+spec fn are_operations_allowed(operations: [Operation], names: [read Value]) -> Bool {
+  every operation in operations {
+    is_allowed(operation.operand, names)
+      and (operation.operator != :divide or worth(operation.operand, names).above != 0)
   }
 }
 
@@ -396,7 +397,7 @@ pub spec fn worth(formula: Formula, names: [read Value]) -> Ratio {
     } else {
       Ratio { above: 0 }
     }
-    :chain(first, links) => chain_worth(first, links, names)
+    :chain(first, operations) => chain_worth(first, operations, names)
     :waste(amount, percent) => with_waste(worth(amount, names), worth(percent, names))
     :up(amount, step) => rounded_up(worth(amount, names), worth(step, names))
     :net(gross, slot, pairs) => {
@@ -407,10 +408,10 @@ pub spec fn worth(formula: Formula, names: [read Value]) -> Ratio {
   }
 }
 
-spec fn chain_worth(first: Formula, links: [Link], names: [read Value]) -> Ratio {
-  last = links.last() else return worth(first, names)
+spec fn chain_worth(first: Formula, operations: [Operation], names: [read Value]) -> Ratio {
+  last = operations.last() else return worth(first, names)
   operated(
-    chain_worth(first, links[..links.size - 1], names),
+    chain_worth(first, operations[..operations.size - 1], names),
     last.operator,
     worth(last.operand, names),
   )

@@ -16,12 +16,13 @@ pub type Operator = add | subtract | multiply | divide
 pub type Formula =
   | literal(Literal)
   | name(Slot)
-  | chain(first: Formula, links: List<Link>)
+  | chain(first: Formula, operations: List<Operation>)
   | waste(amount: Formula, percent: Formula)
   | up(amount: Formula, step: Formula)
   | net(gross: Formula, rule: Slot, pairs: List<Pair>)
   | sum(group: Slot)
 
-pub data Link { operator: Operator, operand: Formula }
+// An operator in a chain, and the operand on its right.
+pub data Operation { operator: Operator, operand: Formula }
 
 pub data Pair { area: Formula, count: Formula }

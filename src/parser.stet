@@ -1,7 +1,7 @@
 // Reads the text of a change, with failure steps 2 and 3: `syntax` and `bad-unit`.
 import scan
 import ./definition { Definition, Edit, Entry, Quantity, Reference }
-import ./formula { Formula, Link, Literal, Operator, Pair, Slot }
+import ./formula { Formula, Literal, Operation, Operator, Pair, Slot }
 import ./fraction { Fraction }
 import ./refusal { Refusal }
 import ./source { Source, Span }
@@ -118,24 +118,24 @@ fn Parser.slot(edit self, reference: Reference) -> Slot {
 fn Parser.formula(edit self, depth: Size) -> Formula {
   if depth > max_nesting { fail malformed }
   first = @term(depth)
-  var links = List<Link>()
+  var operations = List<Operation>()
   loop {
     operator: Operator = if @eat("+") { :add } else if @eat("-") { :subtract } else { break }
-    links.push(Link { operator, operand: @term(depth) })
+    operations.push(Operation { operator, operand: @term(depth) })
   }
 
-  if links.is_empty() { first } else { :chain(first, links) }
+  if operations.is_empty() { first } else { :chain(first, operations) }
 }
 
 fn Parser.term(edit self, depth: Size) -> Formula {
   first = @operand(depth)
-  var links = List<Link>()
+  var operations = List<Operation>()
   loop {
     operator: Operator = if @eat("*") { :multiply } else if @eat("/") { :divide } else { break }
-    links.push(Link { operator, operand: @operand(depth) })
+    operations.push(Operation { operator, operand: @operand(depth) })
   }
 
-  if links.is_empty() { first } else { :chain(first, links) }
+  if operations.is_empty() { first } else { :chain(first, operations) }
 }
 
 fn Parser.operand(edit self, depth: Size) -> Formula {

@@ -10,12 +10,12 @@ test "a literal is exact, and in base units" {
 }
 
 test "* and / bind tighter, and a name keeps its slot" {
-  product = Formula.chain(:name(1), [Link { operator: :divide, operand: :name(0) }])
-  links: List<Link> = [
-    Link { operator: :subtract, operand: product },
-    Link { operator: :add, operand: number(1) },
+  product = Formula.chain(:name(1), [Operation { operator: :divide, operand: :name(0) }])
+  operations: List<Operation> = [
+    Operation { operator: :subtract, operand: product },
+    Operation { operator: :add, operand: number(1) },
   ]
-  expect parse_formula(each("a-b/a+1", " a -\t( b / a ) + 1 ")) == :chain(:name(0), links)
+  expect parse_formula(each("a-b/a+1", " a -\t( b / a ) + 1 ")) == :chain(:name(0), operations)
 }
 
 test "a function's name is only special before a parenthesis" {

@@ -1,5 +1,5 @@
 // Tracks which parts of a formula already carry waste (R6, P2).
-import ./formula { Formula, Link, Operator, Pair }
+import ./formula { Formula, Operation, Operator, Pair }
 
 pub type State = raw | wasted
 
@@ -18,12 +18,12 @@ pub fn state_of(formula: Formula, names: [State]) -> State {
   match formula {
     :literal(_) => :raw
     :name(slot) | :sum(slot) => names[slot]
-    :chain(first, links) => {
+    :chain(first, operations) => {
       var state = state_of(first, names)
-      for at, link in links {
-        invariant (state == :wasted) == chain_is_wasted(first, links[..at], names)
+      for at, operation in operations {
+        invariant (state == :wasted) == chain_is_wasted(first, operations[..at], names)
 
-        state = combine(state, link.operator, state_of(link.operand, names))
+        state = combine(state, operation.operator, state_of(operation.operand, names))
       }
 
       state
@@ -69,15 +69,15 @@ pub spec fn is_wasted(formula: Formula, names: [State]) -> Bool {
   match formula {
     :literal(_) | :net(_, _, _) => false
     :name(slot) | :sum(slot) => names.get(slot) is some(:wasted)
-    :chain(first, links) => chain_is_wasted(first, links, names)
+    :chain(first, operations) => chain_is_wasted(first, operations, names)
     :waste(_, _) => true
     :up(amount, _) => is_wasted(amount, names)
   }
 }
 
-spec fn chain_is_wasted(first: Formula, links: [Link], names: [State]) -> Bool {
-  last = links.last() else return is_wasted(first, names)
-  chain_is_wasted(first, links[..links.size - 1], names)
+spec fn chain_is_wasted(first: Formula, operations: [Operation], names: [State]) -> Bool {
+  last = operations.last() else return is_wasted(first, names)
+  chain_is_wasted(first, operations[..operations.size - 1], names)
     or (last.operator == :multiply and is_wasted(last.operand, names))
 }
 
@@ -85,7 +85,7 @@ spec fn chain_is_wasted(first: Formula, links: [Link], names: [State]) -> Bool {
 pub spec fn meets_r6(formula: Formula, names: [State]) -> Bool {
   match formula {
     :literal(_) | :name(_) | :sum(_) => true
-    :chain(first, links) => chain_meets_r6(first, links, names)
+    :chain(first, operations) => chain_meets_r6(first, operations, names)
     :waste(amount, percent) => meets_r6(amount, names)
       and not is_wasted(amount, names)
       and meets_r6(percent, names)
@@ -97,9 +97,9 @@ pub spec fn meets_r6(formula: Formula, names: [State]) -> Bool {
   }
 }
 
-spec fn chain_meets_r6(first: Formula, links: [Link], names: [State]) -> Bool {
-  last = links.last() else return meets_r6(first, names)
-  before = links[..links.size - 1]
+spec fn chain_meets_r6(first: Formula, operations: [Operation], names: [State]) -> Bool {
+  last = operations.last() else return meets_r6(first, names)
+  before = operations[..operations.size - 1]
   left = chain_is_wasted(first, before, names)
   right = is_wasted(last.operand, names)
   chain_meets_r6(first, before, names) and meets_r6(last.operand, names) and match last.operator {
@@ -124,16 +124,19 @@ pub spec fn most_wastes(formula: Formula, names: [State]) -> Int {
   match formula {
     :literal(_) => 0
     :name(slot) | :sum(slot) => if names.get(slot) is some(:wasted) { 1 } else { 0 }
-    :chain(first, links) => most_in_chain(first, links, names)
+    :chain(first, operations) => most_in_chain(first, operations, names)
     :waste(amount, percent) => 1 + max(most_wastes(amount, names), most_wastes(percent, names))
     :up(amount, step) => max(most_wastes(amount, names), most_wastes(step, names))
     :net(gross, _, pairs) => max(most_wastes(gross, names), most_in_pairs(pairs, names))
   }
 }
 
-spec fn most_in_chain(first: Formula, links: [Link], names: [State]) -> Int {
-  last = links.last() else return most_wastes(first, names)
-  max(most_in_chain(first, links[..links.size - 1], names), most_wastes(last.operand, names))
+spec fn most_in_chain(first: Formula, operations: [Operation], names: [State]) -> Int {
+  last = operations.last() else return most_wastes(first, names)
+  max(
+    most_in_chain(first, operations[..operations.size - 1], names),
+    most_wastes(last.operand, names),
+  )
 }
 
 spec fn most_in_pairs(pairs: [Pair], names: [State]) -> Int {

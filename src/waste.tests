@@ -4,7 +4,7 @@ const wasted_name = Formula.name(1)
 fn state(formula: Formula) -> State { state_of(formula, [:raw, :wasted]) }
 
 fn joined(left: Formula, operator: Operator, right: Formula) -> Formula {
-  :chain(left, [Link { operator, operand: right }])
+  :chain(left, [Operation { operator, operand: right }])
 }
 
 // The proof says when a formula is refused. These tests say with which fault.
