@@ -191,7 +191,7 @@ pub fn Totals.find(edit self, group: Id) -> Bool {
   claim result or evaluation.needs_long_denominator(total_of(@shares.items, group))
 
   if @sums.items[group] is :amount(_) { return true }
-  amounts = subtotals(@shares.items, group)
+  amounts = sums_by_denominator(@shares.items, group)
   (numerator, denominator) = add_by_halves(amounts)
   spec unreduced = Ratio { above: numerator.value(), below: denominator.value() }
   proof ratio.equality_carries(unreduced, sum_of(amounts), total_of(@shares.items, group))
@@ -201,7 +201,7 @@ pub fn Totals.find(edit self, group: Id) -> Bool {
 }
 
 // Adds up the members that share a denominator, which is cheap, and often cancels it.
-fn subtotals(shares: [Share?], group: Id) -> List<Fraction> {
+fn sums_by_denominator(shares: [Share?], group: Id) -> List<Fraction> {
   claim sum_of(result).equals(total_of(shares, group))
 
   var denominators = Set<Nat>(), sums = List<Fraction>()

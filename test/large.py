@@ -154,7 +154,8 @@ def many_sums_of_many_members():
     yield "loose", "end"
 
 
-def nested_subtotals():
+def chain_of_sums():
+    """Each group's one member adds 1 to the sum of the group before."""
     count = MOST // 2
     yield "group g0 ea raw; set q0 ea into g0 = 1", "ok g0 q0"
     for i in range(1, count):
@@ -291,7 +292,7 @@ for case in [
     largest_group,
     members_in_a_chain,
     many_sums_of_many_members,
-    nested_subtotals,
+    chain_of_sums,
     rooms_in_two_groups,
     rooms_before_their_subtotals,
     rooms_under_deep_subtotals,
