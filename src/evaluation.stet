@@ -5,12 +5,10 @@ import big { Nat }
 import ./deduction { Mode, Opening }
 import ./formula { Formula, Operation, Operator, Pair }
 import ./fraction { Fraction }
+import ./long_fractions { is_short, needs_long_denominator, overflow_bound, reduce_long }
 import ./ratio { Ratio }
 import ./rounding
 
-const max_digits = 1000
-const too_long = Nat.from_u64(10).pow(max_digits)
-pub const max_common_bits = 1 << 14
 const hundred = Fraction(100)
 
 pub type Fault = div_zero | range | openings | overflow
@@ -129,7 +127,8 @@ fn within_limit(take value: Fraction) -> Fraction {
   claim succeeds == (-limit < value.value().above < limit and value.value().below < limit)
   claim if succeeds { result == value }
 
-  if value.numerator.magnitude.compare(too_long) >= 0 or value.denominator.compare(too_long) >= 0 {
+  if value.numerator.magnitude.compare(overflow_bound) >= 0
+      or value.denominator.compare(overflow_bound) >= 0 {
     fail Fault.overflow
   }
 
@@ -221,8 +220,8 @@ fn net(gross: Fraction, rule: Rule, pairs: [(Fraction, Fraction)]) -> Fraction {
   _ = deduct_by_halves(gross, Rule { ..rule, mode: :everything }, pairs)
   (numerator, denominator) = deduct_by_halves(gross, rule, pairs)
   spec unreduced = Ratio { above: numerator.value(), below: denominator.value() }
-  proof same_overflow(unreduced, net_of(gross, rule, pairs))
-  reduce_long(numerator, denominator)
+  proof long_fractions.same_overflow(unreduced, net_of(gross, rule, pairs))
+  reduce_long(numerator, denominator) else fail Fault.overflow
 }
 
 // Returns the least common denominator of the areas, unless it's too long to scale each of them to.
@@ -233,7 +232,7 @@ fn short_denominator(gross: Fraction, rule: Rule, pairs: [(Fraction, Fraction)])
   var common = gross.common_denominator(rule.threshold.denominator)
   for (area, _) in pairs {
     common = area.common_denominator(common)
-    if pairs.size > 1 and common.bit_length() > max_common_bits { return none }
+    if pairs.size > 1 and not is_short(common) { return none }
   }
 
   common
@@ -310,43 +309,6 @@ fn deduct_by_halves(gross: Fraction, rule: Rule, pairs: [(Fraction, Fraction)]) 
   }
 
   (sum.checked_sub(extra) else fail Fault.openings, common)
-}
-
-// Puts a fraction in lowest terms by Euclid's algorithm, which takes minutes on millions of digits.
-// But the common factor is no greater than any remainder, so this can stop as soon as one is so
-// much shorter than the denominator that the result must overflow.
-pub fn reduce_long(numerator: Nat, denominator: Nat) -> Fraction {
-  proved require denominator.value() > 0
-  claim if fails { fails :overflow }
-  claim if succeeds {
-    result.value().equals(Ratio { above: numerator.value(), below: denominator.value() })
-  }
-
-  // It gives up only if there's no way to write the value with a denominator that's short enough.
-  claim if fails {
-    needs_long_denominator(Ratio { above: numerator.value(), below: denominator.value() })
-  }
-
-  var common = numerator, rest = denominator
-  spec var common_mix = Mix { numerators: 1, denominators: 0 }
-  spec var rest_mix = Mix { numerators: 0, denominators: 1 }
-  while common.div_rem(rest) is some(division) {
-    invariant common.value() == common_mix.of(numerator.value(), denominator.value())
-    invariant rest.value() == rest_mix.of(numerator.value(), denominator.value())
-
-    if denominator.bit_length() - rest.bit_length() > too_long.bit_length() {
-      proof short_remainder_overflows(numerator, denominator, rest, rest_mix)
-      fail Fault.overflow
-    }
-
-    spec next_mix = common_mix.less(division.quotient.value(), rest_mix)
-    spec common_mix = rest_mix
-    spec rest_mix = next_mix
-    common = replace(edit rest, division.remainder)
-  }
-
-  above = fraction.quotient(numerator, common)
-  Fraction.of(above.to_integer(), fraction.quotient(denominator, common))
 }
 
 // Whether no part of a formula divides by 0, has an argument out of range (R4, R5, R8), or has
@@ -481,10 +443,4 @@ spec fn covered(holes: [Holes]) -> Ratio {
 
 spec fn net_of(gross: Fraction, rule: Rule, pairs: [(Fraction, Fraction)]) -> Ratio {
   gross.value().minus(deducted(rule.mode, rule.threshold.value(), holes_of(pairs)))
-}
-
-pub spec fn needs_long_denominator(value: Ratio) -> Bool {
-  every other: Ratio {
-    if other.equals(value) { other.below >= too_long.value() }
-  }
 }

@@ -149,7 +149,10 @@ fn check_net_by_halves(edit rng: Rng) -> List<Text> {
   // The gross is just below, at or just above the sum of the openings, or that sum rounded up.
   var gross = Fraction(0)
   for (area, count) in pairs { gross = gross.add(area.mul(count)) }
-  if gross.denominator.compare(too_long) >= 0 or rng.chance(0.4) { gross = up(gross, Fraction(1)) }
+  if gross.denominator.compare(overflow_bound) >= 0 or rng.chance(0.4) {
+    gross = up(gross, Fraction(1))
+  }
+
   gross = gross.add(Fraction(rng.between(-1, 2), 11))
 
   arguments = [as_ratio(gross)] + pairs.flat_map(((area, count)) => [area, count].map(as_ratio))
@@ -182,11 +185,4 @@ test "random nets by halves end in every way, under each mode that deducts" {
       expect endings.has("{mode} {ending}")
     }
   }
-}
-
-test "the slowest fraction to reduce that has 1,000 digits isn't taken for an overflow" {
-  // Neighbouring Fibonacci numbers take Euclid's algorithm the most steps.
-  var low = Nat.from_u64(1), high = Nat.from_u64(2)
-  while low.add(high).compare(too_long) < 0 { (low, high) = (high, low.add(high)) }
-  expect reduce_long(low.mul(too_long), high.mul(too_long)) == Fraction.of(low.to_integer(), high)
 }

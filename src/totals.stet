@@ -3,9 +3,10 @@ part proofs/totals
 
 import big { Nat }
 import ./dependencies { Id }
-import ./evaluation { Value, max_common_bits }
+import ./evaluation { Value }
 import ./fraction { Fraction }
 import ./journal { Journal }
+import ./long_fractions { is_short, needs_long_denominator, reduce_long }
 import ./ratio { Ratio }
 
 const zero = Fraction(0)
@@ -175,8 +176,6 @@ fn adjusted(total: Value, lost: Fraction, gained: Fraction) -> Value {
   if is_short(after.denominator) { :amount(after) } else { :too_long }
 }
 
-fn is_short(denominator: Nat) -> Bool { denominator.bit_length() <= max_common_bits }
-
 // Makes a group's total an amount. Returns false if it can't, since a sum of it must overflow.
 pub fn Totals.find(edit self, group: Id) -> Bool {
   claim @is_like(old self) and @shares == old @shares
@@ -188,14 +187,14 @@ pub fn Totals.find(edit self, group: Id) -> Bool {
   }
 
   // It gives up only if there's no way to write the total with a denominator that's short enough.
-  claim result or evaluation.needs_long_denominator(total_of(@shares.items, group))
+  claim result or needs_long_denominator(total_of(@shares.items, group))
 
   if @sums.items[group] is :amount(_) { return true }
   amounts = sums_by_denominator(@shares.items, group)
   (numerator, denominator) = add_by_halves(amounts)
   spec unreduced = Ratio { above: numerator.value(), below: denominator.value() }
   proof ratio.equality_carries(unreduced, sum_of(amounts), total_of(@shares.items, group))
-  total = evaluation.reduce_long(numerator, denominator) catch _ { return false }
+  total = reduce_long(numerator, denominator) else return false
   _ = @sums.set(group, :amount(total))
   true
 }
