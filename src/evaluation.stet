@@ -8,6 +8,7 @@ import ./fraction { Fraction }
 import ./long_fractions { is_short, needs_long_denominator, overflow_bound, reduce_long }
 import ./ratio { Ratio }
 import ./rounding
+import ./totals { Total }
 
 const hundred = Fraction(100)
 
@@ -16,12 +17,16 @@ pub type Fault = div_zero | range | openings | overflow
 // The threshold is in base units. It's 0 in a mode that has none.
 pub data Rule { mode: Mode, threshold: Fraction } where not threshold.is_negative()
 
-// What a name stands for. In a sum, a group stands for its total, which is an amount or `too_long`.
-pub type Value = amount(Fraction) | rule(Rule) | group | too_long
+// What an entry is worked out to.
+pub type Value = amount(Fraction) | rule(Rule) | group
+
+// What a formula is given for a name: the total of a group that it sums, and else the entry's
+// value. It's borrowed, since either may be 1,000 digits long.
+pub type Input = value(read Value) | total(read Total)
 
 // Returns the value of a quantity with this formula, or fails with the first fault. `names` has
-// the value of each name, whose kinds have been checked.
-pub fn quantity_value(formula: Formula, names: [read Value]) -> Fraction {
+// the input for each name, whose kinds have been checked.
+pub fn quantity_value(formula: Formula, names: [Input]) -> Fraction {
   claim if succeeds {
     result.value().equals(worth(formula, names)) and result.value().above >= 0
   }
@@ -33,14 +38,14 @@ pub fn quantity_value(formula: Formula, names: [read Value]) -> Fraction {
   value
 }
 
-fn value_of(formula: Formula, names: [read Value]) -> Fraction {
+fn value_of(formula: Formula, names: [Input]) -> Fraction {
   claim if succeeds { result.value().equals(worth(formula, names)) }
   claim if succeeds { is_allowed(formula, names) }
 
   match formula {
     :literal(literal) => literal.value
     :name(slot) => {
-      :amount(value) = names[slot] else panic("this name was checked to be a quantity")
+      :value(:amount(value)) = names[slot] else panic("this name was checked to be a quantity")
       value
     }
     :chain(first, operations) => {
@@ -90,7 +95,7 @@ fn value_of(formula: Formula, names: [read Value]) -> Fraction {
       within_limit(value)
     }
     :net(gross, slot, pairs) => {
-      :rule(rule) = names[slot] else panic("this name was checked to be a rule")
+      :value(:rule(rule)) = names[slot] else panic("this name was checked to be a rule")
       gross_area = value_of(gross, names)
       openings = pairs.map(pair => (value_of(pair.area, names), value_of(pair.count, names)))
       prove every i in 0..pairs.size {
@@ -115,9 +120,9 @@ fn value_of(formula: Formula, names: [read Value]) -> Fraction {
       within_limit(value)
     }
     :sum(slot) => match names[slot] {
-      :amount(total) => within_limit(total)
-      :too_long => fail Fault.overflow
-      :rule(_) | :group => panic("a summed group stands for its total")
+      :total(:amount(total)) => within_limit(total)
+      :total(:too_long) => fail Fault.overflow
+      :value(_) => panic("a summed group stands for its total")
     }
   }
 }
@@ -313,10 +318,10 @@ fn deduct_by_halves(gross: Fraction, rule: Rule, pairs: [(Fraction, Fraction)]) 
 
 // Whether no part of a formula divides by 0, has an argument out of range (R4, R5, R8), or has
 // openings that exceed its gross.
-pub spec fn is_allowed(formula: Formula, names: [read Value]) -> Bool {
+pub spec fn is_allowed(formula: Formula, names: [Input]) -> Bool {
   match formula {
     :literal(_) | :name(_) => true
-    :sum(slot) => names.get(slot) is some(:amount(_))
+    :sum(slot) => names.get(slot) is some(:total(:amount(_)))
     :chain(first, operations) =>
       is_allowed(first, names) and are_operations_allowed(operations, names)
     :waste(amount, percent) => is_argument(amount, names)
@@ -332,11 +337,11 @@ pub spec fn is_allowed(formula: Formula, names: [read Value]) -> Bool {
   }
 }
 
-spec fn is_argument(formula: Formula, names: [read Value]) -> Bool {
+spec fn is_argument(formula: Formula, names: [Input]) -> Bool {
   is_allowed(formula, names) and worth(formula, names).above >= 0
 }
 
-spec fn are_operations_allowed(operations: [Operation], names: [read Value]) -> Bool {
+spec fn are_operations_allowed(operations: [Operation], names: [Input]) -> Bool {
   every operation in operations {
     is_allowed(operation.operand, names)
       and (operation.operator != :divide or worth(operation.operand, names).above != 0)
@@ -351,26 +356,25 @@ spec fn fit_in(holes: [Holes], gross: Ratio) -> Bool {
 }
 
 // What the spec says a formula is worth, where it has no fault.
-pub spec fn worth(formula: Formula, names: [read Value]) -> Ratio {
+pub spec fn worth(formula: Formula, names: [Input]) -> Ratio {
   match formula {
     :literal(literal) => literal.value.value()
-    :name(slot) | :sum(slot) => if names.get(slot) is some(:amount(amount)) {
-      amount.value()
-    } else {
-      Ratio { above: 0 }
+    :name(slot) | :sum(slot) => match names.get(slot) {
+      some(:value(:amount(amount))) | some(:total(:amount(amount))) => amount.value()
+      else => Ratio { above: 0 }
     }
     :chain(first, operations) => chain_worth(first, operations, names)
     :waste(amount, percent) => with_waste(worth(amount, names), worth(percent, names))
     :up(amount, step) => rounded_up(worth(amount, names), worth(step, names))
     :net(gross, slot, pairs) => {
-      some(:rule(rule)) = names.get(slot) else return Ratio { above: 0 }
+      some(:value(:rule(rule))) = names.get(slot) else return Ratio { above: 0 }
       worth(gross, names)
         .minus(deducted(rule.mode, rule.threshold.value(), holes_worth(pairs, names)))
     }
   }
 }
 
-spec fn chain_worth(first: Formula, operations: [Operation], names: [read Value]) -> Ratio {
+spec fn chain_worth(first: Formula, operations: [Operation], names: [Input]) -> Ratio {
   last = operations.last() else return worth(first, names)
   operated(
     chain_worth(first, operations[..operations.size - 1], names),
@@ -379,7 +383,7 @@ spec fn chain_worth(first: Formula, operations: [Operation], names: [read Value]
   )
 }
 
-spec fn holes_worth(pairs: [Pair], names: [read Value]) -> [Holes] {
+spec fn holes_worth(pairs: [Pair], names: [Input]) -> [Holes] {
   claim result.size == pairs.size
   claim every i, pair in pairs {
     result[i] == Holes { area: worth(pair.area, names), count: worth(pair.count, names) }

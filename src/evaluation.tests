@@ -5,7 +5,7 @@ import ./parser
 // A name in the text is a rule that deducts the excess over a half.
 fn value(text: Str) -> Fraction {
   rule = Value.rule(Rule { mode: :excess, threshold: Fraction(1, 2) })
-  quantity_value(parser.parse_formula(text), [rule])
+  quantity_value(parser.parse_formula(text), [:value(rule)])
 }
 
 // A formula for 10 to this power.

@@ -7,14 +7,14 @@ part proofs/patches, proofs/routes, proofs/soundness
 import ./definition { Definition, Edit, Entry, Kind, Quantity, Reference, Role }
 import ./dependencies { Dependencies, Id, Links, Sweep }
 import ./dimensions
-import ./evaluation { Rule, Value }
+import ./evaluation { Input, Rule, Value }
 import ./fraction { Fraction }
 import ./journal { Journal }
 import ./parser
 import ./ratio { Ratio }
 import ./refusal { Refusal, Word }
 import ./source { Source }
-import ./totals { Share, Totals }
+import ./totals { Share, Total, Totals }
 import ./units { Dimension, Unit }
 import ./waste { State }
 

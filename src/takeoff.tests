@@ -8,7 +8,7 @@ pub fn answer(edit graph: Graph, change: Str) -> Text {
 }
 
 // All that's kept for one entry. Unlike a dump, this shows its id and links.
-pub type Inside = (Id, Text, List<List<Id>>, Entry?, State, List<Value>, Unit?)
+pub type Inside = (Id, Text, List<List<Id>>, Entry?, State, Value, Total, Unit?)
 
 // Audits a graph, and lists what it keeps for each entry, in graph order.
 pub fn insides(graph: Graph) -> List<Inside> { graph.tables.insides() }
@@ -24,7 +24,8 @@ fn Tables.insides(self) -> List<Inside> {
       [copy @dependencies.inputs(id), copy @dependencies.sums(id), copy @dependencies.groups(id)],
       @entries[id],
       @states.items[id],
-      [@values.items[id], @totals.total(id)],
+      @values.items[id],
+      @totals.total(id),
       @order_lines.get(id),
     )
   })

@@ -3,7 +3,6 @@ part proofs/totals
 
 import big { Nat }
 import ./dependencies { Id }
-import ./evaluation { Value }
 import ./fraction { Fraction }
 import ./journal { Journal }
 import ./long_fractions { is_short, needs_long_denominator, reduce_long }
@@ -14,14 +13,17 @@ const zero = Fraction(0)
 // What a member adds to each of its groups.
 pub data Share { groups: List<Id>, amount: Fraction }
 
-// Both lists are indexed by id. Members with unlike denominators can have a total of millions of
-// digits, which is too slow to keep up. It's then `too_long` until `find` adds them up afresh.
-pub type Totals { pub readonly shares: Journal<Share?>, pub readonly sums: Journal<Value> }
+// Members with unlike denominators can have a total of millions of digits, which is too slow to
+// keep up. It's then `too_long` until `find` adds them up afresh.
+pub type Total = amount(Fraction) | too_long
+
+// Both lists are indexed by id.
+pub type Totals { pub readonly shares: Journal<Share?>, pub readonly sums: Journal<Total> }
   claim are_sums_of(@sums.items, @shares.items)
   claim are_sums_of(@sums.committed(), @shares.committed())
 
 // Each total that's kept counts each of its group's shares once, and nothing else.
-spec fn are_sums_of(sums: [Value], shares: [Share?]) -> Bool {
+spec fn are_sums_of(sums: [Total], shares: [Share?]) -> Bool {
   sums.size == shares.size
     and (every share in shares { are_groups_below(share, sums.size) })
     and every group, sum in sums { is_total(sum, total_of(shares, group)) }
@@ -32,9 +34,11 @@ spec fn are_groups_below(share: Share?, count: Int) -> Bool {
   every group in member.groups { group < count }
 }
 
-spec fn is_total(sum: Value, total: Ratio) -> Bool {
-  :amount(amount) = sum else return true
-  amount.value().equals(total)
+spec fn is_total(sum: Total, total: Ratio) -> Bool {
+  match sum {
+    :amount(amount) => amount.value().equals(total)
+    :too_long => true
+  }
 }
 
 pub spec fn total_of(shares: [Share?], group: Int) -> Ratio {
@@ -58,7 +62,7 @@ pub spec fn Totals.share(self, id: Id) -> Share? {
   if id < @shares.items.size { @shares.items[id] } else { none }
 }
 
-pub spec fn Totals.kept_total(self, group: Id) -> Value {
+pub spec fn Totals.kept_total(self, group: Id) -> Total {
   @sums.items.get(group) else :amount(zero)
 }
 
@@ -89,7 +93,7 @@ pub fn Totals.add_id(edit self) {
   proof new_id_adds_nothing(old @sums.items, old @shares.items, @sums.items, @shares.items)
 }
 
-pub fn Totals.total(self, group: Id) -> read Value { @sums.items[group] }
+pub fn Totals.total(self, group: Id) -> read Total { @sums.items[group] }
 
 // Replaces an entry's share. Returns the groups that it joined or left, or adds another amount to.
 pub fn Totals.set_share(edit self, id: Id, take share: Share?) -> List<Id> {
@@ -160,10 +164,14 @@ fn groups_of(share: Share?) -> Set<Id> {
   Set.of((share else return Set()).groups)
 }
 
-fn adjusted(total: Value, lost: Fraction, gained: Fraction) -> Value {
+fn adjusted(total: Total, lost: Fraction, gained: Fraction) -> Total {
   claim is_adjusted(result, total, lost.value(), gained.value())
 
-  :amount(before) = total else return :too_long
+  before = match total {
+    :amount(amount) => amount
+    :too_long => return :too_long
+  }
+
   difference = gained.sub(lost)
   after = before.add(difference)
   proof sum_in_steps(

@@ -6,7 +6,7 @@ spec fn sum_of(amounts: [Fraction]) -> Ratio {
   sum_of(amounts[..amounts.size - 1]).plus(last.value())
 }
 
-spec fn is_adjusted(after: Value, before: Value, lost: Ratio, gained: Ratio) -> Bool {
+spec fn is_adjusted(after: Total, before: Total, lost: Ratio, gained: Ratio) -> Bool {
   after is :too_long
     or (after is :amount(now)
       and before is :amount(then)
@@ -74,8 +74,8 @@ proof fn total_follows(
   at: Int,
   share: Share?,
   group: Int,
-  before: Value,
-  after: Value,
+  before: Total,
+  after: Total,
   lost: Ratio,
   gained: Ratio,
 ) {
@@ -114,9 +114,9 @@ proof fn no_members_total_zero(shares: [Share?], group: Int) {
 }
 
 proof fn new_id_adds_nothing(
-  sums: [Value],
+  sums: [Total],
   shares: [Share?],
-  new_sums: [Value],
+  new_sums: [Total],
   new_shares: [Share?],
 ) {
   require are_sums_of(sums, shares),

@@ -79,7 +79,7 @@ pub proof fn a_sum_counts_each_member_once(graph: Graph, id: Id, group: Id) {
 
   require tables.entry(id) is not none, tables.dependencies.links_of(id).sums.has(group)
 
-  claim tables.value_named(id, group) is :amount(total)
+  claim tables.value_named(id, group) is :total(:amount(total))
     and total.value().equals(tables.worth_of_members(group, tables.dependencies.id_count()))
 
   shares_are_members(tables, group, tables.dependencies.id_count())

@@ -31,7 +31,7 @@ spec fn Tables.is_value_right(self, id: Id) -> Bool {
     and @has_totals(id)
 }
 
-spec fn is_value_of(value: Value, definition: Definition, names: [Value]) -> Bool {
+spec fn is_value_of(value: Value, definition: Definition, names: [Input]) -> Bool {
   match definition {
     :rule(mode, threshold) =>
       value is :rule(rule) and rule.mode == mode and rule.threshold == threshold.value
@@ -43,16 +43,16 @@ spec fn is_value_of(value: Value, definition: Definition, names: [Value]) -> Boo
   }
 }
 
-spec fn Tables.values_named_by(self, id: Id) -> [Value] {
+spec fn Tables.values_named_by(self, id: Id) -> [Input] {
   @dependencies.inputs_of(id).map(input => @value_named(id, input))
 }
 
 // A group that's summed stands for its total.
-spec fn Tables.value_named(self, id: Id, input: Id) -> Value {
+spec fn Tables.value_named(self, id: Id, input: Id) -> Input {
   if @dependencies.links_of(id).sums.has(input) {
-    @totals.kept_total(input)
+    :total(@totals.kept_total(input))
   } else {
-    @values.items.get(input) else :amount(no_amount)
+    :value(@values.items.get(input) else :amount(no_amount))
   }
 }
 

@@ -161,12 +161,14 @@ fn Tables.value_of(self, id: Id) -> Value {
     :rule(mode, threshold) => :rule(Rule { mode, threshold: threshold.value })
     :group(_, _) => :group
     :quantity(quantity) => {
-      var names = List<read Value>()
+      var names = List<Input>()
       for done, input in @dependencies.inputs(id) {
         invariant names == @values_named_by(id)[..done]
 
         is_summed = @dependencies.summers(input).has(id)
-        names.push(if is_summed { @totals.total(input) } else { @values.items[input] })
+        names.push(
+          if is_summed { :total(@totals.total(input)) } else { :value(@values.items[input]) }
+        )
       }
 
       :amount(evaluation.quantity_value(quantity.formula, names))
