@@ -37,8 +37,7 @@ pub fn Dependencies.find_cycle(edit self, edited: [Id]) -> List<Id>? {
     return none
   }
 
-  // Only entries with no known level can be on a cycle. They're numbered by their place in this
-  // set.
+  // The suspects are numbered by their place in this set.
   suspects = graph.reachable(edited.map(id => Suspect.entry(id)), from => @suspects_after(from))
   among_suspects = graph.Graph.filled_by(suspects.size, (edges, at) => {
     for next in @suspects_after(suspects.key_at(at)) {
@@ -67,37 +66,61 @@ fn Dependencies.find_levels(edit self, ids: [Id]) -> Bool {
   true
 }
 
-// All the sums of a group lead to its members through one suspect, so that they're listed once.
+// Only an entry with no known level can be on a cycle. All the sums of a group lead to its members
+// through one suspect, so that they're listed once.
 type Suspect = entry(Id) | members_of(Id)
 
-fn Dependencies.suspects_after(self, suspect: Suspect) -> List<Suspect> {
+// Whether an entry names each of those that a suspect stands for.
+spec fn Dependencies.names_suspect(self, id: Id, suspect: Suspect) -> Bool {
   match suspect {
-    :entry(id) => @suspect_inputs(id).map(input => Suspect.entry(input))
-      + @sums(id).map(group => Suspect.members_of(group))
-    :members_of(group) => @suspect_members(group).map(member => Suspect.entry(member))
+    :entry(other) => @names(id, other)
+    :members_of(group) => @links_of(id).sums.has(group)
   }
 }
 
-fn Dependencies.suspect_inputs(self, id: Id) -> List<Id> {
-  @inputs(id).filter(input => @levels.items[input] is :forgotten)
+// The one step that both searches take.
+fn Dependencies.suspects_after(self, suspect: Suspect) -> List<Suspect> {
+  claim every next in result {
+    match suspect {
+      :entry(id) => @names_suspect(id, next)
+      :members_of(group) => next is :entry(member) and @is_member(member, group)
+    }
+  }
+
+  var suspects = List<Suspect>()
+  match suspect {
+    :entry(id) => {
+      for input in @inputs(id) {
+        if @levels.items[input] is :forgotten { suspects.push(:entry(input)) }
+      }
+
+      for group in @sums(id) { suspects.push(:members_of(group)) }
+    }
+    :members_of(group) => if @levels.rankings.get(group) is some(members) {
+      for member in members.all_unknown() { suspects.push(:entry(member)) }
+    }
+  }
+
+  suspects
 }
 
-fn Dependencies.suspect_members(self, group: Id) -> List<Id> {
-  claim every id in result { @is_member(id, group) }
-
-  (@levels.rankings.get(group) else return []).all_unknown()
-}
-
-// Returns the suspects that an entry names, but not the members of groups that were listed before.
-fn Dependencies.new_suspects(self, id: Id, edit listed_groups: Set<Id>) -> List<Id> {
+// Steps on from an entry until it's at entries again, since a cycle goes straight from a sum to a
+// member. It leaves out the members of groups that were listed before.
+fn Dependencies.entries_after(self, id: Id, edit listed_groups: Set<Id>) -> List<Id> {
   claim every other in result { @names(id, other) }
 
-  var named = @suspect_inputs(id)
-  for group in @sums(id) {
-    if listed_groups.add(group) { named.append(@suspect_members(group)) }
+  var entries = List<Id>(), waiting = @suspects_after(:entry(id))
+  while waiting.pop() is some(suspect) {
+    invariant every other in entries { @names(id, other) }
+    invariant every other in waiting { @names_suspect(id, other) }
+
+    match suspect {
+      :entry(other) => entries.push(other)
+      :members_of(group) => if listed_groups.add(group) { waiting.append(@suspects_after(suspect)) }
+    }
   }
 
-  named
+  entries
 }
 
 fn Dependencies.is_named_by(self, id: Id, user: Id) -> Bool {
@@ -115,7 +138,7 @@ fn Dependencies.shortest_cycle(self, start: Id) -> List<Id> {
     invariant every input, user in named_by { input == start or @names(user, input) }
 
     id = named_by.key_at(done)
-    for input in @new_suspects(id, edit listed_groups).sorted_by(other => @name(other)) {
+    for input in @entries_after(id, edit listed_groups).sorted_by(other => @name(other)) {
       _ = named_by.get_or_insert(input, id)
     }
 
