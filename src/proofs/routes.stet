@@ -1,17 +1,17 @@
 // Why the search of step 13 misses no quantity that reaches a group twice.
 part of takeoff
 
-// Whether a route doesn't go through `skipped`. It may start there.
-spec fn avoids(route: [Id], skipped: Id) -> Bool {
-  every i in 1..route.size { route[i] != skipped }
+// Whether a route doesn't go through the pivot. It may start there.
+spec fn avoids(route: [Id], pivot: Id) -> Bool {
+  every i in 1..route.size { route[i] != pivot }
 }
 
-spec fn Tables.reaches(self, id: Id, groups: [Id], skipped: Id) -> Bool {
+spec fn Tables.reaches(self, id: Id, groups: [Id], pivot: Id) -> Bool {
   opaque
 
   any group in groups {
     any route: List<Id> {
-      @is_route(route, group) and route[0] == id and avoids(route, skipped)
+      @is_route(route, group) and route[0] == id and avoids(route, pivot)
     }
   }
 }
@@ -50,14 +50,8 @@ spec fn Tables.is_settled(self, before: Patch) -> Bool {
 }
 
 // Whether a climb has to take in this entry's groups.
-spec fn Tables.is_on_climb(
-  self,
-  id: Id,
-  reached_by: Map<Id, Id>,
-  starts: [Id],
-  skipped: Id,
-) -> Bool {
-  starts.has(id) or (id != skipped and @subtotal_of(id) is some(group) and reached_by.has(group))
+spec fn Tables.is_on_climb(self, id: Id, reached_by: Map<Id, Id>, starts: [Id], pivot: Id) -> Bool {
+  starts.has(id) or (id != pivot and @subtotal_of(id) is some(group) and reached_by.has(group))
 }
 
 spec fn has_climbed(
@@ -71,23 +65,23 @@ spec fn has_climbed(
   }
 }
 
-spec fn Tables.is_whole_climb(self, climb: Climb, starts: [Id], skipped: Id) -> Bool {
+spec fn Tables.is_whole_climb(self, climb: Climb, starts: [Id], pivot: Id) -> Bool {
   every id: Id {
-    if @is_on_climb(id, climb.reached_by, starts, skipped) {
+    if @is_on_climb(id, climb.reached_by, starts, pivot) {
       has_climbed(@dependencies.links_of(id).groups, id, climb.reached_by, climb.has_second_route)
     }
   }
 }
 
 // Whether `found` has each member of a group, and `groups` has any that they're subtotals of.
-spec fn Tables.has_listed(self, group: Id, found: [Id], groups: Set<Id>, skipped: Id) -> Bool {
+spec fn Tables.has_listed(self, group: Id, found: [Id], groups: Set<Id>, pivot: Id) -> Bool {
   every id: Id {
-    if @dependencies.is_member(id, group) { @has_found(id, found, groups, skipped) }
+    if @dependencies.is_member(id, group) { @has_found(id, found, groups, pivot) }
   }
 }
 
-spec fn Tables.has_found(self, id: Id, found: [Id], groups: Set<Id>, skipped: Id) -> Bool {
-  found.has(id) and if id != skipped and @subtotal_of(id) is some(summed) { groups.has(summed) }
+spec fn Tables.has_found(self, id: Id, found: [Id], groups: Set<Id>, pivot: Id) -> Bool {
+  found.has(id) and if id != pivot and @subtotal_of(id) is some(summed) { groups.has(summed) }
 }
 
 // A subtotal names each entry that feeds it, so a route that came back to one would be a cycle.
@@ -117,18 +111,18 @@ proof fn a_climb_follows_each_route(
   tables: Tables,
   climb: Climb,
   starts: [Id],
-  skipped: Id,
+  pivot: Id,
   route: List<Id>,
   group: Id,
 ) {
-  require tables.is_whole_climb(climb, starts, skipped)
-  require tables.is_route(route, group), starts.has(route[0]), avoids(route, skipped)
+  require tables.is_whole_climb(climb, starts, pivot)
+  require tables.is_route(route, group), starts.has(route[0]), avoids(route, pivot)
   decreases route.size
   claim has_climbed([group], route[route.size - 1], climb.reached_by, climb.has_second_route)
 
   last = route.size - 1
   if last > 0 and tables.subtotal_of(route[last]) is some(summed) {
-    a_climb_follows_each_route(tables, climb, starts, skipped, route[..last], summed)
+    a_climb_follows_each_route(tables, climb, starts, pivot, route[..last], summed)
   }
 }
 
@@ -136,23 +130,23 @@ proof fn a_climb_misses_no_group(
   tables: Tables,
   climb: Climb,
   starts: [Id],
-  skipped: Id,
+  pivot: Id,
   id: Id,
   groups: [Id],
 ) {
-  require tables.is_whole_climb(climb, starts, skipped)
-  claim if starts.has(id) and tables.reaches(id, groups, skipped) {
+  require tables.is_whole_climb(climb, starts, pivot)
+  claim if starts.has(id) and tables.reaches(id, groups, pivot) {
     any group in groups { climb.reached_by.has(group) }
   }
 
   prove every group: Id {
     every route: List<Id> {
-      if tables.is_route(route, group) and starts.has(route[0]) and avoids(route, skipped) {
+      if tables.is_route(route, group) and starts.has(route[0]) and avoids(route, pivot) {
         climb.reached_by.has(group)
       }
     }
   } by {
-    a_climb_follows_each_route(tables, climb, starts, skipped, route, group)
+    a_climb_follows_each_route(tables, climb, starts, pivot, route, group)
   }
 }
 
@@ -186,18 +180,18 @@ proof fn a_descent_follows_each_route(
   tables: Tables,
   found: [Id],
   groups: Set<Id>,
-  skipped: Id,
+  pivot: Id,
   route: List<Id>,
   group: Id,
 ) {
-  require every each in groups { tables.has_listed(each, found, groups, skipped) }
-  require tables.is_route(route, group), groups.has(group), avoids(route, skipped)
+  require every each in groups { tables.has_listed(each, found, groups, pivot) }
+  require tables.is_route(route, group), groups.has(group), avoids(route, pivot)
   decreases route.size
   claim found.has(route[0])
 
   last = route.size - 1
   if last > 0 and tables.subtotal_of(route[last]) is some(summed) {
-    a_descent_follows_each_route(tables, found, groups, skipped, route[..last], summed)
+    a_descent_follows_each_route(tables, found, groups, pivot, route[..last], summed)
   }
 }
 
