@@ -34,37 +34,50 @@ fn Session.perform(edit self, line: [u8]) {
   text = trimmed.utf8() else fail Refusal { word: :syntax }
 
   verb = text[..text.find_in(spaces) else text.size]
-  if verb is "get" | "orders" | "members" | "loose" | "dump" | "end" { return @query(text) }
-  if verb == "rename" { return @rename(text) }
-  names = @graph.apply(text)
+  match (verb, text[verb.size..]) {
+    ("get", rest) => {
+      (name, unit) = name_and_unit(rest)
+      @print(@graph.get(name, unit))
+    }
+    ("members", rest) => {
+      (group, unit) = name_and_unit(rest)
+      @print_all(@graph.members(group, unit))
+    }
+    ("orders", "") => @print_all(@graph.orders())
+    ("loose", "") => @print_all(@graph.loose())
+    ("dump", "") => @dump()
+    ("rename", rest) => @rename(rest)
+    ("end", "") => @output.add("end\n")  // This shows that a saved dump was read to its last line.
+    else => @apply(text)                 // The library refuses whatever isn't a change as `syntax`.
+  }
+}
+
+fn words_of(text: Str) -> List<Str> { text.split_in(spaces).filter(word => not word.is_empty()) }
+
+fn name_and_unit(text: Str) -> (Str, Str?) {
+  match words_of(text) {
+    [name] => (name, none)
+    [name, unit] => (name, unit)
+    else => fail Refusal { word: :syntax }
+  }
+}
+
+fn Session.apply(edit self, change: Str) {
+  names = @graph.apply(change)
   @output.add("ok")
   for name in names { @output.add(" {name}") }
   @output.add("\n")
 }
 
-fn words_of(text: Str) -> List<Str> { text.split_in(spaces).filter(word => not word.is_empty()) }
-
-fn Session.rename(edit self, text: Str) {
-  [_, old_name, new_name] = words_of(text) else fail Refusal { word: :syntax }
+fn Session.rename(edit self, names: Str) {
+  [old_name, new_name] = words_of(names) else fail Refusal { word: :syntax }
   @graph.rename(old_name, new_name)
   @output.add("ok\n")
 }
 
-fn Session.query(edit self, text: Str) {
-  match words_of(text) {
-    ["get", name] => @print(@graph.get(name))
-    ["get", name, unit] => @print(@graph.get(name, unit))
-    ["orders"] => @print_all(@graph.orders())
-    ["members", group] => @print_all(@graph.members(group))
-    ["members", group, unit] => @print_all(@graph.members(group, unit))
-    ["loose"] => @print_all(@graph.loose())
-    ["dump"] => {
-      for source in @graph.dump() { @output.add("{source}\n") }
-      @output.add("end\n")
-    }
-    ["end"] => @output.add("end\n")  // This shows that a saved dump was read to its last line.
-    else => fail Refusal { word: :syntax }
-  }
+fn Session.dump(edit self) {
+  for source in @graph.dump() { @output.add("{source}\n") }
+  @output.add("end\n")
 }
 
 fn Session.print_all(edit self, readings: [Reading]) {
