@@ -24,6 +24,34 @@ for start in '\357\273\277\357\273\277' ' \357\273\277' '\357\273'; do
   check "printf '${start}dump\n' | \"\$PROGRAM\"" 1 'error syntax' 'line 1: error syntax'
 done
 
+# README.md's first example.
+"$PROGRAM" > out <<'END'
+rule openings over 0.5[m2]
+group walls m2 raw
+set height m = 2400[mm]
+set hall m2 into walls = net(12[m] * height, openings, 1.8[m2], 2, 0.25[m2], 1)
+set bath m2 into walls = net(8[m] * height, openings, 1.8[m2], 1)
+order sheets ea = up(waste(sum(walls), 10) / 2.88[m2], 1)
+get hall
+orders
+set height m = 2700[mm]
+orders
+END
+diff - out <<'END'
+ok openings
+ok walls
+ok height
+ok hall
+ok bath
+ok sheets
+hall 25.200 m2 raw
+sheets 17.000 ea wasted
+end
+ok height bath hall sheets
+sheets 19.000 ea wasted
+end
+END
+
 # README.md's way to save a takeoff, and to reload it.
 printf '%s\n' 'set wall m2 = 10[m2]' 'order board m2 = waste(wall, 10) * 12' 'dump' | "$PROGRAM" |
   sed -nE '/^(set|order|rule|group)[[:blank:]]/p; $p' > saved.txt
